@@ -1,0 +1,17 @@
+# Notes
+
+## Open questions about the spec
+- **Which crop goes short when the ground runs out?** The spec doesn't say, and heads of lettuce can't be added to pounds of squash. The caller gives each crop a value per unit, and the plan that loses the least value wins. So a cheap crop may get no ground at all.
+- **Does a surplus keep?** Here it doesn't: a harvest only counts in its own week, and a week with a surplus isn't reported as a negative shortfall. Demand for a stored crop belongs in the week that it's lifted.
+- **What if a crop that's already planted breaks the rotation?** It stays, since it never moves. If it's booked for a later week, nothing new goes ahead of it on the same ground unless it then passes the check there.
+
+## Rules that must always hold
+1. No two plantings occupy the same foot of bed in the same week.
+2. Every new planting passes the rotation check on every foot that it covers, and so does whatever follows it there.
+3. Crops that are already planted never move, and never drop out of the plan.
+4. The shortfalls are exactly the weeks when demand is more than the planned harvest, and each is demand minus harvest.
+5. Every new planting lies inside its bed, is sown in what's left of the season, and takes as long as the caller said.
+6. No new planting is a sliver, shorter than the shortest stretch that the grower finds useful.
+7. A week isn't left short while there's still room for a planting that would help it.
+
+## Other rules
