@@ -1,0 +1,31 @@
+// A crop's place in space and time.
+
+// One crop on one stretch of a bed. It holds the feet from `from_foot` up to but not including
+// `to_foot`, from `sow_week` up to but not including `clear_week`. Week 0 starts the season, so
+// earlier years have negative weeks.
+pub data Planting {
+  // Any number that the caller knows the crop by.
+  crop: Int,
+  // A position in the request's `bed_feet`.
+  bed: Int,
+  from_foot: Int,
+  to_foot: Int,
+  sow_week: Int,
+  // The first week of picking. It equals `clear_week` for a crop that's never picked.
+  harvest_week: Int,
+  // The first week in which the ground is free again.
+  clear_week: Int,
+  // Whether this plan added it. It's ignored in a request, so a plan's plantings can be passed
+  // back.
+  is_new: Bool = false,
+}
+
+pub fn Planting.covers(self, foot: Int) -> Bool { @from_foot <= foot < @to_foot }
+
+pub fn Planting.stands_in(self, week: Int) -> Bool { @sow_week <= week < @clear_week }
+
+// Whether two plantings of the same bed need some foot in the same week.
+pub fn Planting.collides_with(self, other: Planting) -> Bool {
+  max(@from_foot, other.from_foot) < min(@to_foot, other.to_foot)
+    and max(@sow_week, other.sow_week) < min(@clear_week, other.clear_week)
+}
