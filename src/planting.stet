@@ -29,3 +29,18 @@ pub fn Planting.collides_with(self, other: Planting) -> Bool {
   max(@from_foot, other.from_foot) < min(@to_foot, other.to_foot)
     and max(@sow_week, other.sow_week) < min(@clear_week, other.clear_week)
 }
+
+// Says that `listed` has one bed's share of `plantings`, in the order that they're sown.
+pub spec fn lists_bed(listed: [Planting], plantings: [Planting], bed: Int) -> Bool {
+  every planting in plantings {
+    if planting.bed == bed { listed.has(planting) }
+  }
+    and every planting in listed { planting.bed == bed and plantings.has(planting) }
+    and every at in 1..listed.size { listed[at - 1].sow_week <= listed[at].sow_week }
+}
+
+pub fn in_bed(plantings: [Planting], bed: Int) -> List<Planting> {
+  claim lists_bed(result, plantings, bed)
+
+  plantings.filter(planting => planting.bed == bed).sorted_by(planting => planting.sow_week)
+}

@@ -1,0 +1,51 @@
+// Tests what crosses between C and the library.
+#include <string.h>
+
+#include "beds.h"
+#include "check.h"
+
+static int64_t bed_feet[] = {10};
+static beds_Planting growing = {
+    .crop = 7, .from_foot = 0, .to_foot = 4, .sow_week = -1, .harvest_week = 1, .clear_week = 2};
+
+static beds_Request small_request(void) {
+  return (beds_Request){
+      .weeks = 4,
+      .bed_feet = {bed_feet, 1, 0},
+      .planted = {&growing, 1, 0},
+      .min_feet = 2,
+      .beam_width = 4,
+  };
+}
+
+// Compares a message from the library, and frees it.
+static bool says(beds_Text message, const char *expected) {
+  bool is_same = message.size == strlen(expected) && !memcmp(message.data, expected, message.size);
+  beds_drop_Text(&message);
+  return is_same;
+}
+
+static void a_plan_comes_back(void) {
+  beds_Request request = small_request();
+  beds_PlanOrBadRequest result = beds_plan(&request);
+  CHECK(result.kind == beds_PlanOrBadRequest_ok);
+
+  beds_StretchList first_week = result.ok.beds.data[0].weeks.data[0];
+  CHECK(first_week.size == 2 && first_week.data[0].to_foot == 4);
+  CHECK(first_week.data[0].planting.is_some && !first_week.data[1].planting.is_some);
+
+  beds_drop_Plan(&result.ok);
+}
+
+static void a_bad_request_is_explained(void) {
+  beds_Request request = small_request();
+  request.beam_width = 0;
+  beds_PlanOrBadRequest result = beds_plan(&request);
+  CHECK(result.kind == beds_PlanOrBadRequest_failed);
+  CHECK(says(beds_BadRequest_message(&result.failed), "beam_width has to be at least 1"));
+}
+
+int main(void) {
+  a_plan_comes_back();
+  a_bad_request_is_explained();
+}

@@ -1,0 +1,16 @@
+#!/bin/sh
+# Builds the library for C, and runs its C callers. It runs in the package's folder.
+set -e
+
+out=tmp/hosts
+stet build --lib c beds.stet -o $out
+
+compile() {
+  name=$1
+  shift
+  cc -O2 -Wall -Wextra -iquote $out "hosts/c/$name.c" "$@" $out/beds_rt.c $out/libbeds.a \
+    -pthread -o "$out/$name"
+}
+
+compile interface_test
+$out/interface_test
