@@ -1,16 +1,29 @@
 // Fits successive plantings into garden beds, for a planner that's written in C.
 
 import ./src/bed_map { BedMap }
+import ./src/crops { BadAnswer }
 import ./src/planting { Planting, in_bed, lists_bed }
 import ./src/request { BadRequest, Request }
+import ./src/shortfalls { Shortfall, find_shortfalls, is_met_or_reported, is_real }
 
 pub data Plan {
   // A map of each of the request's beds.
   beds: List<BedMap>,
+  // In the order of the request's demands, and then by week.
+  shortfalls: List<Shortfall>,
+}
+
+pub type Problem = request(BadRequest) | answer(BadAnswer)
+
+export fn Problem.message(self) -> Text {
+  match self {
+    :request(problem) => problem.message()
+    :answer(problem) => problem.message()
+  }
 }
 
 // Plans a season.
-export fn plan(request: Request) -> Plan fails BadRequest {
+export fn plan(request: Request) -> Plan fails Problem {
   // **Nothing moves.** What's already planted is in the plan, just where and when it was.
   claim if succeeds {
     result.beds.size == request.bed_feet.size and every planting in request.planted {
@@ -19,9 +32,24 @@ export fn plan(request: Request) -> Plan fails BadRequest {
     }
   }
 
-  request.validate()
+  // **Shortfalls.** Each is demand minus planned harvest, and none is left out.
+  claim if succeeds {
+    every shortfall in result.shortfalls { is_real(shortfall, request.demands, result.beds) }
+  }
+
+  claim if succeeds {
+    every demand in request.demands {
+      every week in 0..demand.weekly.size {
+        is_met_or_reported(demand, week, result.beds, result.shortfalls)
+      }
+    }
+  }
+
+  request.validate() catch problem { fail :request(problem) }
   planted = request.planted.map(planting => Planting { ..planting, is_new: false })
-  Plan { beds: map_beds(request, planted) }
+  beds = map_beds(request, planted)
+  shortfalls = find_shortfalls(request.demands, beds) catch problem { fail :answer(problem) }
+  Plan { beds, shortfalls }
 }
 
 fn map_beds(request: Request, plantings: [Planting]) -> List<BedMap> {

@@ -48,7 +48,7 @@ pub type BadRequest =
 // Two positions in the request's `planted`.
 pub data Collision { first: Size, second: Size }
 
-export fn BadRequest.message(self) -> Text {
+pub fn BadRequest.message(self) -> Text {
   match self {
     :weeks => "the season needs from 1 to {max_number} weeks"
     :this_week => "this_week is outside the season"

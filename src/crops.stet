@@ -1,0 +1,41 @@
+// The questions that the library asks its caller, who keeps all the knowledge about crops.
+
+import ./planting { Planting }
+import ./request { max_number }
+
+// Putting a crop in a bed in a given week.
+pub data Sowing { crop: Int, bed: Int, week: Int }
+
+// The C program defines these. It has to answer the same question the same way each time, since
+// the search asks in no fixed order, and mostly about plantings that it won't choose.
+pub port Crops {
+  // How much one foot of the sowing gives in one of its harvest weeks, from 0 to `max_number`.
+  yield_per_foot(sowing: Sowing, week: Int) pure -> Int
+}
+
+// The caller's answer about this sowing was out of range.
+pub type BadAnswer = yield_per_foot(Sowing)
+
+pub fn BadAnswer.message(self) -> Text {
+  match self {
+    :yield_per_foot(sowing) => "the yield of {sowing.describe()} is out of range"
+  }
+}
+
+fn Sowing.describe(self) -> Text { "crop {@crop}, sown in bed {@bed} in week {@week}," }
+
+pub fn sowing_of(planting: Planting) -> Sowing {
+  Sowing { crop: planting.crop, bed: planting.bed, week: planting.sow_week }
+}
+
+pub fn Sowing.yield_per_foot(self, week: Int) -> Int fails BadAnswer {
+  amount = Crops.yield_per_foot(self, week)
+  if not 0 <= amount <= max_number { fail :yield_per_foot(self) }
+  amount
+}
+
+// How much a whole planting gives in a week.
+pub fn harvest_of(planting: Planting, week: Int) -> Int fails BadAnswer {
+  if not planting.harvest_week <= week < planting.clear_week { return 0 }
+  (planting.to_foot - planting.from_foot) * sowing_of(planting).yield_per_foot(week)
+}
