@@ -1,12 +1,16 @@
 // Fits successive plantings into garden beds, for a planner that's written in C.
 
 import ./src/bed_map { BedMap }
+import ./src/calendar { Job, list_jobs }
 import ./src/crops { BadAnswer }
 import ./src/planting { Planting, in_bed, lists_bed }
 import ./src/request { BadRequest, Request }
 import ./src/shortfalls { Shortfall, find_shortfalls, is_met_or_reported, is_real }
 
 pub data Plan {
+  // The season's jobs, by week, action, bed and foot.
+  calendar: List<Job>,
+
   // A map of each of the request's beds.
   beds: List<BedMap>,
   // In the order of the request's demands, and then by week.
@@ -49,7 +53,8 @@ export fn plan(request: Request) -> Plan fails Problem {
   planted = request.planted.map(planting => Planting { ..planting, is_new: false })
   beds = map_beds(request, planted)
   shortfalls = find_shortfalls(request.demands, beds) catch problem { fail :answer(problem) }
-  Plan { beds, shortfalls }
+  calendar = list_jobs(beds, request.weeks) catch problem { fail :answer(problem) }
+  Plan { calendar, beds, shortfalls }
 }
 
 fn map_beds(request: Request, plantings: [Planting]) -> List<BedMap> {
