@@ -3,8 +3,9 @@
 import ./src/bed_map { BedMap }
 import ./src/calendar { Job, list_jobs }
 import ./src/crops { BadAnswer }
-import ./src/planting { Planting, in_bed, lists_bed }
+import ./src/planting { Planting, in_bed, is_in_sowing_order, lists_bed }
 import ./src/request { BadRequest, Request }
+import ./src/rules { has_no_collision, keeps_rotation, passes_rotation, shares_no_ground }
 import ./src/shortfalls { Shortfall, find_shortfalls, is_met_or_reported, is_real }
 
 pub data Plan {
@@ -28,6 +29,22 @@ export fn Problem.message(self) -> Text {
 
 // Plans a season.
 export fn plan(request: Request) -> Plan fails Problem {
+  // **No sharing.** No two plantings occupy the same foot of a bed in the same week.
+  claim if succeeds {
+    every map in result.beds { shares_no_ground(map.plantings) }
+  }
+
+  claim if succeeds {
+    every bed, map in result.beds { map.plantings.all(each => each.bed == bed) }
+  }
+
+  // **Rotation.** A new planting suits all of its ground, and so does whatever follows it there.
+  claim if succeeds {
+    every map in result.beds {
+      is_in_sowing_order(map.plantings) and keeps_rotation(map.plantings)
+    }
+  }
+
   // **Nothing moves.** What's already planted is in the plan, just where and when it was.
   claim if succeeds {
     result.beds.size == request.bed_feet.size and every planting in request.planted {
@@ -52,6 +69,10 @@ export fn plan(request: Request) -> Plan fails Problem {
   request.validate() catch problem { fail :request(problem) }
   planted = request.planted.map(planting => Planting { ..planting, is_new: false })
   beds = map_beds(request, planted)
+  if not beds.all(map => has_no_collision(map.plantings) and passes_rotation(map.plantings)) {
+    panic("the plan breaks a rule, so the search has a bug or `suits` changed an answer")
+  }
+
   shortfalls = find_shortfalls(request.demands, beds) catch problem { fail :answer(problem) }
   calendar = list_jobs(beds, request.weeks) catch problem { fail :answer(problem) }
   Plan { calendar, beds, shortfalls }

@@ -1,7 +1,8 @@
+import ./crops { Crops }
 import ./samples { planted }
 
 test "the calendar has only the season's jobs, and clears ground before sowing it" {
-  crops.Crops.yield_per_foot.answer_next(2)
+  Crops.yield_per_foot.answer_next(2)
   last_year = planted(1, (0, 9), (-40, -30, -20))
   overwintered = planted(2, (0, 3), (-9, -1, 2))
   late = planted(3, (0, 5), (2, 3, 9))
@@ -17,6 +18,6 @@ test "the calendar has only the season's jobs, and clears ground before sowing i
 }
 
 test "a week with nothing to pick has no harvest job" {
-  crops.Crops.yield_per_foot.answer_next(0)
+  Crops.yield_per_foot.answer_next(0)
   expect jobs_for(planted(1, (0, 3), (0, 1, 2)), 3).map(job => job.action) == [:sow, :clear]
 }

@@ -11,6 +11,10 @@ pub data Sowing { crop: Int, bed: Int, week: Int }
 pub port Crops {
   // How much one foot of the sowing gives in one of its harvest weeks, from 0 to `max_number`.
   yield_per_foot(sowing: Sowing, week: Int) pure -> Int
+
+  // The rotation check, which says whether the sowing may go on one foot of ground. `history` is
+  // all that was sown on that foot before it, planted or only planned, with the oldest first.
+  suits(sowing: Sowing, history: [Planting]) pure -> Bool
 }
 
 // The caller's answer about this sowing was out of range.

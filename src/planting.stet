@@ -30,13 +30,15 @@ pub fn Planting.collides_with(self, other: Planting) -> Bool {
     and max(@sow_week, other.sow_week) < min(@clear_week, other.clear_week)
 }
 
+pub spec fn is_in_sowing_order(plantings: [Planting]) -> Bool {
+  every at in 1..plantings.size { plantings[at - 1].sow_week <= plantings[at].sow_week }
+}
+
 // Says that `listed` has one bed's share of `plantings`, in the order that they're sown.
 pub spec fn lists_bed(listed: [Planting], plantings: [Planting], bed: Int) -> Bool {
-  every planting in plantings {
-    if planting.bed == bed { listed.has(planting) }
-  }
-    and every planting in listed { planting.bed == bed and plantings.has(planting) }
-    and every at in 1..listed.size { listed[at - 1].sow_week <= listed[at].sow_week }
+  has_all = every planting in plantings { planting.bed != bed or listed.has(planting) }
+  has_no_others = every planting in listed { planting.bed == bed and plantings.has(planting) }
+  has_all and has_no_others and is_in_sowing_order(listed)
 }
 
 pub fn in_bed(plantings: [Planting], bed: Int) -> List<Planting> {

@@ -1,5 +1,6 @@
 // Helpers that the tests share.
 
+import ./crops { Crops, Sowing }
 import ./planting { Planting }
 
 // `feet` is where it starts and ends, and `weeks` is when it's sown, first picked and cleared.
@@ -7,4 +8,26 @@ pub fn planted(crop: Int, feet: (Int, Int), weeks: (Int, Int, Int), bed: Int = 0
   (from_foot, to_foot) = feet
   (sow_week, harvest_week, clear_week) = weeks
   Planting { crop, bed, from_foot, to_foot, sow_week, harvest_week, clear_week }
+}
+
+pub fn planned(crop: Int, feet: (Int, Int), weeks: (Int, Int, Int), bed: Int = 0) -> Planting {
+  Planting { ..planted(crop, feet, weeks, bed), is_new: true }
+}
+
+pub const lettuce = 1
+pub const cabbage = 2
+pub const beans = 3
+pub const corn = 4
+
+// A caller for whom cabbage never returns to the same ground, and corn only follows beans.
+pub data Almanac {}
+
+pub Almanac is Crops {
+  fn yield_per_foot(self, _sowing: Sowing, _week: Int) -> Int { 2 }
+
+  fn suits(self, sowing: Sowing, history: [Planting]) -> Bool {
+    if sowing.crop == cabbage { return history.all(each => each.crop != cabbage) }
+    if sowing.crop == corn { return history.last()?.crop == beans }
+    true
+  }
 }

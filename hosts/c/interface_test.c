@@ -11,6 +11,14 @@ int64_t beds_Crops_yield_per_foot(const beds_Sowing *sowing, int64_t week) {
   return yield_per_foot;
 }
 
+// Nothing is grown twice on the same ground.
+bool beds_Crops_suits(const beds_Sowing *sowing, beds_PlantingSlice history) {
+  for (size_t i = 0; i < history.size; i++) {
+    if (history.data[i].crop == sowing->crop) return false;
+  }
+  return true;
+}
+
 static int64_t weekly[] = {5, 15, 0, 9};
 static beds_Demand demand = {.crop = 7, .value = 1, .weekly = {weekly, 4, 0}};
 static int64_t bed_feet[] = {10};

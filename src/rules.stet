@@ -1,0 +1,137 @@
+// The rules that a bed's plantings have to obey, stated a foot and a week at a time, and a proved
+// check of them. The search shares none of this, so it can change freely.
+
+import ./crops { Crops, Sowing, sowing_of }
+import ./planting { Planting }
+
+pub spec fn is_on(planting: Planting, foot: Int) -> Bool {
+  planting.from_foot <= foot < planting.to_foot
+}
+
+pub spec fn occupies(planting: Planting, foot: Int, week: Int) -> Bool {
+  is_on(planting, foot) and planting.sow_week <= week < planting.clear_week
+}
+
+// No two plantings occupy the same foot in the same week.
+pub spec fn shares_no_ground(bed: [Planting]) -> Bool {
+  every second in 0..bed.size {
+    every first in 0..second {
+      every foot: Int, week: Int {
+        not (occupies(bed[first], foot, week) and occupies(bed[second], foot, week))
+      }
+    }
+  }
+}
+
+// The caller accepts this planting after all that was sown before it on this foot.
+pub spec fn suits_foot(bed: [Planting], planting: Planting, foot: Int) -> Bool {
+  sowing = Sowing { crop: planting.crop, bed: planting.bed, week: planting.sow_week }
+  Crops.suits(sowing, bed.filter(each => is_on(each, foot) and each.sow_week < planting.sow_week))
+}
+
+// Whatever is sown on this foot, in this week or later, suits it.
+pub spec fn rotates_from(bed: [Planting], foot: Int, week: Int) -> Bool {
+  every planting in bed {
+    if is_on(planting, foot) and planting.sow_week >= week { suits_foot(bed, planting, foot) }
+  }
+}
+
+// Each new planting suits every foot that it covers, and so does whatever follows it there.
+pub spec fn keeps_rotation(bed: [Planting]) -> Bool {
+  every planting in bed {
+    if planting.is_new {
+      every foot in planting.from_foot..planting.to_foot {
+        rotates_from(bed, foot, planting.sow_week)
+      }
+    }
+  }
+}
+
+pub fn has_no_collision(bed: [Planting]) -> Bool {
+  claim if result { shares_no_ground(bed) }
+
+  for second, planting in bed {
+    for first in 0..second {
+      if bed[first].collides_with(planting) { return false }
+    }
+  }
+
+  true
+}
+
+pub fn passes_rotation(bed: [Planting]) -> Bool {
+  claim result == keeps_rotation(bed)
+
+  for planting in bed {
+    if planting.is_new and not stretch_passes(bed, planting) { return false }
+  }
+
+  true
+}
+
+// The feet between two edges have the same history, so the first of them answers for the rest.
+fn stretch_passes(bed: [Planting], planting: Planting) -> Bool {
+  claim result == every foot in planting.from_foot..planting.to_foot {
+    rotates_from(bed, foot, planting.sow_week)
+  }
+
+  var foot = planting.from_foot
+  while foot < planting.to_foot {
+    invariant planting.from_foot <= foot
+    invariant every done in planting.from_foot..foot { rotates_from(bed, done, planting.sow_week) }
+
+    if not foot_passes(bed, foot, planting.sow_week) { return false }
+    edge = next_edge(bed, foot)
+    prove every other in foot..edge { rotates_from(bed, other, planting.sow_week) } by {
+      alike_feet_rotate_alike(bed, foot, other, planting.sow_week)
+    }
+
+    foot = edge
+  }
+
+  true
+}
+
+fn foot_passes(bed: [Planting], foot: Int, week: Int) -> Bool {
+  claim result == rotates_from(bed, foot, week)
+
+  for planting in bed {
+    if not planting.covers(foot) or planting.sow_week < week { continue }
+    history = bed.filter(each => each.covers(foot) and each.sow_week < planting.sow_week)
+    if not Crops.suits(sowing_of(planting), history) { return false }
+  }
+
+  true
+}
+
+// The first foot after this one at which a planting starts or ends.
+fn next_edge(bed: [Planting], foot: Int) -> Int {
+  claim result >= foot
+  claim every other in foot..result {
+    every each in bed { is_on(each, other) == is_on(each, foot) }
+  }
+
+  var edge = Int.max_value()
+  for planting in bed {
+    if planting.from_foot > foot { edge = min(edge, planting.from_foot) }
+    if planting.to_foot > foot { edge = min(edge, planting.to_foot) }
+  }
+
+  edge
+}
+
+proof fn alike_feet_rotate_alike(bed: [Planting], foot: Int, other: Int, week: Int) {
+  require every each in bed { is_on(each, other) == is_on(each, foot) }
+  require rotates_from(bed, foot, week)
+  claim rotates_from(bed, other, week)
+
+  prove every planting in bed {
+    suits_foot(bed, planting, foot) == suits_foot(bed, planting, other)
+  } by {
+    filter_same(
+      bed,
+      each => is_on(each, foot) and each.sow_week < planting.sow_week,
+      each => is_on(each, other) and each.sow_week < planting.sow_week,
+    )
+  }
+}
