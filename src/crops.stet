@@ -6,6 +6,10 @@ import ./request { max_number }
 // Putting a crop in a bed in a given week.
 pub data Sowing { crop: Int, bed: Int, week: Int }
 
+// An entry in the history of a foot of ground. It doesn't say how long the planting was, because
+// the search asks where there's room before it chooses a length.
+pub data Occupant { crop: Int, sow_week: Int, clear_week: Int }
+
 // The C program defines these. It has to answer the same question the same way each time, since
 // the search asks in no fixed order, and mostly about plantings that it won't choose.
 pub port Crops {
@@ -14,7 +18,7 @@ pub port Crops {
 
   // The rotation check, which says whether the sowing may go on one foot of ground. `history` is
   // all that was sown on that foot before it, planted or only planned, with the oldest first.
-  suits(sowing: Sowing, history: [Planting]) pure -> Bool
+  suits(sowing: Sowing, history: [Occupant]) pure -> Bool
 }
 
 // The caller's answer about this sowing was out of range.
@@ -30,6 +34,13 @@ fn Sowing.describe(self) -> Text { "crop {@crop}, sown in bed {@bed} in week {@w
 
 pub fn sowing_of(planting: Planting) -> Sowing {
   Sowing { crop: planting.crop, bed: planting.bed, week: planting.sow_week }
+}
+
+pub fn occupant_of(planting: Planting) -> Occupant {
+  claim result.crop == planting.crop
+  claim result.sow_week == planting.sow_week and result.clear_week == planting.clear_week
+
+  Occupant { crop: planting.crop, sow_week: planting.sow_week, clear_week: planting.clear_week }
 }
 
 pub fn Sowing.yield_per_foot(self, week: Int) -> Int fails BadAnswer {

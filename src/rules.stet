@@ -1,7 +1,7 @@
 // The rules that a bed's plantings have to obey, stated a foot and a week at a time, and a proved
 // check of them. The search shares none of this, so it can change freely.
 
-import ./crops { Crops, Sowing, sowing_of }
+import ./crops { Crops, Sowing, occupant_of, sowing_of }
 import ./planting { Planting }
 
 pub spec fn is_on(planting: Planting, foot: Int) -> Bool {
@@ -26,7 +26,8 @@ pub spec fn shares_no_ground(bed: [Planting]) -> Bool {
 // The caller accepts this planting after all that was sown before it on this foot.
 pub spec fn suits_foot(bed: [Planting], planting: Planting, foot: Int) -> Bool {
   sowing = Sowing { crop: planting.crop, bed: planting.bed, week: planting.sow_week }
-  Crops.suits(sowing, bed.filter(each => is_on(each, foot) and each.sow_week < planting.sow_week))
+  earlier = bed.filter(each => is_on(each, foot) and each.sow_week < planting.sow_week)
+  Crops.suits(sowing, earlier.map(occupant_of))
 }
 
 // Whatever is sown on this foot, in this week or later, suits it.
@@ -97,8 +98,8 @@ fn foot_passes(bed: [Planting], foot: Int, week: Int) -> Bool {
 
   for planting in bed {
     if not planting.covers(foot) or planting.sow_week < week { continue }
-    history = bed.filter(each => each.covers(foot) and each.sow_week < planting.sow_week)
-    if not Crops.suits(sowing_of(planting), history) { return false }
+    earlier = bed.filter(each => each.covers(foot) and each.sow_week < planting.sow_week)
+    if not Crops.suits(sowing_of(planting), earlier.map(occupant_of)) { return false }
   }
 
   true

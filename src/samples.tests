@@ -1,6 +1,6 @@
 // Helpers that the tests share.
 
-import ./crops { Crops, Sowing }
+import ./crops { Crops, Occupant, Sowing }
 import ./planting { Planting }
 
 // `feet` is where it starts and ends, and `weeks` is when it's sown, first picked and cleared.
@@ -25,7 +25,7 @@ pub data Almanac {}
 pub Almanac is Crops {
   fn yield_per_foot(self, _sowing: Sowing, _week: Int) -> Int { 2 }
 
-  fn suits(self, sowing: Sowing, history: [Planting]) -> Bool {
+  fn suits(self, sowing: Sowing, history: [Occupant]) -> Bool {
     if sowing.crop == cabbage { return history.all(each => each.crop != cabbage) }
     if sowing.crop == corn { return history.last()?.crop == beans }
     true

@@ -12,7 +12,7 @@ int64_t beds_Crops_yield_per_foot(const beds_Sowing *sowing, int64_t week) {
 }
 
 // Nothing is grown twice on the same ground.
-bool beds_Crops_suits(const beds_Sowing *sowing, beds_PlantingSlice history) {
+bool beds_Crops_suits(const beds_Sowing *sowing, beds_OccupantSlice history) {
   for (size_t i = 0; i < history.size; i++) {
     if (history.data[i].crop == sowing->crop) return false;
   }
