@@ -6,6 +6,15 @@ import ./request { max_number }
 // Putting a crop in a bed in a given week.
 pub data Sowing { crop: Int, bed: Int, week: Int }
 
+// How long a sowing holds its ground, which is the sum of these.
+pub data Growth {
+  // From sowing to the first picking, 0 or more.
+  weeks_to_harvest: Int,
+
+  // From the first picking until the ground is free again, at least 1.
+  harvest_weeks: Int,
+}
+
 // An entry in the history of a foot of ground. It doesn't say how long the planting was, because
 // the search asks where there's room before it chooses a length.
 pub data Occupant { crop: Int, sow_week: Int, clear_week: Int }
@@ -13,6 +22,9 @@ pub data Occupant { crop: Int, sow_week: Int, clear_week: Int }
 // The C program defines these. It has to answer the same question the same way each time, since
 // the search asks in no fixed order, and mostly about plantings that it won't choose.
 pub port Crops {
+  // How long the sowing takes, or none if the crop can't be sown in that bed in that week.
+  growth(sowing: Sowing) pure -> Growth?
+
   // How much one foot of the sowing gives in one of its harvest weeks, from 0 to `max_number`.
   yield_per_foot(sowing: Sowing, week: Int) pure -> Int
 
@@ -22,10 +34,11 @@ pub port Crops {
 }
 
 // The caller's answer about this sowing was out of range.
-pub type BadAnswer = yield_per_foot(Sowing)
+pub type BadAnswer = growth(Sowing) | yield_per_foot(Sowing)
 
 pub fn BadAnswer.message(self) -> Text {
   match self {
+    :growth(sowing) => "the growing time of {sowing.describe()} is out of range"
     :yield_per_foot(sowing) => "the yield of {sowing.describe()} is out of range"
   }
 }
@@ -41,6 +54,15 @@ pub fn occupant_of(planting: Planting) -> Occupant {
   claim result.sow_week == planting.sow_week and result.clear_week == planting.clear_week
 
   Occupant { crop: planting.crop, sow_week: planting.sow_week, clear_week: planting.clear_week }
+}
+
+pub fn Sowing.growth(self) -> Growth? fails BadAnswer {
+  growth = try Crops.growth(self)
+  weeks_left = max_number - @week
+  is_in_range = 0 <= growth.weeks_to_harvest <= weeks_left
+    and 1 <= growth.harvest_weeks <= weeks_left - growth.weeks_to_harvest
+  if not is_in_range { fail :growth(self) }
+  growth
 }
 
 pub fn Sowing.yield_per_foot(self, week: Int) -> Int fails BadAnswer {

@@ -1,6 +1,6 @@
 // Helpers that the tests share.
 
-import ./crops { Crops, Occupant, Sowing }
+import ./crops { Crops, Growth, Occupant, Sowing }
 import ./planting { Planting }
 
 // `feet` is where it starts and ends, and `weeks` is when it's sown, first picked and cleared.
@@ -20,9 +20,20 @@ pub const beans = 3
 pub const corn = 4
 
 // A caller for whom cabbage never returns to the same ground, and corn only follows beans.
-pub data Almanac {}
+pub data Almanac {
+  // Lettuce is a week quicker here.
+  warm_bed: Int? = none,
+}
 
 pub Almanac is Crops {
+  fn growth(self, sowing: Sowing) -> Growth? {
+    if sowing.crop == beans { return Growth { weeks_to_harvest: 3, harvest_weeks: 2 } }
+    if sowing.crop == cabbage { return Growth { weeks_to_harvest: 6, harvest_weeks: 1 } }
+    if sowing.crop == corn { return Growth { weeks_to_harvest: 4, harvest_weeks: 1 } }
+    if sowing.crop != lettuce { return none }
+    Growth { weeks_to_harvest: if sowing.bed == @warm_bed { 1 } else { 2 }, harvest_weeks: 1 }
+  }
+
   fn yield_per_foot(self, _sowing: Sowing, _week: Int) -> Int { 2 }
 
   fn suits(self, sowing: Sowing, history: [Occupant]) -> Bool {
