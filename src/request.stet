@@ -2,8 +2,8 @@
 
 import ./planting { Planting }
 
-// No length, week or yield may be further from zero than this, so that the product of two of them
-// fits in 64 bits.
+// No length, week, yield or value may be further from zero than this, so that the product of two of
+// them fits in 64 bits.
 export const max_number = 2_147_483_647
 
 // How much of one crop is wanted.
@@ -55,8 +55,7 @@ pub fn BadRequest.message(self) -> Text {
     :min_feet => "min_feet has to be from 1 to {max_number}"
     :beam_width => "beam_width has to be at least 1"
     :bed(at) => "bed {at} has to be from 1 to {max_number} feet long"
-    :demand(at) =>
-      "demand {at} needs a value of 1 or more, and an amount of 0 or more for each week"
+    :demand(at) => "demand {at} needs a value from 1 to {max_number}, and 0 or more for each week"
     :repeated_crop(at) => "demand {at} is for the same crop as an earlier one"
     :outside_bed(at) => "planting {at} isn't on a stretch of any bed"
     :planting_weeks(at) => "the weeks of planting {at} are out of order, or beyond {max_number}"
@@ -82,7 +81,7 @@ pub fn Request.has_ground_for(self, planting: Planting) -> Bool {
 }
 
 fn Demand.is_valid(self, weeks: Int) -> Bool {
-  @value >= 1 and @weekly.size == weeks and @weekly.all(amount => amount >= 0)
+  1 <= @value <= max_number and @weekly.size == weeks and @weekly.all(amount => amount >= 0)
 }
 
 fn find_repeated_crop(demands: [Demand]) -> Size? {
