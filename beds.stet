@@ -5,7 +5,8 @@ import ./src/calendar { Job, list_jobs }
 import ./src/crops { BadAnswer }
 import ./src/planting { Planting, in_bed, is_in_sowing_order, lists_bed }
 import ./src/request { BadRequest, Request }
-import ./src/rules { has_no_collision, keeps_rotation, passes_rotation, shares_no_ground }
+import ./src/rules
+import ./src/search { choose_plantings }
 import ./src/shortfalls { Shortfall, find_shortfalls, is_met_or_reported, is_real }
 
 pub data Plan {
@@ -27,11 +28,11 @@ export fn Problem.message(self) -> Text {
   }
 }
 
-// Plans a season.
+// Plans a season, asking the caller's `Crops` about each sowing that it considers.
 export fn plan(request: Request) -> Plan fails Problem {
   // **No sharing.** No two plantings occupy the same foot of a bed in the same week.
   claim if succeeds {
-    every map in result.beds { shares_no_ground(map.plantings) }
+    every map in result.beds { rules.shares_no_ground(map.plantings) }
   }
 
   claim if succeeds {
@@ -41,7 +42,7 @@ export fn plan(request: Request) -> Plan fails Problem {
   // **Rotation.** A new planting suits all of its ground, and so does whatever follows it there.
   claim if succeeds {
     every map in result.beds {
-      is_in_sowing_order(map.plantings) and keeps_rotation(map.plantings)
+      is_in_sowing_order(map.plantings) and rules.keeps_rotation(map.plantings)
     }
   }
 
@@ -50,6 +51,19 @@ export fn plan(request: Request) -> Plan fails Problem {
     result.beds.size == request.bed_feet.size and every planting in request.planted {
       0 <= planting.bed < result.beds.size
         and result.beds[planting.bed].plantings.has(Planting { ..planting, is_new: false })
+    }
+  }
+
+  // **As asked.** Every other planting is marked as new, and fits its bed and the caller's times.
+  claim if succeeds {
+    every map in result.beds {
+      every planting in map.plantings {
+        if planting.is_new {
+          rules.is_allowed(request, planting)
+        } else {
+          any given in request.planted { planting == Planting { ..given, is_new: false } }
+        }
+      }
     }
   }
 
@@ -67,9 +81,16 @@ export fn plan(request: Request) -> Plan fails Problem {
   }
 
   request.validate() catch problem { fail :request(problem) }
+  added = choose_plantings(request) catch problem { fail :answer(problem) }
+  if not added.all(planting => rules.may_be_added(request, planting)) {
+    panic("a planting isn't allowed, so the search has a bug or `growth` changed an answer")
+  }
+
   planted = request.planted.map(planting => Planting { ..planting, is_new: false })
-  beds = map_beds(request, planted)
-  if not beds.all(map => has_no_collision(map.plantings) and passes_rotation(map.plantings)) {
+  beds = map_beds(request, planted + added)
+  if not beds.all(
+    map => rules.has_no_collision(map.plantings) and rules.passes_rotation(map.plantings)
+  ) {
     panic("the plan breaks a rule, so the search has a bug or `suits` changed an answer")
   }
 

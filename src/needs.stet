@@ -2,7 +2,7 @@
 
 import ./crops { BadAnswer }
 import ./request { Demand, Request }
-import ./timings { Choice, list_choices }
+import ./timings { Choice, Timing, list_choices }
 
 pub data Need {
   // A position in the request's demands.
@@ -14,6 +14,11 @@ pub data Need {
 
   // The fewest foot-weeks that a unit takes, if a sowing's ground is shared among its useful weeks.
   ground_per_unit: F64,
+}
+
+// The least that `measure` gives for any of the need's timings.
+pub fn Need.least(self, measure: fn(Timing) -> Int) -> Int {
+  @choices.map(choice => measure(choice.timing)).min() else panic("a need has a choice")
 }
 
 // Lists the needs by demand, and then by week.

@@ -1,8 +1,9 @@
 // The rules that a bed's plantings have to obey, stated a foot and a week at a time, and a proved
-// check of them. The search shares none of this, so it can change freely.
+// check of them. The search is free to change, since what it finds has to pass.
 
 import ./crops { Crops, Sowing, occupant_of, sowing_of }
 import ./planting { Planting }
+import ./request { Request }
 
 pub spec fn is_on(planting: Planting, foot: Int) -> Bool {
   planting.from_foot <= foot < planting.to_foot
@@ -46,6 +47,32 @@ pub spec fn keeps_rotation(bed: [Planting]) -> Bool {
       }
     }
   }
+}
+
+// A new planting is inside its bed, isn't a sliver, is sown in what's left of the season, and takes
+// as long as the caller says.
+pub spec fn is_allowed(request: Request, planting: Planting) -> Bool {
+  Planting { crop, bed, from_foot, to_foot, sow_week, harvest_week, clear_week, .. } = planting
+  feet = request.bed_feet.get(bed) else return false
+  growth = Crops.growth(Sowing { crop, bed, week: sow_week }) else return false
+
+  0 <= from_foot < to_foot <= feet
+    and to_foot - from_foot >= request.min_feet
+    and request.this_week <= sow_week < request.weeks
+    and harvest_week == sow_week + growth.weeks_to_harvest
+    and clear_week == harvest_week + growth.harvest_weeks
+}
+
+pub fn may_be_added(request: Request, planting: Planting) -> Bool {
+  claim result == (planting.is_new and is_allowed(request, planting))
+
+  planting.is_new
+    and request.has_ground_for(planting)
+    and planting.to_foot - planting.from_foot >= request.min_feet
+    and request.this_week <= planting.sow_week < request.weeks
+    and Crops.growth(sowing_of(planting)) is some(growth)
+    and planting.harvest_week - planting.sow_week == growth.weeks_to_harvest
+    and planting.clear_week - planting.harvest_week == growth.harvest_weeks
 }
 
 pub fn has_no_collision(bed: [Planting]) -> Bool {

@@ -4,11 +4,17 @@
 #include "beds.h"
 #include "check.h"
 
-static int64_t yield_per_foot = 3;
+// A sowing in this week gets a negative yield.
+static int64_t bad_week = INT64_MAX;
+
+beds_GrowthOrNone beds_Crops_growth(const beds_Sowing *sowing) {
+  return (beds_GrowthOrNone){
+      .is_some = sowing->week > 0, .value = {.weeks_to_harvest = 2, .harvest_weeks = 1}};
+}
 
 int64_t beds_Crops_yield_per_foot(const beds_Sowing *sowing, int64_t week) {
   CHECK(sowing->crop == 7 && week >= sowing->week);
-  return yield_per_foot;
+  return sowing->week == bad_week ? -1 : 3;
 }
 
 // Nothing is grown twice on the same ground.
@@ -53,7 +59,11 @@ static void a_plan_comes_back(void) {
   CHECK(first_week.data[0].planting.is_some && !first_week.data[1].planting.is_some);
 
   beds_ShortfallList shortfalls = result.ok.shortfalls;
-  CHECK(shortfalls.size == 3 && shortfalls.data[1].week == 1 && shortfalls.data[1].amount == 3);
+  CHECK(shortfalls.size == 2 && shortfalls.data[1].week == 1 && shortfalls.data[1].amount == 3);
+
+  beds_Job first_job = result.ok.calendar.data[0];
+  CHECK(first_job.week == 1 && first_job.action == beds_Action_sow && first_job.planting.is_new);
+  CHECK(first_job.planting.to_foot - first_job.planting.from_foot == 3);
 
   beds_drop_Plan(&result.ok);
 }
@@ -66,18 +76,18 @@ static void a_bad_request_is_explained(void) {
   CHECK(says(beds_Problem_message(&result.failed), "beam_width has to be at least 1"));
 }
 
-static void a_bad_answer_is_explained(void) {
+static void a_bad_answer_is_explained(int64_t week, const char *expected) {
   beds_Request request = small_request();
-  yield_per_foot = -1;
+  bad_week = week;
   beds_PlanOrProblem result = beds_plan(&request);
-  yield_per_foot = 3;
+  bad_week = INT64_MAX;
   CHECK(result.kind == beds_PlanOrProblem_failed);
-  CHECK(says(beds_Problem_message(&result.failed),
-             "the yield of crop 7, sown in bed 0 in week -1, is out of range"));
+  CHECK(says(beds_Problem_message(&result.failed), expected));
 }
 
 int main(void) {
   a_plan_comes_back();
   a_bad_request_is_explained();
-  a_bad_answer_is_explained();
+  a_bad_answer_is_explained(-1, "the yield of crop 7, sown in bed 0 in week -1, is out of range");
+  a_bad_answer_is_explained(1, "the yield of crop 7, sown in bed 0 in week 1, is out of range");
 }

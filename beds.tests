@@ -1,0 +1,83 @@
+import ./src/crops { Crops }
+import ./src/request { Demand, max_number }
+import ./src/samples { Almanac, beans, cabbage, corn, lettuce, planted }
+
+with Crops = Almanac {}
+
+fn wanted_in(week: Int, amount: Int, weeks: Int) -> List<Int> {
+  List.filled_by(weeks, each => if each == week { amount } else { 0 })
+}
+
+fn Plan.plantings(self) -> List<Planting> { @beds.flat_map(map => map.plantings) }
+
+test "there's lettuce every week that it can be had, and room for the cabbage" {
+  demands = [
+    Demand { crop: lettuce, weekly: List.filled(12, 8) },
+    Demand { crop: cabbage, weekly: wanted_in(9, 16, 12) },
+  ]
+
+  growing = planted(lettuce, (0, 3), (-1, 1, 2))
+  made = plan(Request { weeks: 12, bed_feet: [12, 8], planted: [growing], demands })
+  expect made.shortfalls == [
+    Shortfall { crop: lettuce, week: 0, amount: 8 },
+    Shortfall { crop: lettuce, week: 1, amount: 2 },
+  ]
+}
+
+test "when only one crop fits, it's the one that's worth more" {
+  (cabbage_value, short_crop) = each((4, cabbage), (6, lettuce))
+  demands = [
+    Demand { crop: lettuce, value: 5, weekly: wanted_in(4, 20, 7) },
+    Demand { crop: cabbage, value: cabbage_value, weekly: wanted_in(6, 20, 7) },
+  ]
+
+  made = plan(Request { weeks: 7, bed_feet: [10], demands, beam_width: each(1, 16) })
+  expect made.shortfalls.map(each => each.crop) == [short_crop]
+}
+
+test "a crop can follow one that the search only adds later" {
+  demands = [
+    Demand { crop: corn, weekly: wanted_in(9, 20, 10) },
+    Demand { crop: beans, weekly: wanted_in(3, 20, 10) },
+  ]
+
+  made = plan(Request { weeks: 10, bed_feet: [10], demands })
+  expect made.plantings().map(each => each.crop) == [beans, corn]
+}
+
+test "planning again around a plan changes nothing" {
+  demands = [Demand { crop: lettuce, weekly: List.filled(9, 7) }]
+  request = Request { weeks: 9, bed_feet: [10], demands, min_feet: 2 }
+  first = plan(request)
+  second = plan(Request { ..request, planted: first.plantings().reversed(), this_week: each(0, 4) })
+
+  expect second.plantings() == first.plantings().map(each => Planting { ..each, is_new: false })
+  expect second.shortfalls == first.shortfalls
+}
+
+test "without a usable bed, all of the demand is short" {
+  demands = [Demand { crop: lettuce, weekly: [0, 0, 5] }]
+  made = plan(Request { weeks: 3, bed_feet: List.filled(each(0, 1), 2), demands, min_feet: 3 })
+  expect made.calendar.is_empty()
+  expect made.shortfalls == [Shortfall { crop: lettuce, week: 2, amount: 5 }]
+}
+
+test "the largest numbers don't overflow" {
+  most = Int.max_value()
+  made = plan(Request {
+    weeks: 3,
+    bed_feet: [max_number, max_number, max_number],
+    planted: [planted(lettuce, (0, max_number), (-max_number, 2, max_number))],
+    demands: [Demand { crop: lettuce, value: max_number, weekly: [0, 0, most] }],
+    min_feet: each(1, max_number),
+    beam_width: most,
+  })
+
+  expect made.shortfalls == [Shortfall { crop: lettuce, week: 2, amount: most - 6 * max_number }]
+}
+
+test "a bad request is refused before the caller is asked anything" {
+  demands = [Demand { crop: lettuce, weekly: [1] }]
+  expect plan(Request { weeks: 1, bed_feet: [0], demands }) fails :request(:bed(0))
+  expect Crops.growth never called
+}

@@ -1,0 +1,53 @@
+// Chooses the new plantings. A beam can't undo an early choice, and no one order of the needs suits
+// every farm, so this tries a few and keeps the best result.
+
+import ./beam { sweep }
+import ./crops { BadAnswer }
+import ./draft { Draft }
+import ./needs { Need, list_needs }
+import ./planting { Planting }
+import ./request { Request }
+
+type Order =
+  // Quick crops fit in around slow ones. This suits a farm that has room for nearly everything.
+  | slowest_first
+  // When something has to go short, it should be what earns least from its ground.
+  | most_valuable_first
+  // Each sowing can follow straight on from the last.
+  | earliest_first
+
+pub fn choose_plantings(request: Request) -> List<Planting> fails BadAnswer {
+  needs = list_needs(request)
+  start = Draft.new(request)
+
+  var best: Draft? = none
+  for order in Order.all {
+    draft = fill(request, needs.sorted_by(need => order.rank(need, request)), start)
+    if best is some(rival) and not draft.score.beats(rival.score) { continue }
+    if draft.score.lost == 0 { return draft.new_plantings() }
+    best = draft
+  }
+
+  (best else panic("there's at least one order")).new_plantings()
+}
+
+fn Order.rank(self, need: Need, request: Request) -> F64 {
+  match self {
+    :slowest_first => -F64(need.least(timing => timing.duration()))
+    :most_valuable_first => need.ground_per_unit / F64(request.demands[need.demand].value)
+    :earliest_first => F64(need.least(timing => timing.sow_week))
+  }
+}
+
+// Sweeps until nothing more fits. A sweep may have kept ground for something that never used it, or
+// planted the very crop that an earlier need had to follow.
+fn fill(request: Request, needs: [Need], start: Draft) -> Draft fails BadAnswer {
+  var draft = sweep(request, needs, start)
+  while draft.score.lost > 0 {
+    fuller = sweep(request, needs, draft)
+    if fuller.score.lost == draft.score.lost { break }
+    draft = fuller
+  }
+
+  draft
+}
