@@ -14,3 +14,8 @@ compile() {
 
 compile interface_test
 $out/interface_test
+
+# The demo keeps the booked onions in their place.
+compile planner hosts/c/catalog.c
+$out/planner > $out/plan.txt
+grep -q 'week 14: onion    in bed 2, feet  0 to 10, ready in week 30 (already booked)' $out/plan.txt
