@@ -81,3 +81,18 @@ test "a bad request is refused before the caller is asked anything" {
   expect plan(Request { weeks: 1, bed_feet: [0], demands }) fails :request(:bed(0))
   expect Crops.growth never called
 }
+
+test "a quick, cheap, late crop still gets the only ground that suits it" {
+  made = plan(Request {
+    weeks: 7,
+    bed_feet: [5, 9],
+    planted: [planted(beans, (0, 5), (-9, -6, -4))],
+    demands: [
+      Demand { crop: cabbage, value: 9, weekly: wanted_in(6, 10, 7) },
+      Demand { crop: corn, weekly: wanted_in(6, 10, 7) },
+    ],
+    beam_width: 1,
+  })
+
+  expect made.shortfalls.is_empty()
+}

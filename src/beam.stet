@@ -12,8 +12,9 @@ import ./timings { Choice, Timing }
 // What the work of one more planting is worth, in foot-weeks for each foot of `min_feet`.
 const planting_cost = 2.0
 
-// Demand that's left for later is unlikely to be met at its best rate.
-const later_markup = 1.5
+// Demand that's left for later is unlikely to be met at its best rate. A higher markup gives fewer
+// and longer plantings, with more surplus.
+const later_markup = 1.1
 
 // What the search knows about one crop in one week.
 data Outlook { is_reached: Bool = false, ground_per_unit: F64 = 0.0 }

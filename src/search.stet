@@ -20,15 +20,28 @@ pub fn choose_plantings(request: Request) -> List<Planting> fails BadAnswer {
   needs = list_needs(request)
   start = Draft.new(request)
 
-  var best: Draft? = none
-  for order in Order.all {
-    draft = fill(request, needs.sorted_by(need => order.rank(need, request)), start)
-    if best is some(rival) and not draft.score.beats(rival.score) { continue }
-    if draft.score.lost == 0 { return draft.new_plantings() }
-    best = draft
+  var best = fill(request, Order.all[0].arrange(needs, request), start)
+  for order in Order.all[1..] {
+    improve(edit best, request, order.arrange(needs, request), start)
   }
 
-  (best else panic("there's at least one order")).new_plantings()
+  // What's still short often had few places to go, and lost them to a crop that had many.
+  short_first = Order.most_valuable_first.arrange(needs, request)
+    .sorted_by(need => best.unmet[need.demand][need.week] == 0)
+
+  improve(edit best, request, short_first, start)
+  best.new_plantings()
+}
+
+// Unless the best draft already meets every need, starts again in this order, and keeps the better.
+fn improve(edit best: Draft, request: Request, needs: [Need], start: Draft) fails BadAnswer {
+  if best.score.lost == 0 { return }
+  draft = fill(request, needs, start)
+  if draft.score.beats(best.score) { best = draft }
+}
+
+fn Order.arrange(self, needs: [Need], request: Request) -> List<Need> {
+  needs.sorted_by(need => @rank(need, request))
 }
 
 fn Order.rank(self, need: Need, request: Request) -> F64 {

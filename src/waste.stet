@@ -6,10 +6,6 @@
 
 import ./ground { Ground, Span }
 
-// The weights of gaps along a bed, and of bare spells between crops.
-const gap_weight = 1.0
-const spell_weight = 1.0
-
 // How much a planting on these free feet and weeks adds to the bed's waste. It's negative if the
 // planting fills a gap. Only the weeks of `season` count.
 pub fn added_waste(ground: Ground, feet: Span, weeks: Span, season: Span, min_feet: Int) -> F64 {
@@ -50,7 +46,7 @@ fn waste_over_time(ground: Ground, feet: Span, weeks: Span, season: Span) -> F64
     if covered <= 0 { continue }
     spell = patch.bare_spell(weeks.from)
     counted = Span { from: max(spell.from, season.from), to: min(spell.to, season.to) }
-    waste += F64(covered) * cut(counted, weeks, length => spell_weight * F64(length).sqrt())
+    waste += F64(covered) * cut(counted, weeks, length => F64(length).sqrt())
   }
 
   waste
@@ -64,5 +60,5 @@ fn cut(gap: Span, part: Span, waste: fn(Int) -> F64) -> F64 {
 // A sliver costs more than sowing it would, so that a planting is stretched to take it in.
 fn gap_waste(feet: Int, min_feet: Int) -> F64 {
   penalty = if 0 < feet < min_feet { F64(feet + min_feet) } else { 0.0 }
-  gap_weight * F64(feet).sqrt() + penalty
+  F64(feet).sqrt() + penalty
 }

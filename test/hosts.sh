@@ -19,3 +19,9 @@ $out/interface_test
 compile planner hosts/c/catalog.c
 $out/planner > $out/plan.txt
 grep -q 'week 14: onion    in bed 2, feet  0 to 10, ready in week 30 (already booked)' $out/plan.txt
+
+# Two acres, with room to spare, nearly full, and with twice the demand that it can meet.
+compile farm_test hosts/c/catalog.c
+$out/farm_test 200 80 16 100 0.1
+$out/farm_test 200 100 16 98 0.1
+$out/farm_test 200 200 16 78 0.1

@@ -1,0 +1,147 @@
+// Plans a whole farm for four years running, with each year's plan as the next one's history, and
+// audits every foot of it. Two acres is about 200 beds of 100 feet.
+//
+// Usage: farm_test BEDS LOAD BEAM_WIDTH LEAST_MET MOST_SLIVERS
+// LOAD scales the demand, and 100 is about what the farm can grow. The test fails if a year meets
+// less than LEAST_MET percent of the demand's value, or has over MOST_SLIVERS percent of slivers.
+#include <string.h>
+#include <time.h>
+
+#include "beds.h"
+#include "catalog.h"
+#include "check.h"
+
+enum { YEARS = 4, BED_FEET = 100, MIN_FEET = 5 };
+
+static int64_t wanted[CROP_COUNT][WEEKS], picked[CROP_COUNT][WEEKS];
+
+// Wants an uneven amount of a crop in each week that an outdoor sowing could give it.
+static beds_Demand make_demand(int crop, int beds, int load) {
+  for (int sown = 0; sown < WEEKS; sown++) {
+    beds_Sowing outdoors = {.crop = crop, .bed = TUNNEL_BED + 1, .week = sown};
+    beds_GrowthOrNone growth = beds_Crops_growth(&outdoors);
+    if (!growth.is_some) continue;
+    for (int64_t i = 0; i < growth.value.harvest_weeks; i++) {
+      int64_t week = sown + growth.value.weeks_to_harvest + i;
+      int64_t percent = 80 + (week * 7 + crop * 13) % 41;
+      int64_t feet = percent * beds * load / 10000 / (crops[crop].harvest_weeks > 1 ? 1 : 2);
+      wanted[crop][week] = feet * crops[crop].ounces_per_foot * 2 / 3;
+    }
+  }
+  return (beds_Demand){
+      .crop = crop, .value = crops[crop].cents_per_ounce, .weekly = {wanted[crop], WEEKS, 0}};
+}
+
+// Follows one foot through the years, and adds what it gives this year to `picked`.
+static void audit_foot(beds_PlantingList plantings, int foot) {
+  beds_Occupant history[YEARS * WEEKS];
+  size_t count = 0;
+  for (size_t i = 0; i < plantings.size; i++) {
+    beds_Planting each = plantings.data[i];
+    if (foot < each.from_foot || foot >= each.to_foot) continue;
+
+    beds_Sowing sowing = {.crop = each.crop, .bed = each.bed, .week = each.sow_week};
+    CHECK(count == 0 || history[count - 1].clear_week <= each.sow_week);
+    CHECK(beds_Crops_suits(&sowing, (beds_OccupantSlice){history, count}));
+    history[count++] = (beds_Occupant){
+        .crop = each.crop, .sow_week = each.sow_week, .clear_week = each.clear_week};
+
+    for (int64_t week = each.harvest_week; week < each.clear_week; week++) {
+      if (week >= 0) picked[each.crop][week] += beds_Crops_yield_per_foot(&sowing, week);
+    }
+  }
+}
+
+// Returns the percentage of the demand's value that the plan meets.
+static double audit(const beds_Plan *plan) {
+  memset(picked, 0, sizeof picked);
+  for (size_t bed = 0; bed < plan->beds.size; bed++) {
+    for (int foot = 0; foot < BED_FEET; foot++) audit_foot(plan->beds.data[bed].plantings, foot);
+  }
+
+  double value = 0, lost = 0;
+  size_t reported = 0;
+  for (int crop = 0; crop < CROP_COUNT; crop++) {
+    for (int week = 0; week < WEEKS; week++) {
+      value += wanted[crop][week] * crops[crop].cents_per_ounce;
+      int64_t missing = wanted[crop][week] - picked[crop][week];
+      if (missing <= 0) continue;
+
+      CHECK(reported < plan->shortfalls.size);
+      beds_Shortfall shortfall = plan->shortfalls.data[reported++];
+      CHECK(shortfall.crop == crop && shortfall.week == week && shortfall.amount == missing);
+      lost += missing * crops[crop].cents_per_ounce;
+    }
+  }
+  CHECK(reported == plan->shortfalls.size);
+  return 100 * (1 - lost / value);
+}
+
+// The foot-weeks that are left as slivers, as a percentage of those that are planted.
+static double sliver_percent(const beds_Plan *plan) {
+  double planted = 0, slivers = 0;
+  for (size_t bed = 0; bed < plan->beds.size; bed++) {
+    for (int week = 0; week < WEEKS; week++) {
+      beds_StretchList stretches = plan->beds.data[bed].weeks.data[week];
+      for (size_t i = 0; i < stretches.size; i++) {
+        int64_t feet = stretches.data[i].to_foot - stretches.data[i].from_foot;
+        if (stretches.data[i].planting.is_some) planted += feet;
+        else if (feet < MIN_FEET) slivers += feet;
+      }
+    }
+  }
+  return 100 * slivers / planted;
+}
+
+// Replaces `history` with all of the plan's plantings, as the next year sees them.
+static void turn_the_year(beds_PlantingList *history, const beds_Plan *plan) {
+  size_t count = 0;
+  for (size_t bed = 0; bed < plan->beds.size; bed++) count += plan->beds.data[bed].plantings.size;
+  *history = (beds_PlantingList){realloc(history->data, count * sizeof *history->data), 0, 0};
+  CHECK(history->data);
+
+  for (size_t bed = 0; bed < plan->beds.size; bed++) {
+    beds_PlantingList plantings = plan->beds.data[bed].plantings;
+    for (size_t i = 0; i < plantings.size; i++) {
+      beds_Planting planting = plantings.data[i];
+      planting.sow_week -= WEEKS;
+      planting.harvest_week -= WEEKS;
+      planting.clear_week -= WEEKS;
+      history->data[history->size++] = planting;
+    }
+  }
+}
+
+int main(int argc, char **argv) {
+  CHECK(argc == 6);
+  int beds = atoi(argv[1]), load = atoi(argv[2]);
+  int64_t bed_feet[beds];
+  for (int bed = 0; bed < beds; bed++) bed_feet[bed] = BED_FEET;
+  beds_Demand demands[CROP_COUNT];
+  for (int crop = 0; crop < CROP_COUNT; crop++) demands[crop] = make_demand(crop, beds, load);
+
+  beds_Request request = {
+      .weeks = WEEKS,
+      .bed_feet = {bed_feet, beds, 0},
+      .demands = {demands, CROP_COUNT, 0},
+      .min_feet = MIN_FEET,
+      .beam_width = atoi(argv[3]),
+  };
+
+  for (int year = 1; year <= YEARS; year++) {
+    clock_t start = clock();
+    beds_PlanOrProblem result = beds_plan(&request);
+    double seconds = (double)(clock() - start) / CLOCKS_PER_SEC;
+    CHECK(result.kind == beds_PlanOrProblem_ok);
+
+    double met = audit(&result.ok), slivers = sliver_percent(&result.ok);
+    size_t earlier = request.planted.size;
+    turn_the_year(&request.planted, &result.ok);
+    beds_drop_Plan(&result.ok);
+
+    printf("year %d: %zu plantings, %.2f%% met, %.2f%% slivers, %.2f s\n", year,
+           request.planted.size - earlier, met, slivers, seconds);
+    CHECK(met >= atof(argv[4]) && slivers <= atof(argv[5]));
+  }
+  free(request.planted.data);
+}
