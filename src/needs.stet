@@ -16,6 +16,9 @@ pub data Need {
   ground_per_unit: F64,
 }
 
+// The number of beds that have a sowing for this need, whatever is in them.
+pub fn Need.count_beds(self) -> Int { Set.of(@choices.flat_map(choice => choice.beds)).size }
+
 // The least that `measure` gives for any of the need's timings.
 pub fn Need.least(self, measure: fn(Timing) -> Int) -> Int {
   @choices.map(choice => measure(choice.timing)).min() else panic("a need has a choice")

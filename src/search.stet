@@ -9,8 +9,8 @@ import ./planting { Planting }
 import ./request { Request }
 
 type Order =
-  // Quick crops fit in around slow ones. This suits a farm that has room for nearly everything.
-  | slowest_first
+  // Slow crops, and sowings that few beds can take, go first, and the rest fit in around them.
+  | hardest_first
   // When something has to go short, it should be what earns least from its ground.
   | most_valuable_first
   // Each sowing can follow straight on from the last.
@@ -46,7 +46,7 @@ fn Order.arrange(self, needs: [Need], request: Request) -> List<Need> {
 
 fn Order.rank(self, need: Need, request: Request) -> F64 {
   match self {
-    :slowest_first => -F64(need.least(timing => timing.duration()))
+    :hardest_first => F64(need.count_beds()) / F64(need.least(timing => timing.duration()))
     :most_valuable_first => need.ground_per_unit / F64(request.demands[need.demand].value)
     :earliest_first => F64(need.least(timing => timing.sow_week))
   }

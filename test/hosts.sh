@@ -15,10 +15,11 @@ compile() {
 compile interface_test
 $out/interface_test
 
-# The demo keeps the booked onions in their place.
+# The demo keeps the booked onions in their place, and is only short in a week that no sowing reaches.
 compile planner hosts/c/catalog.c
 $out/planner > $out/plan.txt
 grep -q 'week 14: onion    in bed 2, feet  0 to 10, ready in week 30 (already booked)' $out/plan.txt
+test "$(sed '1,/^Shortfalls/d' $out/plan.txt)" = '  week 44: 96 oz of lettuce'
 
 # Two acres, with room to spare, nearly full, and with twice the demand that it can meet.
 compile farm_test hosts/c/catalog.c
