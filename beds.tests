@@ -96,3 +96,10 @@ test "a quick, cheap, late crop still gets the only ground that suits it" {
 
   expect made.shortfalls.is_empty()
 }
+
+test "a planting is never a sliver, and takes in one that it would leave" {
+  (amount, feet) = each((1, 3), (14, 7), (15, 10))
+  demands = [Demand { crop: lettuce, weekly: [0, 0, amount] }]
+  made = plan(Request { weeks: 3, bed_feet: [10], demands, min_feet: 3 })
+  expect made.plantings().map(each => each.to_foot - each.from_foot) == [feet]
+}

@@ -27,6 +27,7 @@ test "a demand needs a value, an amount for each week and a crop of its own" {
     Demand { crop: 2, weekly: [5] },
     Demand { crop: 2, weekly: [5, -1] },
     Demand { crop: 2, value: 0, weekly: [5, 5] },
+    Demand { crop: 2, value: max_number + 1, weekly: [5, 5] },
   )
   expect two_beds(demands: [good]).validate() succeeds
   expect two_beds(demands: [good, bad]).validate() fails :demand(1)

@@ -25,3 +25,10 @@ test "a new planting mustn't spoil the ground for one that's booked after it" {
 test "what's already planted isn't judged" {
   expect passes_rotation([planted(corn, (0, 5), (0, 4, 5))])
 }
+
+test "a new planting has to fit its bed, the season and the caller's growing time" {
+  request = Request { weeks: 9, this_week: 2, bed_feet: [10], min_feet: 3 }
+  expect may_be_added(request, planned(lettuce, (7, 10), (2, 4, 5)))
+  expect not may_be_added(request, planned(lettuce, each((7, 11), (8, 10), (-1, 5)), (2, 4, 5)))
+  expect not may_be_added(request, planned(lettuce, (7, 10), each((1, 3, 4), (2, 3, 4), (2, 4, 6))))
+}

@@ -85,8 +85,19 @@ static void a_bad_answer_is_explained(int64_t week, const char *expected) {
   CHECK(says(beds_Problem_message(&result.failed), expected));
 }
 
+static void a_caller_can_survive_running_out_of_memory(void) {
+  beds_Request request = small_request();
+  request.weeks = beds_max_number;
+  request.demands.size = 0;
+  beds_Heap heap = {.limit = 1 << 20};
+  CHECK(beds_TRY(&heap, beds_plan(&request)) == beds_OUT_OF_MEMORY);
+  beds_free_heap(&heap);
+  a_plan_comes_back();
+}
+
 int main(void) {
   a_plan_comes_back();
+  a_caller_can_survive_running_out_of_memory();
   a_bad_request_is_explained();
   a_bad_answer_is_explained(-1, "the yield of crop 7, sown in bed 0 in week -1, is out of range");
   a_bad_answer_is_explained(1, "the yield of crop 7, sown in bed 0 in week 1, is out of range");
