@@ -15,6 +15,7 @@ pub data Plan {
 
   // A map of each of the request's beds.
   beds: List<BedMap>,
+
   // In the order of the request's demands, and then by week.
   shortfalls: List<Shortfall>,
 }
@@ -88,10 +89,12 @@ export fn plan(request: Request) -> Plan fails Problem {
 
   planted = request.planted.map(planting => Planting { ..planting, is_new: false })
   beds = map_beds(request, planted + added)
-  if not beds.all(
-    map => rules.has_no_collision(map.plantings) and rules.passes_rotation(map.plantings)
-  ) {
-    panic("the plan breaks a rule, so the search has a bug or `suits` changed an answer")
+  if not beds.all(map => rules.has_no_collision(map.plantings)) {
+    panic("two plantings collide, so the search has a bug")
+  }
+
+  if not beds.all(map => rules.passes_rotation(map.plantings)) {
+    panic("the rotation is broken, so the search has a bug or `suits` changed an answer")
   }
 
   shortfalls = find_shortfalls(request.demands, beds) catch problem { fail :answer(problem) }

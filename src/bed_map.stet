@@ -5,6 +5,7 @@ import ./planting { Planting }
 pub data Stretch {
   from_foot: Int,
   to_foot: Int,
+
   // A position in the map's `plantings`, or none for bare ground.
   planting: Size?,
 }
@@ -12,6 +13,7 @@ pub data Stretch {
 pub data BedMap {
   // All of the bed's plantings, old and new, in the order that they're sown.
   plantings: List<Planting>,
+
   // For each week of the season, the stretches from one end of the bed to the other.
   weeks: List<List<Stretch>>,
 }

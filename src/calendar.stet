@@ -11,6 +11,7 @@ pub data Job {
   week: Int,
   action: Action,
   planting: Planting,
+
   // How much there is to pick from the whole planting. It's 0 for the other actions.
   amount: Int = 0,
 }

@@ -6,15 +6,19 @@
 pub data Planting {
   // Any number that the caller knows the crop by.
   crop: Int,
+
   // A position in the request's `bed_feet`.
   bed: Int,
   from_foot: Int,
   to_foot: Int,
   sow_week: Int,
+
   // The first week of picking. It equals `clear_week` for a crop that's never picked.
   harvest_week: Int,
+
   // The first week in which the ground is free again.
   clear_week: Int,
+
   // Whether this plan added it. It's ignored in a request, so a plan's plantings can be passed
   // back.
   is_new: Bool = false,

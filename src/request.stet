@@ -9,8 +9,10 @@ export const max_number = 2_147_483_647
 // How much of one crop is wanted.
 pub data Demand {
   crop: Int,
+
   // What it costs to be one unit short, at least 1. It decides between crops when ground is scarce.
   value: Int = 1,
+
   // An amount for each week of the season, in the same unit as the crop's yields.
   weekly: List<Int>,
 }
@@ -18,16 +20,22 @@ pub data Demand {
 pub data Request {
   // The length of the season, whose weeks are numbered from 0.
   weeks: Int,
+
   // Nothing new is sown before this week.
   this_week: Int = 0,
+
   // The length of each bed.
   bed_feet: List<Int>,
+
   // What the beds have grown, are growing or are booked for, in any order.
   planted: List<Planting> = [],
+
   // At most one for each crop.
   demands: List<Demand> = [],
+
   // The shortest stretch that's worth sowing, at least 1. A shorter gap is a sliver.
   min_feet: Int = 1,
+
   // How many partial plans the search keeps, at least 1. A wider beam takes longer.
   beam_width: Int = 16,
 }

@@ -8,6 +8,7 @@ import ./request { Demand }
 pub data Shortfall {
   crop: Int,
   week: Int,
+
   // Demand minus harvest, which is at least 1.
   amount: Int,
 }
