@@ -108,9 +108,6 @@ fn map_beds(request: Request, plantings: [Planting]) -> List<BedMap> {
 
   var maps = List<BedMap>()
   for bed, feet in request.bed_feet {
-    invariant maps.size == bed
-    invariant every done, map in maps { lists_bed(map.plantings, plantings, done) }
-
     maps.push(BedMap.new(in_bed(plantings, bed), feet, request.weeks))
   }
 

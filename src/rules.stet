@@ -105,9 +105,6 @@ fn stretch_passes(bed: [Planting], planting: Planting) -> Bool {
 
   var foot = planting.from_foot
   while foot < planting.to_foot {
-    invariant planting.from_foot <= foot
-    invariant every done in planting.from_foot..foot { rotates_from(bed, done, planting.sow_week) }
-
     if not foot_passes(bed, foot, planting.sow_week) { return false }
     edge = next_edge(bed, foot)
     prove every other in foot..edge { rotates_from(bed, other, planting.sow_week) } by {

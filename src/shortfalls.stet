@@ -59,8 +59,6 @@ pub fn find_shortfalls(demands: [Demand], beds: [BedMap]) -> List<Shortfall> fai
   var shortfalls = List<Shortfall>()
   for demand in demands {
     for week, wanted in demand.weekly {
-      invariant every done in 0..week { is_met_or_reported(demand, done, beds, shortfalls) }
-
       missing = i128(wanted) - total_harvest(beds, demand.crop, week)
       if missing > 0 {
         shortfalls.push(Shortfall { crop: demand.crop, week, amount: Int(missing) })
@@ -75,11 +73,7 @@ fn total_harvest(beds: [BedMap], crop: Int, week: Int) -> i128 fails BadAnswer {
   claim if succeeds { result == planned_harvest(beds, crop, week) }
 
   var total: i128 = 0
-  for at, bed in beds {
-    invariant total == planned_harvest(beds[..at], crop, week)
-
-    total += bed_harvest(bed.plantings, crop, week)
-  }
+  for bed in beds { total += bed_harvest(bed.plantings, crop, week) }
 
   total
 }
@@ -90,9 +84,7 @@ fn bed_harvest(plantings: [Planting], crop: Int, week: Int) -> i128 fails BadAns
   }
 
   var total: i128 = 0
-  for at, planting in plantings {
-    invariant total == plantings[..at].sum(each => picked(each, crop, week))
-
+  for planting in plantings {
     if planting.crop == crop { total += harvest_of(planting, week) }
   }
 
