@@ -15,3 +15,11 @@
 7. A week isn't left short while there's still room for a planting that would help it.
 
 ## Other rules
+- Bare slivers are avoided, not forbidden. A planting may be made longer than demand needs to take one in, and one may be left if that meets more demand or wastes less ground.
+- A week that needs less than `min_feet` still gets `min_feet`.
+- A new planting may hold its ground past the end of the season. It still keeps clear of later bookings, but the calendar, the maps' weeks and the shortfalls stop at the season's end.
+- A crop is only sown to meet its own demand, so a cover crop has to be booked in `planted`.
+- The calendar and the shortfalls cover the whole season, including the weeks before `this_week`.
+- The dates of what's already planted come from the request, and its yields from the caller.
+- A request whose existing plantings collide is refused, since no plan could keep both rules 1 and 3.
+- The same request and answers always give the same plan.

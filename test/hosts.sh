@@ -15,7 +15,7 @@ compile() {
 compile interface_test
 $out/interface_test
 
-# The demo keeps the booked onions in their place, and is only short in a week that no sowing reaches.
+# The demo leaves the booked onions in place, and is only short in a week that no sowing reaches.
 compile planner hosts/c/catalog.c
 $out/planner > $out/plan.txt
 grep -q 'week 14: onion    in bed 2, feet  0 to 10, ready in week 30 (already booked)' $out/plan.txt
