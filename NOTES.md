@@ -13,6 +13,7 @@
 5. Every new planting lies inside its bed, is sown in what's left of the season, and takes as long as the caller said.
 6. No new planting is a sliver, shorter than the shortest stretch that the grower finds useful.
 7. A week isn't left short while there's still room for a planting that would help it.
+8. No new planting is needless. Striking it alone from the plan would make a shortfall appear or grow, or make something that's sown later on its ground fail the rotation check.
 
 ## Other rules
 - Bare slivers are avoided, not forbidden. A planting may be made longer than demand needs to take one in, and one may be left if that meets more demand or wastes less ground.

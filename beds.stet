@@ -3,6 +3,7 @@
 import ./src/bed_map { BedMap }
 import ./src/calendar { Job, list_jobs }
 import ./src/crops { BadAnswer }
+import ./src/needless { has_nothing_needless }
 import ./src/planting { Planting, in_bed, is_in_sowing_order, lists_bed }
 import ./src/request { BadRequest, Request }
 import ./src/rules
@@ -80,6 +81,9 @@ export fn plan(request: Request) -> Plan fails Problem {
       }
     }
   }
+
+  // **Nothing needless.** A week's demand or a following crop needs each new planting.
+  claim if succeeds { has_nothing_needless(request.demands, result.beds) }
 
   request.validate() catch problem { fail :request(problem) }
   added = choose_plantings(request) catch problem { fail :answer(problem) }

@@ -26,3 +26,6 @@ compile farm_test hosts/c/catalog.c
 $out/farm_test 200 80 16 100 0.1
 $out/farm_test 200 100 16 98 0.1
 $out/farm_test 200 200 16 78 0.1
+
+# With three times the demand, some of the search's plantings make earlier ones needless.
+$out/farm_test 200 300 16 60 0.1

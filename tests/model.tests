@@ -201,6 +201,28 @@ fn missed_chance(request: Request, plantings: [Planting], crop: Int, short_week:
   none
 }
 
+// All that's short, of every crop in every week.
+fn total_shortfall(request: Request, plantings: [Planting]) -> Int {
+  var total = 0
+  for demand in request.demands {
+    grown = plantings.filter(each => each.crop == demand.crop)
+    for week, wanted in demand.weekly {
+      total += max(0, wanted - grown.sum(each => harvest(each, week)))
+    }
+  }
+
+  total
+}
+
+// Strikes each new planting in turn, and expects a week or a later crop to miss it.
+fn audit_need(request: Request, plantings: [Planting]) {
+  shortfall = total_shortfall(request, plantings)
+  for planting in plantings.filter(each => each.is_new) {
+    others = plantings.filter(each => each != planting)
+    expect total_shortfall(request, others) > shortfall or not rotates(others, planting)
+  }
+}
+
 test "every plan passes the audit" (seed: u32, variation: u32) {
   with Crops = FickleCaller { seed: seed ^ variation } {
     request = random_request(seed)
@@ -211,5 +233,6 @@ test "every plan passes the audit" (seed: u32, variation: u32) {
     audit_maps(request, made, plantings)
     audit_calendar(request, made, plantings)
     audit_shortfalls(request, made, plantings)
+    audit_need(request, plantings)
   }
 }

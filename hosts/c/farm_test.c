@@ -52,12 +52,50 @@ static void audit_foot(beds_PlantingList plantings, int foot) {
   }
 }
 
+// Whether some week would be short, or shorter, without this planting.
+static bool feeds_a_week(const beds_Planting *planting) {
+  beds_Sowing sowing = {.crop = planting->crop, .bed = planting->bed, .week = planting->sow_week};
+  int64_t feet = planting->to_foot - planting->from_foot;
+  for (int64_t week = planting->harvest_week; week < planting->clear_week; week++) {
+    int64_t own = feet * beds_Crops_yield_per_foot(&sowing, week);
+    if (own > 0 && picked[planting->crop][week] - own < wanted[planting->crop][week]) return true;
+  }
+  return false;
+}
+
+// Whether something that's sown later on its ground would fail the rotation check without it.
+static bool prepares_ground(beds_PlantingList plantings, const beds_Planting *planting) {
+  for (int64_t foot = planting->from_foot; foot < planting->to_foot; foot++) {
+    beds_Occupant history[YEARS * WEEKS];
+    size_t count = 0;
+    for (size_t i = 0; i < plantings.size; i++) {
+      const beds_Planting *each = &plantings.data[i];
+      if (each == planting || foot < each->from_foot || foot >= each->to_foot) continue;
+
+      beds_Sowing sowing = {.crop = each->crop, .bed = each->bed, .week = each->sow_week};
+      bool is_later = each->sow_week > planting->sow_week;
+      if (is_later && !beds_Crops_suits(&sowing, (beds_OccupantSlice){history, count})) return true;
+      history[count++] = (beds_Occupant){
+          .crop = each->crop, .sow_week = each->sow_week, .clear_week = each->clear_week};
+    }
+  }
+  return false;
+}
+
+static void audit_need(beds_PlantingList plantings) {
+  for (size_t i = 0; i < plantings.size; i++) {
+    const beds_Planting *each = &plantings.data[i];
+    CHECK(!each->is_new || feeds_a_week(each) || prepares_ground(plantings, each));
+  }
+}
+
 // Returns the percentage of the demand's value that the plan meets.
 static double audit(const beds_Plan *plan) {
   memset(picked, 0, sizeof picked);
   for (size_t bed = 0; bed < plan->beds.size; bed++) {
     for (int foot = 0; foot < BED_FEET; foot++) audit_foot(plan->beds.data[bed].plantings, foot);
   }
+  for (size_t bed = 0; bed < plan->beds.size; bed++) audit_need(plan->beds.data[bed].plantings);
 
   double value = 0, lost = 0;
   size_t reported = 0;
