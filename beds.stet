@@ -1,10 +1,10 @@
 // Fits successive plantings into garden beds, for a planner that's written in C.
 
-import ./src/bed_map { BedMap }
+import ./src/bed_map { BedMap, map_beds }
 import ./src/calendar { Job, list_jobs }
 import ./src/crops { BadAnswer }
 import ./src/needless { has_nothing_needless }
-import ./src/planting { Planting, in_bed, is_in_sowing_order, lists_bed }
+import ./src/planting { Planting, is_in_sowing_order }
 import ./src/request { BadRequest, Request }
 import ./src/rules
 import ./src/search { choose_plantings }
@@ -91,8 +91,7 @@ export fn plan(request: Request) -> Plan fails Problem {
     panic("a planting isn't allowed, so the search has a bug or `growth` changed an answer")
   }
 
-  planted = request.planted.map(planting => Planting { ..planting, is_new: false })
-  beds = map_beds(request, planted + added)
+  beds = map_beds(request, added)
   if not beds.all(map => rules.has_no_collision(map.plantings)) {
     panic("two plantings collide, so the search has a bug")
   }
@@ -104,16 +103,4 @@ export fn plan(request: Request) -> Plan fails Problem {
   shortfalls = find_shortfalls(request.demands, beds) catch problem { fail :answer(problem) }
   calendar = list_jobs(beds, request.weeks) catch problem { fail :answer(problem) }
   Plan { calendar, beds, shortfalls }
-}
-
-fn map_beds(request: Request, plantings: [Planting]) -> List<BedMap> {
-  claim result.size == request.bed_feet.size
-  claim every bed, map in result { lists_bed(map.plantings, plantings, bed) }
-
-  var maps = List<BedMap>()
-  for bed, feet in request.bed_feet {
-    maps.push(BedMap.new(in_bed(plantings, bed), feet, request.weeks))
-  }
-
-  maps
 }

@@ -1,6 +1,7 @@
 // What grows where in one bed, week by week.
 
-import ./planting { Planting }
+import ./planting { Planting, in_bed, lists_bed }
+import ./request { Request }
 
 pub data Stretch {
   from_foot: Int,
@@ -16,6 +17,20 @@ pub data BedMap {
 
   // For each week of the season, the stretches from one end of the bed to the other.
   weeks: List<List<Stretch>>,
+}
+
+// Maps each of the request's beds, with what's already planted and what's added.
+pub fn map_beds(request: Request, added: [Planting]) -> List<BedMap> {
+  claim result.size == request.bed_feet.size
+  claim every bed, map in result { lists_bed(map.plantings, request.plantings_with(added), bed) }
+
+  plantings = request.plantings_with(added)
+  var maps = List<BedMap>()
+  for bed, feet in request.bed_feet {
+    maps.push(BedMap.new(in_bed(plantings, bed), feet, request.weeks))
+  }
+
+  maps
 }
 
 pub fn BedMap.new(take plantings: List<Planting>, feet: Int, weeks: Int) -> BedMap {

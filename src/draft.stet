@@ -19,8 +19,8 @@ pub type Draft {
   pub score: Score = Score { lost: 0, effort: 0.0 },
 }
 
-// The draft that has only what's already planted.
-pub fn Draft.new(request: Request) -> Draft fails BadAnswer {
+// The draft that has only what's already planted, and any new plantings that are being kept.
+pub fn Draft.new(request: Request, kept: [Planting] = []) -> Draft fails BadAnswer {
   beds = request.bed_feet.size
   var draft = Draft {
     grounds: List.filled_by(beds, bed => Frozen.of(Ground.new(bed, request.bed_feet[bed]))),
@@ -28,9 +28,9 @@ pub fn Draft.new(request: Request) -> Draft fails BadAnswer {
     unmet: request.demands.map(demand => Frozen.of(demand.weekly)),
   }
 
-  for planting in request.planted {
+  for planting in request.plantings_with(kept) {
     demand = request.demands.find_where(each => each.crop == planting.crop)
-    draft.add(Planting { ..planting, is_new: false }, demand, version: 0)
+    draft.add(planting, demand, version: 0)
   }
 
   draft

@@ -88,6 +88,11 @@ pub fn Request.has_ground_for(self, planting: Planting) -> Bool {
   @bed_feet.get(planting.bed) is some(feet) and 0 <= planting.from_foot < planting.to_foot <= feet
 }
 
+// All of a plan's plantings: what's already planted, which is never new, and then what's added.
+pub fn Request.plantings_with(self, added: [Planting]) -> List<Planting> {
+  @planted.map(planting => Planting { ..planting, is_new: false }) + added
+}
+
 fn Demand.is_valid(self, weeks: Int) -> Bool {
   1 <= @value <= max_number and @weekly.size == weeks and @weekly.all(amount => amount >= 0)
 }

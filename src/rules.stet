@@ -98,7 +98,7 @@ pub fn passes_rotation(bed: [Planting]) -> Bool {
 }
 
 // The feet between two edges have the same history, so the first of them answers for the rest.
-fn stretch_passes(bed: [Planting], planting: Planting) -> Bool {
+pub fn stretch_passes(bed: [Planting], planting: Planting) -> Bool {
   claim result == every foot in planting.from_foot..planting.to_foot {
     rotates_from(bed, foot, planting.sow_week)
   }

@@ -2,8 +2,10 @@
 // every farm, so this tries a few and keeps the best result.
 
 import ./beam { sweep }
+import ./bed_map { map_beds }
 import ./crops { BadAnswer }
 import ./draft { Draft }
+import ./needless { find_needless, has_nothing_needless }
 import ./needs { Need, list_needs }
 import ./planting { Planting }
 import ./request { Request }
@@ -16,10 +18,25 @@ type Order =
   // Each sowing can follow straight on from the last.
   | earliest_first
 
+// What's sown for one week may also meet the weeks that an earlier choice was for. So this strikes
+// what's needless and searches again around the rest, until there's nothing to strike. That ends,
+// since each round either loses less value, or loses the same with fewer plantings.
 pub fn choose_plantings(request: Request) -> List<Planting> fails BadAnswer {
-  needs = list_needs(request)
-  start = Draft.new(request)
+  claim if succeeds {
+    has_nothing_needless(request.demands, map_beds(request, result))
+  }
 
+  needs = list_needs(request)
+  var kept = List<Planting>()
+  loop {
+    added = best_draft(request, needs, Draft.new(request, kept)).new_plantings()
+    needless = find_needless(request.demands, map_beds(request, added))
+    if needless.is_empty() { return added }
+    kept = added.filter(planting => not needless.has(planting))
+  }
+}
+
+fn best_draft(request: Request, needs: [Need], start: Draft) -> Draft fails BadAnswer {
   var best = fill(request, Order.all[0].arrange(needs, request), start)
   for order in Order.all[1..] {
     improve(edit best, request, order.arrange(needs, request), start)
@@ -30,7 +47,7 @@ pub fn choose_plantings(request: Request) -> List<Planting> fails BadAnswer {
     .sorted_by(need => best.unmet[need.demand][need.week] == 0)
 
   improve(edit best, request, short_first, start)
-  best.new_plantings()
+  best
 }
 
 // Unless the best draft already meets every need, starts again in this order, and keeps the better.

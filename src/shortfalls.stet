@@ -69,7 +69,7 @@ pub fn find_shortfalls(demands: [Demand], beds: [BedMap]) -> List<Shortfall> fai
   shortfalls
 }
 
-fn total_harvest(beds: [BedMap], crop: Int, week: Int) -> i128 fails BadAnswer {
+pub fn total_harvest(beds: [BedMap], crop: Int, week: Int) -> i128 fails BadAnswer {
   claim if succeeds { result == planned_harvest(beds, crop, week) }
 
   var total: i128 = 0

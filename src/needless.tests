@@ -1,0 +1,48 @@
+import ./bed_map { map_beds }
+import ./crops { Crops }
+import ./request { Request }
+import ./samples { Almanac, beans, corn, lettuce, planned, planted }
+
+with Crops = Almanac {}
+
+fn needless_among(added: [Planting], demands: [Demand], booked: [Planting] = []) -> List<Planting> {
+  find_needless(
+    demands,
+    map_beds(Request { weeks: 10, bed_feet: [10, 10], planted: booked }, added),
+  )
+}
+
+fn wanted(crop: Int, week: Int, amount: Int) -> Demand {
+  Demand { crop, weekly: List.filled_by(10, each => if each == week { amount } else { 0 }) }
+}
+
+test "if either of two plantings could go, only the larger does" {
+  (small_bed, large_bed) = each((0, 1), (1, 0))
+  small = planned(lettuce, (0, 3), (0, 2, 3), small_bed)
+  large = planned(lettuce, (0, 5), (0, 2, 3), large_bed)
+
+  expect needless_among([small, large], [wanted(lettuce, 2, 6)]) == [large]
+  expect needless_among([small, large], [wanted(lettuce, 2, each(7, 10))]) == [small]
+  expect needless_among([small, large], [wanted(lettuce, 2, each(11, 99))]).is_empty()
+}
+
+test "a planting stays if one foot of a later crop has to follow it, whether new or booked" {
+  first = planned(beans, (0, 4), (0, 3, 5))
+  second = planned(beans, (4, 7), (0, 3, 5))
+  third = planned(beans, (7, 10), (0, 3, 5))
+  following = planned(corn, (3, 7), (5, 9, 10))
+
+  expect needless_among([first, second, third, following], [wanted(corn, 9, 8)]) == [third]
+  expect needless_among([first, second, third], [], booked: [following]) == [third]
+}
+
+test "if a later crop could follow either of two plantings, one of them stays" {
+  added = [planned(beans, (0, 4), (0, 3, 5)), planned(beans, (0, 4), (5, 8, 10))]
+  expect needless_among(added, [], booked: [planted(corn, (0, 4), (10, 14, 15))]).size == 1
+}
+
+test "a planting that only prepares ground for a needless one goes after it" {
+  (earlier, following) = (planned(beans, (0, 5), (0, 3, 5)), planned(corn, (0, 4), (5, 9, 10)))
+  expect needless_among([earlier, following], []) == [following]
+  expect needless_among([earlier], []) == [earlier]
+}
