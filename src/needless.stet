@@ -40,14 +40,14 @@ pub spec fn has_nothing_needless(demands: [Demand], beds: [BedMap]) -> Bool {
 
 // Lists new plantings that can all be struck together. Once they're gone, one that only prepared
 // their ground may be needless too.
-pub fn find_needless(demands: [Demand], beds: [BedMap]) -> List<Planting> fails BadAnswer {
-  claim if succeeds and result.is_empty() { has_nothing_needless(demands, beds) }
+pub fn find_needless(demands: [Demand], take beds: List<BedMap>) -> List<Planting> fails BadAnswer {
+  claim if succeeds and result.is_empty() { has_nothing_needless(demands, old beds) }
 
   added = largest_first(beds)
-  var needless = List<Planting>(), left = copy beds
+  var needless = List<Planting>(), left = beds
   for at, planting in added {
     invariant if needless.is_empty() {
-      left == beds and every each in added[..at] { would_be_missed(demands, beds, each) }
+      left == old beds and every each in added[..at] { would_be_missed(demands, old beds, each) }
     }
 
     if is_needed(demands, left, planting) { continue }
