@@ -1,10 +1,5 @@
 # Notes
 
-## Open questions about the spec
-- **Which crop goes short when the ground runs out?** The spec doesn't say, and heads of lettuce can't be added to pounds of squash. The caller gives each crop a value per unit, and the plan that loses the least value wins. So a cheap crop may get no ground at all.
-- **Does a surplus keep?** Here it doesn't: a harvest only counts in its own week, and a week with a surplus isn't reported as a negative shortfall. Demand for a stored crop belongs in the week that it's lifted.
-- **What if a crop that's already planted breaks the rotation?** It stays, since it never moves. If it's booked for a later week, nothing new goes ahead of it on the same ground unless it then passes the check there.
-
 ## Rules that must always hold
 1. No two plantings occupy the same foot of bed in the same week.
 2. Every new planting passes the rotation check on every foot that it covers, and so does whatever follows it there.
@@ -16,10 +11,15 @@
 8. No new planting is needless. Striking it alone from the plan would make a shortfall appear or grow, or make something that's sown later on its ground fail the rotation check.
 
 ## Other rules
+- Value decides what goes short. The caller gives each crop a value per unit, and of the plans that the search tries, the one that loses the least value wins. So a cheap crop may get no ground at all.
+- A harvest counts only in its own week, and a week with a surplus isn't reported as a negative shortfall. Demand for a stored crop belongs in the week that it's lifted.
+- An existing planting that breaks the rotation stays. If it's booked for a later week, nothing new goes ahead of it on the same ground unless it then passes the check there.
+- A needed planting may be longer than demand calls for. One that only a later crop needs stays whole, even if that crop follows just one foot of it, and whether that crop is new or booked.
+- If either of two plantings could be struck, but not both, the one with more foot-weeks goes.
 - Bare slivers are avoided, not forbidden. A planting may be made longer than demand needs to take one in, and one may be left if that meets more demand or wastes less ground.
 - A week that needs less than `min_feet` still gets `min_feet`.
 - A new planting may hold its ground past the end of the season. It still keeps clear of later bookings, but the calendar, the maps' weeks and the shortfalls stop at the season's end.
-- A crop is only sown to meet its own demand, so a cover crop has to be booked in `planted`.
+- The search only tries a crop for its own demand, and never adds one just for another to follow. So a cover crop has to be booked in `planted`.
 - The calendar and the shortfalls cover the whole season, including the weeks before `this_week`.
 - The dates of what's already planted come from the request, and its yields from the caller.
 - A request whose existing plantings collide is refused, since no plan could keep both rules 1 and 3.
