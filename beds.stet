@@ -5,7 +5,7 @@ import ./src/calendar { Job, list_jobs }
 import ./src/crops { BadAnswer }
 import ./src/needless { has_nothing_needless }
 import ./src/planting { Planting, is_in_sowing_order }
-import ./src/request { BadRequest, Request }
+import ./src/request { BadRequest, Request, has_fault, is_valid }
 import ./src/rules
 import ./src/search { choose_plantings }
 import ./src/shortfalls { Shortfall, find_shortfalls, is_met_or_reported, is_real }
@@ -84,6 +84,10 @@ export fn plan(request: Request) -> Plan fails Problem {
 
   // **Nothing needless.** A week's demand or a following crop needs each new planting.
   claim if succeeds { has_nothing_needless(request.demands, result.beds) }
+
+  // **Refusals.** A request is refused just if it's invalid, and for a fault that it really has.
+  claim (fails :request(_)) == not is_valid(request)
+  claim if fails :request(fault) { has_fault(request, fault) }
 
   request.validate() catch problem { fail :request(problem) }
   added = choose_plantings(request) catch problem { fail :answer(problem) }

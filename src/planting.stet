@@ -34,6 +34,21 @@ pub fn Planting.collides_with(self, other: Planting) -> Bool {
     and max(@sow_week, other.sow_week) < min(@clear_week, other.clear_week)
 }
 
+// The two have a foot of the same bed, and a week, in common.
+pub spec fn overlap(a: Planting, b: Planting) -> Bool {
+  a.bed == b.bed
+    and a.from_foot < b.to_foot
+    and b.from_foot < a.to_foot
+    and a.sow_week < b.clear_week
+    and b.sow_week < a.clear_week
+}
+
+pub spec fn are_apart(plantings: [Planting]) -> Bool {
+  every second in 0..plantings.size {
+    every first in 0..second { not overlap(plantings[first], plantings[second]) }
+  }
+}
+
 pub spec fn is_in_sowing_order(plantings: [Planting]) -> Bool {
   every at in 1..plantings.size { plantings[at - 1].sow_week <= plantings[at].sow_week }
 }

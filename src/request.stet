@@ -1,6 +1,6 @@
 // What the grower asks for, and the reasons to refuse it.
 
-import ./planting { Planting }
+import ./planting { Planting, are_apart, overlap }
 
 // No length, week, yield or value may be further from zero than this, so that the product of two of
 // them fits in 64 bits.
@@ -71,7 +71,60 @@ pub fn BadRequest.message(self) -> Text {
   }
 }
 
+pub spec fn is_well_formed(demand: Demand, weeks: Int) -> Bool {
+  1 <= demand.value <= max_number
+    and demand.weekly.size == weeks
+    and every amount in demand.weekly { amount >= 0 }
+}
+
+pub spec fn is_inside_a_bed(planting: Planting, bed_feet: [Int]) -> Bool {
+  0 <= planting.bed < bed_feet.size
+    and 0 <= planting.from_foot < planting.to_foot <= bed_feet[planting.bed]
+}
+
+pub spec fn is_well_dated(planting: Planting) -> Bool {
+  -max_number <= planting.sow_week <= planting.harvest_week <= planting.clear_week <= max_number
+    and planting.sow_week < planting.clear_week
+}
+
+// The requests that have to be planned.
+pub spec fn is_valid(request: Request) -> Bool {
+  Request { weeks, this_week, bed_feet, planted, demands, min_feet, beam_width } = request
+
+  0 <= this_week < weeks <= max_number
+    and 1 <= min_feet <= max_number
+    and beam_width >= 1
+    and bed_feet.all(feet => 1 <= feet <= max_number)
+    and demands.all(demand => is_well_formed(demand, weeks))
+    and demands.all_distinct(demand => demand.crop)
+    and planted.all(each => is_inside_a_bed(each, bed_feet) and is_well_dated(each))
+    and are_apart(planted)
+}
+
+// What the refusal says is true of the request.
+pub spec fn has_fault(request: Request, fault: BadRequest) -> Bool {
+  Request { weeks, this_week, bed_feet, planted, demands, min_feet, beam_width } = request
+
+  match fault {
+    :weeks => not 1 <= weeks <= max_number
+    :this_week => not 0 <= this_week < weeks
+    :min_feet => not 1 <= min_feet <= max_number
+    :beam_width => beam_width < 1
+    :bed(at) => at < bed_feet.size and not 1 <= bed_feet[at] <= max_number
+    :demand(at) => at < demands.size and not is_well_formed(demands[at], weeks)
+    :repeated_crop(at) => at < demands.size
+      and any earlier in 0..at { demands[earlier].crop == demands[at].crop }
+    :outside_bed(at) => at < planted.size and not is_inside_a_bed(planted[at], bed_feet)
+    :planting_weeks(at) => at < planted.size and not is_well_dated(planted[at])
+    :collision(pair) =>
+      pair.first < pair.second < planted.size and overlap(planted[pair.first], planted[pair.second])
+  }
+}
+
 pub fn Request.validate(self) fails BadRequest {
+  claim succeeds == is_valid(self)
+  claim if fails fault { has_fault(self, fault) }
+
   if not 1 <= @weeks <= max_number { fail :weeks }
   if not 0 <= @this_week < @weeks { fail :this_week }
   if not 1 <= @min_feet <= max_number { fail :min_feet }
@@ -98,8 +151,20 @@ fn Demand.is_valid(self, weeks: Int) -> Bool {
 }
 
 fn find_repeated_crop(demands: [Demand]) -> Size? {
+  claim if result is some(at) {
+    at < demands.size and any earlier in 0..at { demands[earlier].crop == demands[at].crop }
+  } else {
+    demands.all_distinct(demand => demand.crop)
+  }
+
   var seen = Set<Int>()
   for at, demand in demands {
+    invariant every crop: Int {
+      seen.has(crop) == any earlier in 0..at { demands[earlier].crop == crop }
+    }
+
+    invariant demands[..at].all_distinct(each => each.crop)
+
     if seen.has(demand.crop) { return at }
     seen.add(demand.crop)
   }
@@ -113,8 +178,17 @@ fn has_valid_weeks(planting: Planting) -> Bool {
 }
 
 fn Request.find_collision(self) -> Collision? {
+  proved require @planted.all(each => is_inside_a_bed(each, @bed_feet) and is_well_dated(each))
+  claim if result is some(pair) { has_fault(self, :collision(pair)) } else { are_apart(@planted) }
+
   var seen_by_bed = List.filled(@bed_feet.size, List<Size>())
   for second, planting in @planted {
+    invariant seen_by_bed.size == @bed_feet.size and are_apart(@planted[..second])
+    invariant every first in 0..second { seen_by_bed[@planted[first].bed].has(first) }
+    invariant every bed, firsts in seen_by_bed {
+      every first in firsts { first < second and @planted[first].bed == bed }
+    }
+
     edit seen = seen_by_bed[planting.bed]
     for first in seen {
       if @planted[first].collides_with(planting) { return Collision { first, second } }
