@@ -8,7 +8,9 @@ import ./src/planting { Planting, is_in_sowing_order }
 import ./src/request { BadRequest, Request, has_fault, is_valid }
 import ./src/rules
 import ./src/search { choose_plantings }
-import ./src/shortfalls { Shortfall, find_shortfalls, is_met_or_reported, is_real }
+import ./src/shortfalls {
+  Shortfall, adds_up, find_shortfalls, is_by_demand_and_week, is_met_or_reported, is_real,
+}
 
 pub data Plan {
   // The season's jobs, by week, action, bed and foot.
@@ -56,6 +58,16 @@ export fn plan(request: Request) -> Plan fails Problem {
     }
   }
 
+  // None of it is repeated, and nothing else passes for it.
+  claim if succeeds {
+    every bed, map in result.beds {
+      is_permutation(
+        map.plantings.filter(each => not each.is_new),
+        request.given().filter(each => each.bed == bed),
+      )
+    }
+  }
+
   // **As asked.** Every other planting is marked as new, and fits its bed and the caller's times.
   claim if succeeds {
     every map in result.beds {
@@ -79,6 +91,14 @@ export fn plan(request: Request) -> Plan fails Problem {
       every week in 0..demand.weekly.size {
         is_met_or_reported(demand, week, result.beds, result.shortfalls)
       }
+    }
+  }
+
+  // They're in order, and no week's is counted twice.
+  claim if succeeds { is_by_demand_and_week(result.shortfalls, request.demands) }
+  claim if succeeds {
+    every demand in request.demands {
+      every week in 0..request.weeks { adds_up(result.shortfalls, demand, result.beds, week) }
     }
   }
 

@@ -22,7 +22,7 @@ pub data BedMap {
 // Maps each of the request's beds, with what's already planted and what's added.
 pub fn map_beds(request: Request, added: [Planting]) -> List<BedMap> {
   claim result.size == request.bed_feet.size
-  claim every bed, map in result { lists_bed(map.plantings, request.plantings_with(added), bed) }
+  claim every bed, map in result { lists_bed(map.plantings, request.given() + added, bed) }
 
   plantings = request.plantings_with(added)
   var maps = List<BedMap>()

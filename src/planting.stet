@@ -57,7 +57,8 @@ pub spec fn is_in_sowing_order(plantings: [Planting]) -> Bool {
 pub spec fn lists_bed(listed: [Planting], plantings: [Planting], bed: Int) -> Bool {
   has_all = every planting in plantings { planting.bed != bed or listed.has(planting) }
   has_no_others = every planting in listed { planting.bed == bed and plantings.has(planting) }
-  has_all and has_no_others and is_in_sowing_order(listed)
+  has_each_once = is_permutation(listed, plantings.filter(planting => planting.bed == bed))
+  has_all and has_no_others and has_each_once and is_in_sowing_order(listed)
 }
 
 pub fn in_bed(plantings: [Planting], bed: Int) -> List<Planting> {

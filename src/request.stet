@@ -141,8 +141,15 @@ pub fn Request.has_ground_for(self, planting: Planting) -> Bool {
   @bed_feet.get(planting.bed) is some(feet) and 0 <= planting.from_foot < planting.to_foot <= feet
 }
 
+// What's already planted, as a plan shows it.
+pub spec fn Request.given(self) -> [Planting] {
+  @planted.map(planting => Planting { ..planting, is_new: false })
+}
+
 // All of a plan's plantings: what's already planted, which is never new, and then what's added.
 pub fn Request.plantings_with(self, added: [Planting]) -> List<Planting> {
+  claim result == @given() + added
+
   @planted.map(planting => Planting { ..planting, is_new: false }) + added
 }
 

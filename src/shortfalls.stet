@@ -44,8 +44,37 @@ pub spec fn is_met_or_reported(
     or any shortfall in shortfalls { shortfall.crop == demand.crop and shortfall.week == week }
 }
 
+// The shortfalls are in the order of the demands, and then by week.
+pub spec fn is_by_demand_and_week(shortfalls: [Shortfall], demands: [Demand]) -> Bool {
+  every later in 0..shortfalls.size {
+    every earlier in 0..later { precedes(shortfalls[earlier], shortfalls[later], demands) }
+  }
+}
+
+spec fn precedes(a: Shortfall, b: Shortfall, demands: [Demand]) -> Bool {
+  if a.crop == b.crop { return a.week < b.week }
+  any second in 0..demands.size {
+    any first in 0..second {
+      demands[first].crop == a.crop and demands[second].crop == b.crop
+    }
+  }
+}
+
+// All that's reported as short of a crop in a week.
+pub spec fn reported(shortfalls: [Shortfall], crop: Int, week: Int) -> Int {
+  shortfalls.sum(each => if each.crop == crop and each.week == week { each.amount } else { 0 })
+}
+
+// A grower who buys in what's reported has just what she wants, unless she grew more.
+pub spec fn adds_up(shortfalls: [Shortfall], demand: Demand, beds: [BedMap], week: Int) -> Bool {
+  wanted = demand.weekly.get(week) else return true
+  reported(shortfalls, demand.crop, week)
+    == max(0, wanted - planned_harvest(beds, demand.crop, week))
+}
+
 // Works the shortfalls out from the finished maps, so that they don't rely on the search's totals.
 pub fn find_shortfalls(demands: [Demand], beds: [BedMap]) -> List<Shortfall> fails BadAnswer {
+  proved require demands.all_distinct(demand => demand.crop)
   claim if succeeds {
     every shortfall in result { is_real(shortfall, demands, beds) }
   }
@@ -56,9 +85,38 @@ pub fn find_shortfalls(demands: [Demand], beds: [BedMap]) -> List<Shortfall> fai
     }
   }
 
+  claim if succeeds { is_by_demand_and_week(result, demands) }
+  claim if succeeds {
+    every demand in demands {
+      every week in 0..demand.weekly.size { adds_up(result, demand, beds, week) }
+    }
+  }
+
   var shortfalls = List<Shortfall>()
-  for demand in demands {
+  for at, demand in demands {
+    invariant is_by_demand_and_week(shortfalls, demands)
+    invariant every each in shortfalls {
+      any done in 0..at { demands[done].crop == each.crop }
+    }
+
+    invariant every done in demands[..at] {
+      every week in 0..done.weekly.size { adds_up(shortfalls, done, beds, week) }
+    }
+
     for week, wanted in demand.weekly {
+      invariant is_by_demand_and_week(shortfalls, demands)
+      invariant every each in shortfalls {
+        (each.crop == demand.crop and each.week < week)
+          or any done in 0..at { demands[done].crop == each.crop }
+      }
+
+      invariant every done in demands[..at] {
+        every other in 0..done.weekly.size { adds_up(shortfalls, done, beds, other) }
+      }
+
+      invariant every earlier in 0..week { adds_up(shortfalls, demand, beds, earlier) }
+
+      prove reported(shortfalls, demand.crop, week) == 0
       missing = i128(wanted) - total_harvest(beds, demand.crop, week)
       if missing > 0 {
         shortfalls.push(Shortfall { crop: demand.crop, week, amount: Int(missing) })
