@@ -1,6 +1,10 @@
 // One bed in a partial plan, kept in a form that makes it quick to find room.
 
 import ./crops { Crops, Occupant, Sowing, occupant_of }
+import ./history {
+  accepts, history_grows, history_is_succession, history_of, is_free, is_succession, is_tidy,
+  position, rotates, with_occupant,
+}
 import ./planting { Planting }
 
 // The feet or weeks from `from` up to but not including `to`.
@@ -13,7 +17,7 @@ pub fn Span.length(self) -> Int { @to - @from }
 pub data Patch { from: Int, to: Int, occupants: List<Occupant> }
 
 pub type Ground {
-  bed: Int,
+  pub readonly bed: Int,
   pub readonly feet: Int,
 
   // These run from one end of the bed to the other.
@@ -21,19 +25,68 @@ pub type Ground {
 
   // The plantings that hadn't been cleared when the season began.
   pub readonly plantings: List<Planting> = [],
+
+  // Every planting, in the order that they were added.
+  pub readonly sown: ProofOnly<List<Planting>> = proof_only([]),
+}
+  claim spans_bed(@patches, @feet)
+  claim every patch in @patches { shows(patch, @sown) }
+
+spec fn spans_bed(patches: [Patch], feet: Int) -> Bool {
+  patches.size > 0
+    and patches[0].from == 0
+    and patches[patches.size - 1].to == feet
+    and (every patch in patches { 0 <= patch.from < patch.to <= feet })
+    and (every at in 1..patches.size { patches[at - 1].to == patches[at].from })
+    and every later in 0..patches.size {
+      every earlier in 0..later { patches[earlier].to <= patches[later].from }
+    }
+}
+
+spec fn shows(patch: Patch, sown: [Planting]) -> Bool {
+  every foot in patch.from..patch.to { patch.occupants == history_of(sown, foot) }
+}
+
+// Every foot of the span accepts the newcomer.
+pub spec fn Ground.accepts(self, newcomer: Occupant, span: Span) -> Bool {
+  0 <= span.from < span.to <= @feet
+    and every foot in span.from..span.to { accepts(history_of(@sown, foot), newcomer, @bed) }
 }
 
 pub fn Ground.new(bed: Int, feet: Int) -> Ground {
+  proved require feet > 0
+  claim result.bed == bed and result.feet == feet
+  claim result.sown.size == 0 and result.plantings.size == 0
+
   Ground { bed, feet, patches: [Patch { from: 0, to: feet, occupants: [] }] }
 }
 
 // Adds a planting, whose ground has to be free.
 pub fn Ground.add(edit self, planting: Planting) {
+  claim @bed == old @bed and @feet == old @feet and @sown == old @sown + [planting]
+  claim @plantings
+    == if planting.clear_week > 0 { old @plantings + [planting] } else { old @plantings }
+
   @split_at(planting.from_foot)
   @split_at(planting.to_foot)
-  for edit patch in @patches {
+  spec split = @patches
+  spec sown = @sown
+  @sown = proof_only(@sown + [planting])
+  for at, edit patch in @patches {
+    invariant @patches.size == split.size
+    invariant every i in 0..split.size {
+      @patches[i].from == split[i].from and @patches[i].to == split[i].to
+    }
+
+    invariant every i in 0..at { shows(@patches[i], @sown) }
+    invariant every i in at..split.size { @patches[i] == split[i] }
+
     if planting.covers(patch.from) {
       patch.occupants.insert(patch.count_sown_before(planting.sow_week), occupant_of(planting))
+    }
+
+    prove every foot in patch.from..patch.to { patch.occupants == history_of(@sown, foot) } by {
+      history_grows(sown, planting, foot)
     }
   }
 
@@ -41,6 +94,15 @@ pub fn Ground.add(edit self, planting: Planting) {
 }
 
 fn Ground.split_at(edit self, foot: Int) {
+  claim @bed == old @bed
+    and @feet == old @feet
+    and @sown == old @sown
+    and @plantings == old @plantings
+  claim every patch in @patches { not patch.from < foot < patch.to }
+  claim every patch in @patches {
+    any whole in old @patches { whole.from <= patch.from and patch.to <= whole.to }
+  }
+
   at = @patches.find_where(patch => patch.from < foot < patch.to) else return
   @patches.insert(at + 1, Patch { ..@patches[at], from: foot })
   @patches[at].to = foot
@@ -49,8 +111,34 @@ fn Ground.split_at(edit self, foot: Int) {
 // Finds the longest stretches, of at least `min_feet`, that are free for the newcomer's whole stay
 // and that it wouldn't break the rotation of.
 pub fn Ground.openings(self, newcomer: Occupant, min_feet: Int) -> List<Span> {
+  proved require is_tidy(@sown, @bed), newcomer.sow_week < newcomer.clear_week, min_feet >= 1
+  claim every span in result { span.to - span.from >= min_feet and @accepts(newcomer, span) }
+
+  // No room is overlooked.
+  claim if result.is_empty() {
+    every span: Span {
+      span.to - span.from < min_feet or not @accepts(newcomer, span)
+    }
+  }
+
   var openings = List<Span>(), from = 0
-  for patch in @patches {
+  for at, patch in @patches {
+    spec reached = if at == 0 { 0 } else { @patches[at - 1].to }
+
+    invariant 0 <= from <= reached
+    invariant every foot in from..reached { accepts(history_of(@sown, foot), newcomer, @bed) }
+    invariant from == 0 or not accepts(history_of(@sown, from - 1), newcomer, @bed)
+    invariant every span in openings {
+      span.to - span.from >= min_feet and @accepts(newcomer, span)
+    }
+
+    invariant if openings.is_empty() {
+      every span: Span {
+        span.from >= from or span.to - span.from < min_feet or not @accepts(newcomer, span)
+      }
+    }
+
+    proof history_is_succession(@sown, @bed, patch.from)
     if patch.is_free_for(newcomer) and patch.rotation_allows(newcomer, @bed) { continue }
     if patch.from - from >= min_feet { openings.push(Span { from, to: patch.from }) }
     from = patch.to
@@ -70,12 +158,18 @@ pub fn Patch.bare_spell(self, week: Int) -> Span {
 }
 
 fn Patch.is_free_for(self, newcomer: Occupant) -> Bool {
+  proved require is_succession(@occupants), newcomer.sow_week < newcomer.clear_week
+  claim result == is_free(@occupants, newcomer)
+
   spell = @bare_spell(newcomer.sow_week)
   spell.from <= newcomer.sow_week and newcomer.clear_week <= spell.to
 }
 
 // A newcomer becomes part of the history of whatever is sown after it, so those are asked again.
 fn Patch.rotation_allows(self, newcomer: Occupant, bed: Int) -> Bool {
+  proved require is_succession(@occupants)
+  claim result == rotates(with_occupant(@occupants, newcomer), bed, newcomer.sow_week)
+
   at = @count_sown_before(newcomer.sow_week)
   if not suits(newcomer, bed, @occupants[..at]) { return false }
   if at == @occupants.size { return true }
@@ -87,6 +181,8 @@ fn Patch.rotation_allows(self, newcomer: Occupant, bed: Int) -> Bool {
 
 // This looks from the end, since most occupants are from earlier years.
 fn Patch.count_sown_before(self, week: Int) -> Size {
+  claim result == position(@occupants, week)
+
   var count: Size = @occupants.size
   while count > 0 and @occupants[count - 1].sow_week >= week { count -= 1 }
   count
