@@ -2,8 +2,13 @@
 
 import ./crops { BadAnswer, harvest_of }
 import ./ground { Ground }
+import ./layout {
+  belongs, fit_keeps_sound, fits, harvest, is_sound, layout_of, planting_adds_harvest, short,
+  with_planting,
+}
 import ./planting { Planting }
-import ./request { Request }
+import ./request { Request, is_valid }
+import ./shortfalls { picked }
 import ./shortlist { Score }
 
 // The drafts in a beam differ in only a few beds and crops, and share the rest.
@@ -19,8 +24,68 @@ pub type Draft {
   pub score: Score = Score { lost: 0, effort: 0.0 },
 }
 
+pub spec fn Draft.layout(self) -> [[Planting]] { @grounds.map(ground => ground.sown) }
+
+// The draft has the request's beds, and its `unmet` is what its plantings really leave short.
+pub spec fn Draft.describes(self, request: Request) -> Bool {
+  @grounds.size == request.bed_feet.size
+    and @versions.size == request.bed_feet.size
+    and @unmet.size == request.demands.size
+    and (every bed, ground in @grounds {
+      ground.bed == bed and ground.feet == request.bed_feet[bed]
+    })
+    and every at, demand in request.demands {
+      @unmet[at].size == request.weeks
+        and every week in 0..request.weeks { @unmet[at][week] == short(@layout(), demand, week) }
+    }
+}
+
+// Each bed has what's already planted there, and then only new plantings.
+pub spec fn starts_as_given(request: Request, layout: [[Planting]]) -> Bool {
+  every bed, plantings in layout {
+    plantings
+      == request.given().filter(each => each.bed == bed) + plantings.filter(each => each.is_new)
+  }
+}
+
+// What's true of every draft in the search.
+pub spec fn Draft.is_sound(self, request: Request) -> Bool {
+  @describes(request) and is_sound(request, @layout()) and starts_as_given(request, @layout())
+}
+
+// `after` is this draft with one more planting, whose harvest counts toward `demand`.
+pub spec fn Draft.grows_to(self, after: Draft, planting: Planting, demand: Int?) -> Bool {
+  after.layout() == with_planting(@layout(), planting)
+    and after.versions.size == @versions.size
+    and after.grounds.size == @grounds.size
+    and (every bed, ground in @grounds {
+      after.grounds[bed].bed == ground.bed and after.grounds[bed].feet == ground.feet
+    })
+    and after.unmet.size == @unmet.size
+    and every at, unmet in @unmet {
+      if at == demand {
+        is_less_harvest(after.unmet[at].value, unmet.value, planting)
+      } else {
+        after.unmet[at].value == unmet.value
+      }
+    }
+}
+
+spec fn is_less_harvest(after: [Int], before: [Int], planting: Planting) -> Bool {
+  after.size == before.size and every week in 0..before.size {
+    amount = picked(planting, planting.crop, week)
+    amount >= 0 and (before[week] < 0 or after[week] == max(0, before[week] - amount))
+  }
+}
+
 // The draft that has only what's already planted, and any new plantings that are being kept.
 pub fn Draft.new(request: Request, kept: [Planting] = []) -> Draft fails BadAnswer {
+  proved require is_valid(request)
+  spec is_sane = every each in kept { belongs(request, each) }
+  claim if succeeds and is_sane {
+    result.describes(request) and result.layout() == layout_of(request, kept)
+  }
+
   beds = request.bed_feet.size
   var draft = Draft {
     grounds: List.filled_by(beds, bed => Frozen.of(Ground.new(bed, request.bed_feet[bed]))),
@@ -28,9 +93,20 @@ pub fn Draft.new(request: Request, kept: [Planting] = []) -> Draft fails BadAnsw
     unmet: request.demands.map(demand => Frozen.of(demand.weekly)),
   }
 
-  for planting in request.plantings_with(kept) {
+  plantings = request.plantings_with(kept)
+  for at, planting in plantings {
+    invariant if is_sane {
+      draft.describes(request) and every bed in 0..beds {
+        draft.layout()[bed] == plantings[..at].filter(each => each.bed == bed)
+      }
+    }
+
     demand = request.demands.find_where(each => each.crop == planting.crop)
+    spec before = draft
     draft.add(planting, demand, version: 0)
+    proof if is_sane {
+      growth_is_described(request, before, draft, planting, demand)
+    }
   }
 
   draft
@@ -38,6 +114,20 @@ pub fn Draft.new(request: Request, kept: [Planting] = []) -> Draft fails BadAnsw
 
 // Adds a planting, and counts its harvest toward the demand for its crop, if there is one.
 pub fn Draft.add(edit self, planting: Planting, demand: Size?, version: Int) fails BadAnswer {
+  claim if succeeds and planting.from_foot < planting.to_foot {
+    (old self).grows_to(self, planting, demand)
+  }
+
+  claim if succeeds {
+    @versions == (old @versions).with_item_at(planting.bed, version)
+  }
+
+  claim if succeeds {
+    every bed in 0..@grounds.size {
+      bed == planting.bed or @grounds[bed].value == (old @grounds)[bed].value
+    }
+  }
+
   @grounds[planting.bed].edit_value(ground => ground.add(planting))
   @versions[planting.bed] = version
   if demand is some(at) {
@@ -46,11 +136,55 @@ pub fn Draft.add(edit self, planting: Planting, demand: Size?, version: Int) fai
 }
 
 pub fn Draft.new_plantings(self) -> List<Planting> {
+  claim result == @layout()
+    .flat_map(bed => bed.filter(each => each.clear_week > 0).filter(each => each.is_new))
+
   @grounds.flat_map(ground => ground.plantings.filter(planting => planting.is_new))
 }
 
 fn subtract_harvest(edit unmet: [Int], planting: Planting) fails BadAnswer {
+  claim if succeeds and planting.from_foot < planting.to_foot {
+    is_less_harvest(unmet, old unmet, planting)
+  }
+
   for week in max(planting.harvest_week, 0)..min(planting.clear_week, unmet.size) {
     unmet[week] -= min(unmet[week], harvest_of(planting, week))
   }
+}
+
+proof fn growth_is_described(
+  request: Request,
+  before: Draft,
+  after: Draft,
+  planting: Planting,
+  demand: Int?,
+) {
+  require is_valid(request), before.describes(request), before.grows_to(after, planting, demand)
+  require 0 <= planting.bed < request.bed_feet.size
+  require every at, each in request.demands { (at == demand) == (each.crop == planting.crop) }
+  claim after.describes(request)
+
+  prove every at in 0..request.demands.size {
+    every week in 0..request.weeks {
+      after.unmet[at][week] == short(after.layout(), request.demands[at], week)
+    }
+  } by {
+    planting_adds_harvest(before.layout(), planting, request.demands[at].crop, week)
+  }
+}
+
+pub proof fn growth_is_sound(
+  request: Request,
+  before: Draft,
+  after: Draft,
+  planting: Planting,
+  demand: Int,
+) {
+  require is_valid(request), before.is_sound(request), before.grows_to(after, planting, demand)
+  require fits(request, before.layout(), planting)
+  require 0 <= demand < request.demands.size, request.demands[demand].crop == planting.crop
+  claim after.is_sound(request)
+
+  growth_is_described(request, before, after, planting, demand)
+  fit_keeps_sound(request, before.layout(), planting)
 }

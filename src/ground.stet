@@ -31,6 +31,7 @@ pub type Ground {
 }
   claim spans_bed(@patches, @feet)
   claim every patch in @patches { shows(patch, @sown) }
+  claim @plantings == @sown.filter(planting => planting.clear_week > 0)
 
 spec fn spans_bed(patches: [Patch], feet: Int) -> Bool {
   patches.size > 0
@@ -47,16 +48,21 @@ spec fn shows(patch: Patch, sown: [Planting]) -> Bool {
   every foot in patch.from..patch.to { patch.occupants == history_of(sown, foot) }
 }
 
-// Every foot of the span accepts the newcomer.
-pub spec fn Ground.accepts(self, newcomer: Occupant, span: Span) -> Bool {
+pub spec fn Ground.has_no_room(self, newcomer: Occupant, min_feet: Int) -> Bool {
+  every span: Span { not @is_opening(span, newcomer, min_feet) }
+}
+
+// The span isn't a sliver, and each of its feet accepts the newcomer.
+pub spec fn Ground.is_opening(self, span: Span, newcomer: Occupant, min_feet: Int) -> Bool {
   0 <= span.from < span.to <= @feet
+    and span.to - span.from >= min_feet
     and every foot in span.from..span.to { accepts(history_of(@sown, foot), newcomer, @bed) }
 }
 
 pub fn Ground.new(bed: Int, feet: Int) -> Ground {
   proved require feet > 0
   claim result.bed == bed and result.feet == feet
-  claim result.sown.size == 0 and result.plantings.size == 0
+  claim result.sown.size == 0
 
   Ground { bed, feet, patches: [Patch { from: 0, to: feet, occupants: [] }] }
 }
@@ -64,8 +70,6 @@ pub fn Ground.new(bed: Int, feet: Int) -> Ground {
 // Adds a planting, whose ground has to be free.
 pub fn Ground.add(edit self, planting: Planting) {
   claim @bed == old @bed and @feet == old @feet and @sown == old @sown + [planting]
-  claim @plantings
-    == if planting.clear_week > 0 { old @plantings + [planting] } else { old @plantings }
 
   @split_at(planting.from_foot)
   @split_at(planting.to_foot)
@@ -111,34 +115,35 @@ fn Ground.split_at(edit self, foot: Int) {
 // Finds the longest stretches, of at least `min_feet`, that are free for the newcomer's whole stay
 // and that it wouldn't break the rotation of.
 pub fn Ground.openings(self, newcomer: Occupant, min_feet: Int) -> List<Span> {
-  proved require is_tidy(@sown, @bed), newcomer.sow_week < newcomer.clear_week, min_feet >= 1
-  claim every span in result { span.to - span.from >= min_feet and @accepts(newcomer, span) }
+  spec is_sane = is_tidy(@sown, @bed) and newcomer.sow_week < newcomer.clear_week and min_feet >= 1
 
-  // No room is overlooked.
-  claim if result.is_empty() {
-    every span: Span {
-      span.to - span.from < min_feet or not @accepts(newcomer, span)
-    }
+  claim if is_sane {
+    every span in result { @is_opening(span, newcomer, min_feet) }
   }
+
+  claim if is_sane and result.is_empty() { @has_no_room(newcomer, min_feet) }
 
   var openings = List<Span>(), from = 0
   for at, patch in @patches {
     spec reached = if at == 0 { 0 } else { @patches[at - 1].to }
 
     invariant 0 <= from <= reached
-    invariant every foot in from..reached { accepts(history_of(@sown, foot), newcomer, @bed) }
-    invariant from == 0 or not accepts(history_of(@sown, from - 1), newcomer, @bed)
-    invariant every span in openings {
-      span.to - span.from >= min_feet and @accepts(newcomer, span)
+    invariant if is_sane {
+      every foot in from..reached { accepts(history_of(@sown, foot), newcomer, @bed) }
     }
 
-    invariant if openings.is_empty() {
+    invariant if is_sane and from > 0 { not accepts(history_of(@sown, from - 1), newcomer, @bed) }
+    invariant if is_sane {
+      every span in openings { @is_opening(span, newcomer, min_feet) }
+    }
+
+    invariant if is_sane and openings.is_empty() {
       every span: Span {
-        span.from >= from or span.to - span.from < min_feet or not @accepts(newcomer, span)
+        span.from >= from or not @is_opening(span, newcomer, min_feet)
       }
     }
 
-    proof history_is_succession(@sown, @bed, patch.from)
+    proof if is_sane { history_is_succession(@sown, @bed, patch.from) }
     if patch.is_free_for(newcomer) and patch.rotation_allows(newcomer, @bed) { continue }
     if patch.from - from >= min_feet { openings.push(Span { from, to: patch.from }) }
     from = patch.to
@@ -158,8 +163,9 @@ pub fn Patch.bare_spell(self, week: Int) -> Span {
 }
 
 fn Patch.is_free_for(self, newcomer: Occupant) -> Bool {
-  proved require is_succession(@occupants), newcomer.sow_week < newcomer.clear_week
-  claim result == is_free(@occupants, newcomer)
+  claim if is_succession(@occupants) and newcomer.sow_week < newcomer.clear_week {
+    result == is_free(@occupants, newcomer)
+  }
 
   spell = @bare_spell(newcomer.sow_week)
   spell.from <= newcomer.sow_week and newcomer.clear_week <= spell.to
@@ -167,8 +173,9 @@ fn Patch.is_free_for(self, newcomer: Occupant) -> Bool {
 
 // A newcomer becomes part of the history of whatever is sown after it, so those are asked again.
 fn Patch.rotation_allows(self, newcomer: Occupant, bed: Int) -> Bool {
-  proved require is_succession(@occupants)
-  claim result == rotates(with_occupant(@occupants, newcomer), bed, newcomer.sow_week)
+  claim if is_succession(@occupants) {
+    result == rotates(with_occupant(@occupants, newcomer), bed, newcomer.sow_week)
+  }
 
   at = @count_sown_before(newcomer.sow_week)
   if not suits(newcomer, bed, @occupants[..at]) { return false }

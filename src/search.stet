@@ -8,7 +8,7 @@ import ./draft { Draft }
 import ./needless { find_needless, has_nothing_needless }
 import ./needs { Need, list_needs }
 import ./planting { Planting }
-import ./request { Request }
+import ./request { Request, is_valid }
 
 type Order =
   // Slow crops, and sowings that few beds can take, go first, and the rest fit in around them.
@@ -22,6 +22,7 @@ type Order =
 // what's needless and searches again around the rest, until there's nothing to strike. That ends,
 // since each round either loses less value, or loses the same with fewer plantings.
 pub fn choose_plantings(request: Request) -> List<Planting> fails BadAnswer {
+  proved require is_valid(request)
   claim if succeeds {
     has_nothing_needless(request.demands, map_beds(request, result))
   }
