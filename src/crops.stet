@@ -45,6 +45,19 @@ pub fn BadAnswer.message(self) -> Text {
 
 fn Sowing.describe(self) -> Text { "crop {@crop}, sown in bed {@bed} in week {@week}," }
 
+pub spec fn is_growth_in_range(growth: Growth, sow_week: Int) -> Bool {
+  growth.weeks_to_harvest >= 0
+    and growth.harvest_weeks >= 1
+    and sow_week + growth.weeks_to_harvest + growth.harvest_weeks <= max_number
+}
+
+// The caller says that this week is one of the sowing's harvest weeks.
+pub spec fn is_picked_in(sowing: Sowing, week: Int) -> Bool {
+  growth = Crops.growth(sowing) else return false
+  first = sowing.week + growth.weeks_to_harvest
+  sowing.week <= first <= week < first + growth.harvest_weeks
+}
+
 pub fn sowing_of(planting: Planting) -> Sowing {
   Sowing { crop: planting.crop, bed: planting.bed, week: planting.sow_week }
 }
@@ -57,6 +70,9 @@ pub fn occupant_of(planting: Planting) -> Occupant {
 }
 
 pub fn Sowing.growth(self) -> Growth? fails BadAnswer {
+  claim fails == (Crops.growth(self) is some(growth) and not is_growth_in_range(growth, @week))
+  claim if succeeds { result == Crops.growth(self) } else { fails :growth(self) }
+
   growth = try Crops.growth(self)
   weeks_left = max_number - @week
   is_in_range = 0 <= growth.weeks_to_harvest <= weeks_left
@@ -66,6 +82,13 @@ pub fn Sowing.growth(self) -> Growth? fails BadAnswer {
 }
 
 pub fn Sowing.yield_per_foot(self, week: Int) -> Int fails BadAnswer {
+  claim succeeds == (0 <= Crops.yield_per_foot(self, week) <= max_number)
+  claim if succeeds {
+    result == Crops.yield_per_foot(self, week)
+  } else {
+    fails :yield_per_foot(self)
+  }
+
   amount = Crops.yield_per_foot(self, week)
   if not 0 <= amount <= max_number { fail :yield_per_foot(self) }
   amount

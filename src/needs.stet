@@ -1,8 +1,8 @@
 // The steps of the search: one for each week in which a crop is wanted and could be grown.
 
-import ./crops { BadAnswer }
-import ./request { Demand, Request }
-import ./timings { Choice, Timing, list_choices }
+import ./crops { BadAnswer, Sowing }
+import ./request { Demand, Request, is_valid }
+import ./timings { Choice, Timing, list_choices, would_give }
 
 pub data Need {
   // A position in the request's demands.
@@ -16,6 +16,38 @@ pub data Need {
   ground_per_unit: F64,
 }
 
+pub spec fn Need.is_for(self, request: Request) -> Bool {
+  @demand < request.demands.size
+    and 0 <= @week < request.weeks
+    and @choices.size > 0
+    and every choice in @choices {
+      choice.is_for(request, request.demands[@demand].crop) and choice.timing.gives_in(@week)
+    }
+}
+
+spec fn offers(needs: [Need], demand: Int, week: Int, sowing: Sowing) -> Bool {
+  any need in needs {
+    need.demand == demand
+      and need.week == week
+      and any choice in need.choices { choice.has(sowing) }
+  }
+}
+
+// Each need is real, and every sowing that would give something that's wanted is among them.
+pub spec fn are_the_needs(needs: [Need], request: Request) -> Bool {
+  (every need in needs { need.is_for(request) })
+    and every at, demand in request.demands { covers(needs, request, at, demand.weekly.size) }
+}
+
+spec fn covers(needs: [Need], request: Request, at: Int, weeks: Int) -> Bool {
+  demand = request.demands.get(at) else return true
+  every week in 0..weeks {
+    every sowing: Sowing {
+      if would_give(request, demand, sowing, week) { offers(needs, at, week, sowing) }
+    }
+  }
+}
+
 // The number of beds that have a sowing for this need, whatever is in them.
 pub fn Need.count_beds(self) -> Int { Set.of(@choices.flat_map(choice => choice.beds)).size }
 
@@ -26,10 +58,20 @@ pub fn Need.least(self, measure: fn(Timing) -> Int) -> Int {
 
 // Lists the needs by demand, and then by week.
 pub fn list_needs(request: Request) -> List<Need> fails BadAnswer {
+  proved require is_valid(request)
+  claim if succeeds { are_the_needs(result, request) }
+
   var needs = List<Need>()
   for at, demand in request.demands {
+    invariant every need in needs { need.is_for(request) }
+    invariant every done in 0..at { covers(needs, request, done, request.weeks) }
+
     all_choices = list_choices(request, demand).map(choice => Frozen.of(choice))
     for week, wanted in demand.weekly {
+      invariant every need in needs { need.is_for(request) }
+      invariant every done in 0..at { covers(needs, request, done, request.weeks) }
+      invariant covers(needs, request, at, week)
+
       if wanted == 0 { continue }
       choices = all_choices.filter(choice => choice.timing.yield_in(week) > 0)
       rates = choices.map(choice => ground_per_unit(choice, demand, week))

@@ -1,7 +1,7 @@
 // The ways to time a crop, asked of the caller once before the search.
 
-import ./crops { BadAnswer, Sowing }
-import ./request { Demand, Request }
+import ./crops { BadAnswer, Crops, Sowing, is_growth_in_range, is_picked_in }
+import ./request { Demand, Request, is_valid, max_number }
 
 pub data Timing {
   sow_week: Int,
@@ -16,16 +16,93 @@ pub fn Timing.duration(self) -> Int { @clear_week - @sow_week }
 
 pub fn Timing.yield_in(self, week: Int) -> Int { @yields.get(week - @harvest_week) else 0 }
 
+pub spec fn Timing.gives_in(self, week: Int) -> Bool {
+  0 <= week - @harvest_week < @yields.size and @yields[week - @harvest_week] > 0
+}
+
 // A timing, and the beds where the crop grows that way. Most beds are alike, so grouping them lets
 // the search size a planting once for all of them.
 pub data Choice { timing: Timing, beds: List<Size> }
 
+// The timing is what the caller says of this crop in this bed.
+pub spec fn Timing.is_as_told(self, crop: Int, bed: Int, weeks: Int) -> Bool {
+  sowing = Sowing { crop, bed, week: @sow_week }
+  growth = Crops.growth(sowing) else return false
+
+  is_growth_in_range(growth, @sow_week)
+    and @harvest_week == @sow_week + growth.weeks_to_harvest
+    and @clear_week == @harvest_week + growth.harvest_weeks
+    and @yields.size == max(0, min(@clear_week, weeks) - @harvest_week)
+    and every week in @harvest_week..min(@clear_week, weeks) {
+      0 <= @yields[week - @harvest_week] <= max_number
+        and @yields[week - @harvest_week] == Crops.yield_per_foot(sowing, week)
+    }
+}
+
+pub spec fn Choice.is_for(self, request: Request, crop: Int) -> Bool {
+  request.this_week <= @timing.sow_week < request.weeks and @beds.size > 0 and every bed in @beds {
+    bed < request.bed_feet.size and @timing.is_as_told(crop, bed, request.weeks)
+  }
+}
+
+pub spec fn Choice.has(self, sowing: Sowing) -> Bool {
+  @timing.sow_week == sowing.week and any bed in @beds { bed == sowing.bed }
+}
+
+// The sowing can still be made, and would give some of this demand's crop in a week when it's
+// wanted.
+pub spec fn would_give(request: Request, demand: Demand, sowing: Sowing, week: Int) -> Bool {
+  sowing.crop == demand.crop
+    and 0 <= sowing.bed < request.bed_feet.size
+    and request.this_week <= sowing.week
+    and 0 <= week < demand.weekly.size
+    and demand.weekly[week] > 0
+    and is_picked_in(sowing, week)
+    and Crops.yield_per_foot(sowing, week) > 0
+}
+
+spec fn is_useful(request: Request, demand: Demand, sowing: Sowing) -> Bool {
+  any week in 0..demand.weekly.size { would_give(request, demand, sowing, week) }
+}
+
 // Lists the sowings that would give something in a week when the crop is wanted.
 pub fn list_choices(request: Request, demand: Demand) -> List<Choice> fails BadAnswer {
+  proved require demand.weekly.size == request.weeks
+  claim if succeeds {
+    every choice in result { choice.is_for(request, demand.crop) }
+  }
+
+  claim if succeeds {
+    every sowing: Sowing {
+      if is_useful(request, demand, sowing) {
+        any choice in result { choice.has(sowing) }
+      }
+    }
+  }
+
   last_wanted = demand.weekly.find_last_where(amount => amount > 0) else return []
   var beds_by_timing = Map<Timing, List<Size>>()
-  for week in request.this_week..=last_wanted {
+  for week in request.this_week..last_wanted + 1 {
+    invariant every timing, beds in beds_by_timing {
+      Choice { timing, beds }.is_for(request, demand.crop)
+    }
+
+    invariant every sowing: Sowing {
+      if is_useful(request, demand, sowing) and sowing.week < week { lists(beds_by_timing, sowing) }
+    }
+
     for bed, _ in request.bed_feet {
+      invariant every timing, beds in beds_by_timing {
+        Choice { timing, beds }.is_for(request, demand.crop)
+      }
+
+      invariant every sowing: Sowing {
+        if is_useful(request, demand, sowing)
+            and (sowing.week < week or (sowing.week == week and sowing.bed < bed)) {
+          lists(beds_by_timing, sowing)
+        }
+      }
+
       timing = ask_timing(Sowing { crop: demand.crop, bed, week }, request.weeks) else continue
       if timing.count_useful_weeks(demand) > 0 {
         beds_by_timing.get_or_insert(timing, []).push(bed)
@@ -36,8 +113,16 @@ pub fn list_choices(request: Request, demand: Demand) -> List<Choice> fails BadA
   beds_by_timing.map((timing, beds) => Choice { timing, beds })
 }
 
+spec fn lists(beds_by_timing: Map<Timing, List<Size>>, sowing: Sowing) -> Bool {
+  any timing, beds in beds_by_timing { Choice { timing, beds }.has(sowing) }
+}
+
 // The number of weeks in which it gives something that's wanted.
 pub fn Timing.count_useful_weeks(self, demand: Demand) -> Int {
+  claim (result > 0) == any at, amount in @yields {
+    amount > 0 and (demand.weekly.get(@harvest_week + at) else 0) > 0
+  }
+
   var count = 0
   for at, amount in @yields {
     if amount > 0 and demand.weekly[@harvest_week + at] > 0 { count += 1 }
@@ -47,6 +132,14 @@ pub fn Timing.count_useful_weeks(self, demand: Demand) -> Int {
 }
 
 fn ask_timing(sowing: Sowing, weeks: Int) -> Timing? fails BadAnswer {
+  claim if succeeds {
+    if result is some(timing) {
+      timing.sow_week == sowing.week and timing.is_as_told(sowing.crop, sowing.bed, weeks)
+    } else {
+      Crops.growth(sowing) is none
+    }
+  }
+
   growth = try sowing.growth()
   harvest_week = sowing.week + growth.weeks_to_harvest
   clear_week = harvest_week + growth.harvest_weeks
