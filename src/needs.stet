@@ -33,9 +33,14 @@ spec fn offers(needs: [Need], demand: Int, week: Int, sowing: Sowing) -> Bool {
   }
 }
 
+pub spec fn are_distinct(needs: [Need]) -> Bool {
+  needs.all_distinct(need => (need.demand, need.week))
+}
+
 // Each need is real, and every sowing that would give something that's wanted is among them.
 pub spec fn are_the_needs(needs: [Need], request: Request) -> Bool {
-  (every need in needs { need.is_for(request) })
+  are_distinct(needs)
+    and (every need in needs { need.is_for(request) })
     and every at, demand in request.demands { covers(needs, request, at, demand.weekly.size) }
 }
 
@@ -63,12 +68,16 @@ pub fn list_needs(request: Request) -> List<Need> fails BadAnswer {
 
   var needs = List<Need>()
   for at, demand in request.demands {
-    invariant every need in needs { need.is_for(request) }
+    invariant are_distinct(needs)
+      and every need in needs { need.is_for(request) and need.demand < at }
     invariant every done in 0..at { covers(needs, request, done, request.weeks) }
 
     all_choices = list_choices(request, demand).map(choice => Frozen.of(choice))
     for week, wanted in demand.weekly {
-      invariant every need in needs { need.is_for(request) }
+      invariant are_distinct(needs) and every need in needs {
+        need.is_for(request) and (need.demand < at or (need.demand == at and need.week < week))
+      }
+
       invariant every done in 0..at { covers(needs, request, done, request.weeks) }
       invariant covers(needs, request, at, week)
 

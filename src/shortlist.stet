@@ -22,14 +22,22 @@ fn Score.ties_with(self, other: Score) -> Bool {
   @lost == other.lost and (@effort - other.effort).abs() < 1e-6
 }
 
-type Entry<Item: Owned> { score: Score, item: Item }
+pub data Entry<Item: Owned> { score: Score, item: Item }
 
 // The best few of the items that it's offered.
 pub type Shortlist<Item: Owned> {
-  width: Int,
+  pub readonly width: Int,
 
   // The best is first.
-  entries: List<Entry<Item>> = [],
+  pub readonly entries: List<Entry<Item>> = [],
+}
+  claim every later in 0..@entries.size {
+    every earlier in 0..later { @entries[earlier].score.lost <= @entries[later].score.lost }
+  }
+
+// It has an item that loses no more than this.
+pub spec fn Shortlist.reaches(self, lost: Int) -> Bool {
+  @entries.size > 0 and @entries[0].score.lost <= lost
 }
 
 pub fn Shortlist.new(width: Int) -> Shortlist<Item> { Shortlist { width } }
@@ -42,6 +50,17 @@ pub fn Shortlist.has_room_for(self, score: Score) -> Bool {
 // Equal scores nearly always come from the same planting in beds that are alike. A farm has enough
 // of those to fill any beam with one idea, so they only get a quarter of it.
 pub fn Shortlist.offer(edit self, score: Score, take item: Item) {
+  claim @width == old @width
+  claim every entry in @entries {
+    identical(entry, Entry { score, item: old item })
+      or any earlier in old @entries { identical(entry, earlier) }
+  }
+
+  // Nothing that loses the least is turned away or dropped, except for its equal.
+  claim if @width >= 1 {
+    @reaches(score.lost) and every earlier in old @entries { @reaches(earlier.score.lost) }
+  }
+
   if not @has_room_for(score) { return }
   first_tie =
     @entries.partition_point(each => each.score.beats(score) and not each.score.ties_with(score))
@@ -57,6 +76,8 @@ pub fn Shortlist.offer(edit self, score: Score, take item: Item) {
 }
 
 pub fn Shortlist.best_first(take self) -> List<Item> {
+  claim identical(result, (old @entries).map(entry => entry.item))
+
   var items = List<Item>()
   for entry in take @entries { items.push(entry.item) }
   items

@@ -2,6 +2,7 @@
 
 import ./crops { Occupant }
 import ./ground { Ground, Span }
+import ./history { is_tidy }
 import ./request { Request }
 import ./timings { Timing }
 import ./waste { added_waste }
@@ -12,6 +13,8 @@ pub data Lengths { one_week: Int, all_weeks: Int }
 
 // `timing` has to give something in `week`.
 pub fn Lengths.new(timing: Timing, unmet: [Int], week: Int, min_feet: Int) -> Lengths {
+  claim result.one_week >= min_feet and result.all_weeks >= min_feet
+
   var all_weeks = min_feet
   for at, amount in timing.yields {
     if amount > 0 {
@@ -29,14 +32,31 @@ pub data Spot {
   cost: F64,
 }
 
+// The newcomer fits each of these, and there are none only if it fits nowhere.
+pub spec fn are_spots(spots: [Spot], ground: Ground, newcomer: Occupant, min_feet: Int) -> Bool {
+  (spots.size > 0 or ground.has_no_room(newcomer, min_feet))
+    and every spot in spots { ground.is_opening(spot.feet, newcomer, min_feet) }
+}
+
 pub fn find_spots(
   request: Request,
   ground: Ground,
   newcomer: Occupant,
   lengths: Lengths,
 ) -> List<Spot> {
+  spec is_sane = is_tidy(ground.sown, ground.bed)
+    and newcomer.sow_week < newcomer.clear_week
+    and 1 <= request.min_feet <= min(lengths.one_week, lengths.all_weeks)
+
+  claim if is_sane { are_spots(result, ground, newcomer, request.min_feet) }
+
   var stretches = List<Span>()
-  for opening in ground.openings(newcomer, request.min_feet) {
+  for at, opening in ground.openings(newcomer, request.min_feet) {
+    invariant if is_sane {
+      (at == 0 or stretches.size > 0)
+        and every span in stretches { ground.is_opening(span, newcomer, request.min_feet) }
+    }
+
     add_stretches(edit stretches, opening, lengths.one_week, request.min_feet)
     add_stretches(edit stretches, opening, lengths.all_weeks, request.min_feet)
   }
@@ -52,6 +72,13 @@ pub fn find_spots(
 // A planting goes at either end of an opening, or takes all of it if no more than a sliver is
 // spare.
 fn add_stretches(edit stretches: List<Span>, opening: Span, length: Int, min_feet: Int) {
+  claim if min_feet >= 1 { stretches.size > 0 }
+  claim every span in stretches {
+    (old stretches).has(span)
+      or span == opening
+      or (opening.from <= span.from and span.to <= opening.to and span.to - span.from == length)
+  }
+
   spare = opening.length() - length
   if spare < min_feet { stretches.push_unique(opening) }
   if spare > 0 {
