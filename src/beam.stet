@@ -1,12 +1,21 @@
 // The beam search. It takes the needs one at a time, and keeps the best few drafts after each.
 
-import ./crops { BadAnswer, Occupant }
-import ./draft { Draft }
-import ./needs { Need }
+part proofs/beam
+
+import ./crops { BadAnswer, Occupant, occupant_of }
+import ./draft { Draft, growth_is_sound }
+import ./ground { Span }
+import ./layout { fits, planting_adds_harvest, short, with_planting }
+import ./loss {
+  all_settled, builds_on, gives_no_less, has_no_room, is_settled, loss, loss_in,
+  more_harvest_loses_no_more, shortage,
+}
+import ./needs { Need, are_distinct, are_real }
 import ./planting { Planting }
-import ./request { Request }
+import ./request { Request, is_valid }
+import ./shortfalls { picked }
 import ./shortlist { Score, Shortlist }
-import ./spots { Lengths, Spot, find_spots }
+import ./spots { Lengths, Spot, are_spots, find_spots }
 import ./timings { Choice, Timing }
 
 // What the work of one more planting is worth, in foot-weeks for each foot of `min_feet`.
@@ -25,6 +34,7 @@ type Search {
   // By demand, and then by week.
   outlooks: List<List<Outlook>>,
   last_version: Int,
+  progress: ProofOnly<Progress>,
 }
 
 // A planting to add to one of the drafts, and the score that would give.
@@ -36,28 +46,143 @@ type Moves { whole: Shortlist<Move>, partial: Shortlist<Move> }
 
 // Adds to a draft for each of the needs, in the order given, and returns the best result.
 pub fn sweep(request: Request, needs: [Need], start: Draft) -> Draft fails BadAnswer {
+  spec is_sane = is_valid(request) and are_real(needs, request) and start.is_sound(request)
+
+  claim if succeeds and is_sane {
+    result.is_sound(request)
+      and result.score.lost == loss(request, result.layout(), needs)
+      and builds_on(request, result.layout(), start.layout(), needs)
+  }
+
+  // It only comes back empty-handed if there's no room for anything that's short.
+  claim if succeeds and is_sane and result.layout() == start.layout() {
+    all_settled(request, start.layout(), needs)
+  }
+
   var outlooks = List.filled(request.demands.size, List.filled(request.weeks, Outlook {}))
   for need in needs {
+    invariant if is_sane { marks(outlooks, request, []) }
+
     outlooks[need.demand][need.week].ground_per_unit = need.ground_per_unit
   }
 
-  var search = Search { request, outlooks, last_version: start.versions.max() else 0 }
+  last_version = start.versions.max() else 0
+  spec progress = Progress {
+    start: start.layout(),
+    reached: [],
+    first_version: last_version,
+    changed: [],
+  }
+
+  var search = Search { request, outlooks, last_version, progress: proof_only(progress) }
   var beam: List<Draft> = [start]
   beam[0].score.lost = 0  // No need has been reached yet.
-  for need in needs { beam = search.meet(need, beam) }
+  prove if is_sane { is_entrant(request, start.layout(), [], beam[0]) } by {
+    unfold is_entrant(request, start.layout(), [], beam[0])
+  }
+
+  for at, need in needs {
+    invariant if is_sane {
+      identical(search.request, request)
+        and search.progress.start == start.layout()
+        and identical(search.progress.reached, needs[..at])
+        and search.holds(beam)
+    }
+
+    beam = search.meet(need, beam)
+  }
+
+  proof unfold is_entrant(request, start.layout(), needs, beam[0])
   beam[0]
 }
 
 // A need may take several plantings. A draft competes for the beam before each of them, since
 // leaving a week short can keep ground for something better.
 fn Search.meet(edit self, need: Need, take beam: List<Draft>) -> List<Draft> fails BadAnswer {
+  spec was = old @progress
+  spec is_sane =
+    (old self).holds(old beam) and need.is_for(old @request) and are_distinct(was.reached + [need])
+
+  claim if succeeds and is_sane {
+    @holds(result)
+      and @progress.start == was.start
+      and identical(@progress.reached, was.reached + [need])
+  }
+
   @outlooks[need.demand][need.week].is_reached = true
+  @progress = proof_only(Progress { ..@progress, reached: @progress.reached + [need] })
+  prove if is_sane { @is_meeting(need) }
   var drafts = beam, best = Shortlist<Draft>.new(@request.beam_width)
-  for edit draft in drafts { draft.score.lost += @unmet_value(draft, need) }
+  for at, edit draft in drafts {
+    invariant drafts.size == (old beam).size
+    invariant every i in 0..at {
+      is_sane == false or is_charged(@request, (old beam)[i], drafts[i], need)
+    }
+
+    invariant every i in at..drafts.size { identical(drafts[i], (old beam)[i]) }
+
+    proof unfold is_entrant(@request, was.start, was.reached, draft)
+    draft.score.lost += @unmet_value(draft, need)
+  }
+
+  prove if is_sane {
+    every i in 0..drafts.size { @progress.has(@request, drafts[i]) }
+  } by {
+    prove every i in 0..drafts.size { @progress.has(@request, drafts[i]) } by {
+      charge_keeps_entrant(@request, was.start, was.reached, (old beam)[i], drafts[i], need)
+    }
+  }
+
+  proof if is_sane {
+    charge_keeps_entrant(@request, was.start, was.reached, (old beam)[0], drafts[0], need)
+  }
+
+  spec par = @progress.starting_loss(@request)
+  spec reached = @progress.reached
 
   while not drafts.is_empty() {
-    for draft in drafts { best.offer(draft.score, draft) }
+    invariant @progress.start == was.start and identical(@progress.reached, reached)
+    invariant if is_sane { @is_meeting(need) and best.width >= 1 }
+    invariant if is_sane {
+      every draft in drafts { @progress.has(@request, draft) }
+    }
+
+    invariant if is_sane { @are_entered(best) }
+    invariant if is_sane {
+      best.reaches(par - 1)
+        or (drafts.size > 0 and @progress.is_led_by(@request, drafts[0], was.reached))
+        or (best.reaches(par) and all_settled(@request, was.start, reached))
+    }
+
+    spec earlier = best
+    for at, draft in drafts {
+      invariant best.width == earlier.width
+      invariant if is_sane { @are_entered(best) }
+      invariant if is_sane and earlier.entries.size > 0 {
+        best.reaches(earlier.entries[0].score.lost)
+      }
+
+      invariant if is_sane and at > 0 { best.reaches(drafts[0].score.lost) }
+
+      best.offer(draft.score, draft)
+    }
+
     parents = drafts.filter(draft => @is_worth_extending(draft, need, best))
+    prove if is_sane { @may_extend(parents, need) } by {
+      prove every parent in parents { shortage(@request, parent.layout(), need) > 0 } by {
+        unfold is_entrant(@request, was.start, reached, parent)
+      }
+    }
+
+    proof unfold is_entrant(@request, was.start, reached, drafts[0])
+    prove if is_sane {
+      best.reaches(par - 1)
+        or (best.reaches(par)
+          and all_settled(@request, was.start, was.reached)
+          and (is_settled(@request, was.start, need)
+            or any parent in parents { parent.layout() == was.start }))
+    }
+
     if parents.is_empty() { break }
     drafts = @extend(parents, need)
   }
@@ -77,16 +202,77 @@ fn Search.is_worth_extending(self, draft: Draft, need: Need, best: Shortlist<Dra
 
 // Returns the best drafts that have one more planting than one of `parents`.
 fn Search.extend(edit self, parents: [Draft], need: Need) -> List<Draft> fails BadAnswer {
+  spec was = old @progress
+  spec is_sane = (old self).may_extend(parents, need)
+
+  claim @progress.start == was.start and identical(@progress.reached, was.reached)
+  claim @progress.continues(was)
+  claim if succeeds and is_sane {
+    @is_meeting(need) and every child in result {
+      @progress.has(@request, child) and child.score.lost < was.starting_loss(@request)
+    }
+  }
+
+  claim if succeeds and is_sane and result.is_empty() {
+    every parent in parents { is_settled(@request, parent.layout(), need) }
+  }
+
   width = @request.beam_width
   var moves = Moves { whole: Shortlist.new(width), partial: Shortlist.new(width) }
-  for choice in need.choices { @offer_moves(edit moves, parents, need, choice) }
+  for at, choice in need.choices {
+    invariant if is_sane {
+      @are_good(moves.whole, parents, need) and @are_good(moves.partial, parents, need)
+    }
+
+    invariant if is_sane and moves.is_empty() {
+      every tried in need.choices[..at] { @has_no_room_in(tried.beds, parents, need, tried.timing) }
+    }
+
+    @offer_moves(edit moves, parents, need, choice)
+  }
 
   var children = List<Draft>()
-  for move in moves.whole.best_first() + moves.partial.best_first() {
+  chosen = moves.whole.best_first() + moves.partial.best_first()
+  prove if is_sane {
+    every move in chosen { @is_good(move, parents, need) }
+  }
+
+  for at, move in chosen {
+    invariant children.size == at
+    invariant @progress.start == was.start
+      and identical(@progress.reached, was.reached)
+      and @progress.continues(was)
+    invariant if is_sane {
+      @is_meeting(need) and every child in children {
+        @progress.has(@request, child) and child.score.lost < was.starting_loss(@request)
+      }
+    }
+
     var child = copy parents[move.parent]
     @last_version += 1
     child.add(move.planting, need.demand, @last_version)
     child.score = move.score
+    spec earlier = @progress
+    @progress = proof_only(
+      Progress {
+        ..@progress,
+        changed: @progress.changed + [child.layout().get(move.planting.bed) else []],
+      }
+    )
+    proof if is_sane {
+      step_keeps_entrant(
+        @request,
+        was.start,
+        was.reached,
+        need,
+        parents[move.parent],
+        child,
+        move.planting,
+      )
+      prove @progress.has_versions_of(child)
+      prove every each in children { @progress.has_versions_of(each) }
+    }
+
     children.push(child)
   }
 
@@ -94,6 +280,28 @@ fn Search.extend(edit self, parents: [Draft], need: Need) -> List<Draft> fails B
 }
 
 fn Search.offer_moves(self, edit moves: Moves, parents: [Draft], need: Need, choice: Choice) {
+  spec is_sane = @may_extend(parents, need)
+    and choice.is_for(@request, @request.demands[need.demand].crop)
+    and choice.timing.gives_in(need.week)
+    and @are_good(old moves.whole, parents, need)
+    and @are_good(old moves.partial, parents, need)
+
+  claim if is_sane {
+    @are_good(moves.whole, parents, need) and @are_good(moves.partial, parents, need)
+  }
+
+  claim if is_sane and moves.is_empty() {
+    (old moves).is_empty() and @has_no_room_in(choice.beds, parents, need, choice.timing)
+  }
+
+  prove if is_sane {
+    every draft in parents { draft.is_sound(@request) }
+  } by {
+    prove every draft in parents { draft.is_sound(@request) } by {
+      unfold is_entrant(@request, @progress.start, @progress.reached, draft)
+    }
+  }
+
   crop = @request.demands[need.demand].crop
   Timing { sow_week, harvest_week, clear_week, .. } = choice.timing
   newcomer = Occupant { crop, sow_week, clear_week }
@@ -103,14 +311,59 @@ fn Search.offer_moves(self, edit moves: Moves, parents: [Draft], need: Need, cho
 
   // Most parents have the same version of a bed, so its spots are found once for all of them.
   var known = Map<(Int, Lengths), List<Spot>>()
-  for bed in choice.beds {
+  for done, bed in choice.beds {
+    invariant if is_sane {
+      @are_good(moves.whole, parents, need) and @are_good(moves.partial, parents, need)
+    }
+
+    invariant if is_sane and moves.is_empty() {
+      (old moves).is_empty() and @has_no_room_in(choice.beds[..done], parents, need, choice.timing)
+    }
+
     known.clear()
     for parent, draft in parents {
+      invariant if is_sane {
+        @are_good(moves.whole, parents, need) and @are_good(moves.partial, parents, need)
+      }
+
+      invariant if is_sane and moves.is_empty() {
+        (old moves).is_empty()
+          and @has_no_room_in(choice.beds[..done], parents, need, choice.timing)
+          and every tried in parents[..parent] {
+            has_no_room(@request, tried.layout(), crop, bed, sow_week)
+          }
+      }
+
+      invariant if is_sane {
+        every key, found in known {
+          every each in parents {
+            if each.versions[bed] == key.0 {
+              are_spots(found, each.grounds[bed].value, newcomer, @request.min_feet)
+            }
+          }
+        }
+      }
+
       spots = known.get_or_insert_by((draft.versions[bed], lengths[parent]), () => {
         find_spots(@request, draft.grounds[bed], newcomer, lengths[parent])
       })
 
-      for spot in spots {
+      prove if is_sane {
+        are_spots(spots, draft.grounds[bed].value, newcomer, @request.min_feet)
+      }
+
+      proof if is_sane and spots.size == 0 {
+        no_opening_is_no_room(@request, draft, choice, crop, bed)
+      }
+
+      spec was_empty = moves.is_empty()
+      for tried, spot in spots {
+        invariant if is_sane {
+          @are_good(moves.whole, parents, need) and @are_good(moves.partial, parents, need)
+        }
+
+        invariant if is_sane and moves.is_empty() { was_empty and tried == 0 }
+
         score = draft.score.plus(@score_change(draft, need, choice.timing, spot))
         (from_foot, to_foot) = (spot.feet.from, spot.feet.to)
         planting = Planting {
@@ -124,6 +377,13 @@ fn Search.offer_moves(self, edit moves: Moves, parents: [Draft], need: Need, cho
           is_new: true,
         }
 
+        proof if is_sane {
+          spot_is_good_step(
+            @request, @outlooks, @progress.start, @progress.reached, need, draft, choice, planting,
+            score.lost,
+          )
+        }
+
         is_whole = spot.feet.length() >= lengths[parent].one_week
         edit shortlist = if is_whole { moves.whole } else { moves.partial }
         shortlist.offer(score, Move { parent, planting, score })
@@ -135,8 +395,18 @@ fn Search.offer_moves(self, edit moves: Moves, parents: [Draft], need: Need, cho
 // Harvest for a week that hasn't been reached only counts as ground that won't be needed later. As
 // value, it would favor huge plantings that meet a later week with the tail of their harvest.
 fn Search.score_change(self, draft: Draft, need: Need, timing: Timing, spot: Spot) -> Score {
+  spec outlooks = @outlooks.get(need.demand) else []
+  spec unmet = draft.unmet.get(need.demand)?.value else []
+  spec feet = spot.feet.to - spot.feet.from
+
+  claim result.lost
+    == -@request.demands[need.demand].value
+      * units_met(outlooks, unmet, timing, feet, timing.yields.size)
+
   var units: i128 = 0, ground_saved = 0.0
   for at, amount in timing.yields {
+    invariant units == units_met(outlooks, unmet, timing, feet, at)
+
     week = timing.harvest_week + at
     outlook = @outlooks[need.demand][week]
     useful = min(amount * spot.feet.length(), draft.unmet[need.demand][week])

@@ -37,10 +37,13 @@ pub spec fn are_distinct(needs: [Need]) -> Bool {
   needs.all_distinct(need => (need.demand, need.week))
 }
 
+pub spec fn are_real(needs: [Need], request: Request) -> Bool {
+  are_distinct(needs) and every need in needs { need.is_for(request) }
+}
+
 // Each need is real, and every sowing that would give something that's wanted is among them.
 pub spec fn are_the_needs(needs: [Need], request: Request) -> Bool {
-  are_distinct(needs)
-    and (every need in needs { need.is_for(request) })
+  are_real(needs, request)
     and every at, demand in request.demands { covers(needs, request, at, demand.weekly.size) }
 }
 
