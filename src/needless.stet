@@ -1,10 +1,14 @@
 // New plantings that neither a week's demand nor a following crop needs.
 
+part proofs/needless
+
 import ./bed_map { BedMap }
 import ./crops { BadAnswer, harvest_of }
+import ./history { is_tidy }
+import ./layout { harvest, short }
 import ./planting { Planting }
 import ./request { Demand }
-import ./rules { rotates_from, stretch_passes }
+import ./rules { is_on, keeps_rotation, rotates_from, stretch_passes, suits_foot }
 import ./shortfalls { picked, planned_harvest, total_harvest }
 
 // Striking this planting alone from the plan would make a shortfall appear or grow.
@@ -38,10 +42,32 @@ pub spec fn has_nothing_needless(demands: [Demand], beds: [BedMap]) -> Bool {
   }
 }
 
+pub spec fn without(plantings: [Planting], struck: [Planting]) -> [Planting] {
+  plantings.filter(each => not struck.has(each))
+}
+
+// With these plantings gone, the rotation still holds, and no week is shorter.
+pub spec fn can_be_struck(struck: [Planting], demands: [Demand], beds: [BedMap]) -> Bool {
+  left = beds.map(map => without(map.plantings, struck))
+  (every plantings in left { keeps_rotation(plantings) }) and every demand in demands {
+    every week, wanted in demand.weekly {
+      short(left, demand, week) <= max(0, wanted - planned_harvest(beds, demand.crop, week))
+    }
+  }
+}
+
 // Lists new plantings that can all be struck together. Once they're gone, one that only prepared
 // their ground may be needless too.
 pub fn find_needless(demands: [Demand], take beds: List<BedMap>) -> List<Planting> fails BadAnswer {
+  spec is_sane = every bed, map in old beds {
+    is_tidy(map.plantings, bed) and keeps_rotation(map.plantings)
+  }
+
   claim if succeeds and result.is_empty() { has_nothing_needless(demands, old beds) }
+  claim if succeeds and is_sane { can_be_struck(result, demands, old beds) }
+  claim if succeeds {
+    every each in result { is_new_in(old beds, each) }
+  }
 
   added = largest_first(beds)
   var needless = List<Planting>(), left = beds
@@ -50,12 +76,49 @@ pub fn find_needless(demands: [Demand], take beds: List<BedMap>) -> List<Plantin
       left == old beds and every each in added[..at] { would_be_missed(demands, old beds, each) }
     }
 
+    invariant left.size == (old beds).size and every each in needless { is_new_in(old beds, each) }
+    invariant if is_sane {
+      every bed, map in left {
+        map.plantings == without((old beds)[bed].plantings, needless)
+          and is_tidy(map.plantings, bed)
+          and keeps_rotation(map.plantings)
+      }
+    }
+
+    invariant if is_sane {
+      every demand in demands {
+        every week, wanted in demand.weekly {
+          wanted - planned_harvest(left, demand.crop, week)
+            <= max(0, wanted - planned_harvest(old beds, demand.crop, week))
+        }
+      }
+    }
+
     if is_needed(demands, left, planting) { continue }
+    spec before = left
     left[planting.bed].plantings.retain(each => each != planting)
+    proof if is_sane {
+      striking_keeps_rotation(before[planting.bed].plantings, planting)
+      striking_keeps_supply(demands, before, left, planting)
+      prove every bed in 0..left.size {
+        left[bed].plantings == without((old beds)[bed].plantings, needless + [planting])
+      } by {
+        one_more_is_struck((old beds)[bed].plantings, needless, planting)
+      }
+    }
+
     needless.push(planting)
   }
 
+  prove if is_sane {
+    (old beds).map(map => without(map.plantings, needless)) == left.map(map => map.plantings)
+  }
+
   needless
+}
+
+pub spec fn is_new_in(beds: [BedMap], planting: Planting) -> Bool {
+  planting.is_new and any map in beds { map.plantings.has(planting) }
 }
 
 // The new plantings. If either of two could go, striking the larger frees more ground.
@@ -65,6 +128,8 @@ fn largest_first(beds: [BedMap]) -> List<Planting> {
       if each.is_new { result.has(each) }
     }
   }
+
+  claim every each in result { is_new_in(beds, each) }
 
   added = beds.flat_map(map => map.plantings.filter(each => each.is_new))
   added.sorted_by(each => -(each.to_foot - each.from_foot) * (each.clear_week - each.sow_week))

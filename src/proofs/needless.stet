@@ -1,0 +1,99 @@
+// Why striking a needless planting keeps the rotation, and leaves no week shorter.
+
+part of needless
+
+proof fn history_ignores(bed: [Planting], struck: Planting, foot: Int, week: Int) {
+  require not is_on(struck, foot) or struck.sow_week >= week
+  claim bed
+      .filter(each => each != struck)
+      .filter(each => is_on(each, foot) and each.sow_week < week)
+    == bed.filter(each => is_on(each, foot) and each.sow_week < week)
+
+  if bed.size > 0 { history_ignores(bed[..bed.size - 1], struck, foot, week) }
+}
+
+proof fn striking_keeps_rotation(bed: [Planting], struck: Planting) {
+  require keeps_rotation(bed), not prepares_ground(bed, struck)
+  claim keeps_rotation(bed.filter(each => each != struck))
+
+  others = bed.filter(each => each != struck)
+  prove every planting in others {
+    every foot: Int {
+      if not is_on(struck, foot) or struck.sow_week >= planting.sow_week {
+        suits_foot(others, planting, foot) == suits_foot(bed, planting, foot)
+      }
+    }
+  } by {
+    history_ignores(bed, struck, foot, planting.sow_week)
+  }
+}
+
+proof fn striking_takes_one_harvest(
+  plantings: [Planting],
+  bed: Int,
+  struck: Planting,
+  crop: Int,
+  week: Int,
+) {
+  require is_tidy(plantings, bed)
+  claim plantings.filter(each => each != struck).sum(each => picked(each, crop, week))
+    == plantings.sum(each => picked(each, crop, week))
+      - if plantings.has(struck) { picked(struck, crop, week) } else { 0 }
+
+  if plantings.size > 0 {
+    striking_takes_one_harvest(plantings[..plantings.size - 1], bed, struck, crop, week)
+  }
+}
+
+proof fn one_more_is_struck(plantings: [Planting], needless: [Planting], struck: Planting) {
+  claim without(plantings, needless + [struck])
+    == without(plantings, needless).filter(each => each != struck)
+
+  if plantings.size > 0 {
+    one_more_is_struck(plantings[..plantings.size - 1], needless, struck)
+  }
+}
+
+proof fn striking_keeps_supply(
+  demands: [Demand],
+  before: [BedMap],
+  after: [BedMap],
+  struck: Planting,
+) {
+  require 0 <= struck.bed < before.size, after.size == before.size
+  require is_tidy(before[struck.bed].plantings, struck.bed),
+    not feeds_a_week(demands, before, struck)
+  require after[struck.bed].plantings == before[struck.bed].plantings.filter(each => each != struck)
+  require every bed in 0..before.size {
+    bed == struck.bed or after[bed].plantings == before[bed].plantings
+  }
+
+  claim every demand in demands {
+    every week, wanted in demand.weekly {
+      wanted - planned_harvest(after, demand.crop, week)
+        <= max(0, wanted - planned_harvest(before, demand.crop, week))
+    }
+  } by {
+    striking_takes_one_harvest(before[struck.bed].plantings, struck.bed, struck, demand.crop, week)
+    one_bed_differs(before, after, struck.bed, demand.crop, week)
+  }
+}
+
+proof fn one_bed_differs(before: [BedMap], after: [BedMap], changed: Int, crop: Int, week: Int) {
+  require after.size == before.size
+  require every bed in 0..before.size {
+    bed == changed or after[bed].plantings == before[bed].plantings
+  }
+
+  claim planned_harvest(after, crop, week) - planned_harvest(before, crop, week)
+    == if 0 <= changed < before.size {
+      after[changed].plantings.sum(each => picked(each, crop, week))
+        - before[changed].plantings.sum(each => picked(each, crop, week))
+    } else {
+      0
+    }
+
+  if before.size > 0 {
+    one_bed_differs(before[..before.size - 1], after[..after.size - 1], changed, crop, week)
+  }
+}
