@@ -3,6 +3,8 @@
 import ./src/bed_map { BedMap, map_beds }
 import ./src/calendar { Job, list_jobs }
 import ./src/crops { BadAnswer }
+import ./src/layout { layout_of }
+import ./src/mapped { maps_are_sound }
 import ./src/needless { has_nothing_needless }
 import ./src/planting { Planting, is_in_sowing_order }
 import ./src/request { BadRequest, Request, has_fault, is_valid }
@@ -109,6 +111,11 @@ export fn plan(request: Request) -> Plan fails Problem {
   claim (fails :request(_)) == not is_valid(request)
   claim if fails :request(fault) { has_fault(request, fault) }
 
+  // **The checks pass.** They can only stop a caller whose answers change.
+  claim rules.may_be_added never returned false
+  claim rules.has_no_collision never returned false
+  claim rules.passes_rotation never returned false
+
   request.validate() catch problem { fail :request(problem) }
   added = choose_plantings(request) catch problem { fail :answer(problem) }
   if not added.all(planting => rules.may_be_added(request, planting)) {
@@ -116,6 +123,7 @@ export fn plan(request: Request) -> Plan fails Problem {
   }
 
   beds = map_beds(request, added)
+  proof maps_are_sound(request, beds, layout_of(request, added))
   if not beds.all(map => rules.has_no_collision(map.plantings)) {
     panic("two plantings collide, so the search has a bug")
   }

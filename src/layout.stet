@@ -37,6 +37,10 @@ pub spec fn belongs(request: Request, planting: Planting) -> Bool {
     }
 }
 
+pub spec fn are_new(request: Request, added: [Planting]) -> Bool {
+  every planting in added { planting.is_new and belongs(request, planting) }
+}
+
 pub spec fn new_ones_rotate(plantings: [Planting], bed: Int) -> Bool {
   every planting in plantings {
     if planting.is_new {

@@ -2,7 +2,7 @@
 // check of them. The search is free to change, since what it finds has to pass.
 
 import ./crops { Crops, Sowing, occupant_of, sowing_of }
-import ./planting { Planting }
+import ./planting { Planting, are_apart }
 import ./request { Request }
 
 pub spec fn is_on(planting: Planting, foot: Int) -> Bool {
@@ -77,6 +77,11 @@ pub fn may_be_added(request: Request, planting: Planting) -> Bool {
 
 pub fn has_no_collision(bed: [Planting]) -> Bool {
   claim if result { shares_no_ground(bed) }
+  claim if are_apart(bed) and every a in bed {
+    every b in bed { a.bed == b.bed }
+  } {
+    result
+  }
 
   for second, planting in bed {
     for first in 0..second {

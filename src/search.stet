@@ -1,14 +1,25 @@
 // Chooses the new plantings. A beam can't undo an early choice, and no one order of the needs suits
 // every farm, so this tries a few and keeps the best result.
 
+part proofs/search
+
 import ./beam { sweep }
-import ./bed_map { map_beds }
+import ./bed_map { BedMap, map_beds }
 import ./crops { BadAnswer }
-import ./draft { Draft }
-import ./needless { find_needless, has_nothing_needless }
-import ./needs { Need, list_needs }
-import ./planting { Planting }
+import ./draft { Draft, starts_as_given }
+import ./layout { are_new, is_sound, is_sound_bed, layout_of, request_is_sound, short }
+import ./loss {
+  all_settled, builds_on, loss, loss_in, loss_is_zero_only_if_met, more_harvest_loses_no_more,
+}
+import ./mapped {
+  any_order_is_sound, are_maps_of, harvests_agree, maps_are_sound, maps_have_the_harvest,
+  rotations_agree,
+}
+import ./needless { can_be_struck, find_needless, has_nothing_needless, is_new_in, without }
+import ./needs { Need, are_real, list_needs }
+import ./planting { Planting, is_in_sowing_order }
 import ./request { Request, is_valid }
+import ./rules { keeps_rotation }
 
 type Order =
   // Slow crops, and sowings that few beds can take, go first, and the rest fit in around them.
@@ -27,38 +38,94 @@ pub fn choose_plantings(request: Request) -> List<Planting> fails BadAnswer {
     has_nothing_needless(request.demands, map_beds(request, result))
   }
 
+  claim if succeeds {
+    are_new(request, result) and is_sound(request, layout_of(request, result))
+  }
+
   needs = list_needs(request)
   var kept = List<Planting>()
+  proof request_is_sound(request)
   loop {
-    added = best_draft(request, needs, Draft.new(request, kept)).new_plantings()
-    needless = find_needless(request.demands, map_beds(request, added))
+    spec start = layout_of(request, kept)
+
+    decreases (loss(request, start, needs), count_plantings(start))
+    invariant are_new(request, kept) and is_sound(request, start)
+
+    proof kept_start_as_given(request, kept)
+    best = best_draft(request, needs, Draft.new(request, kept))
+    added = best.new_plantings()
+    maps = map_beds(request, added)
+    spec mapped = maps
+    proof new_ones_give_layout(request, best.layout())
+    proof maps_are_sound(request, maps, layout_of(request, added))
+
+    needless = find_needless(request.demands, maps)
     if needless.is_empty() { return added }
     kept = added.filter(planting => not needless.has(planting))
+    proof striking_is_progress(request, needs, added, mapped, needless)
   }
 }
 
 fn best_draft(request: Request, needs: [Need], start: Draft) -> Draft fails BadAnswer {
-  var best = fill(request, Order.all[0].arrange(needs, request), start)
+  spec is_sane = may_fill(request, needs, start)
+
+  claim if succeeds and is_sane { is_filled(request, needs, start, result) }
+
+  first = Order.all[0].arrange(needs, request)
+  var best = fill(request, first, start)
+  proof if is_sane {
+    any_order_fills(request, needs, first, start)
+    any_order_is_filled(request, needs, first, start, best)
+  }
+
   for order in Order.all[1..] {
-    improve(edit best, request, order.arrange(needs, request), start)
+    invariant if is_sane { is_filled(request, needs, start, best) }
+
+    arranged = order.arrange(needs, request)
+    proof if is_sane {
+      any_order_fills(request, needs, arranged, start)
+      any_order_is_filled(request, arranged, needs, start, best)
+    }
+
+    improve(edit best, request, arranged, start)
+    proof if is_sane { any_order_is_filled(request, needs, arranged, start, best) }
   }
 
   // What's still short often had few places to go, and lost them to a crop that had many.
   short_first = Order.most_valuable_first.arrange(needs, request)
     .sorted_by(need => best.unmet[need.demand][need.week] == 0)
 
+  proof if is_sane {
+    any_order_fills(request, needs, short_first, start)
+    any_order_is_filled(request, short_first, needs, start, best)
+  }
+
   improve(edit best, request, short_first, start)
+  proof if is_sane {
+    any_order_is_filled(request, needs, short_first, start, best)
+  }
+
   best
 }
 
 // Unless the best draft already meets every need, starts again in this order, and keeps the better.
 fn improve(edit best: Draft, request: Request, needs: [Need], start: Draft) fails BadAnswer {
+  claim if succeeds
+      and may_fill(request, needs, start)
+      and is_filled(request, needs, start, old best) {
+    is_filled(request, needs, start, best)
+  }
+
+  claim best.score.lost <= old best.score.lost
+
   if best.score.lost == 0 { return }
   draft = fill(request, needs, start)
   if draft.score.beats(best.score) { best = draft }
 }
 
 fn Order.arrange(self, needs: [Need], request: Request) -> List<Need> {
+  claim is_permutation(result, needs)
+
   needs.sorted_by(need => @rank(need, request))
 }
 
@@ -73,12 +140,24 @@ fn Order.rank(self, need: Need, request: Request) -> F64 {
 // Sweeps until nothing more fits. A sweep may have kept ground for something that never used it, or
 // planted the very crop that an earlier need had to follow.
 fn fill(request: Request, needs: [Need], start: Draft) -> Draft fails BadAnswer {
+  spec is_sane = may_fill(request, needs, start)
+
+  claim if succeeds and is_sane { is_filled(request, needs, start, result) }
+
   var draft = sweep(request, needs, start)
   while draft.score.lost > 0 {
+    decreases draft.score.lost
+    invariant if is_sane {
+      draft.is_sound(request)
+        and draft.score.lost == loss(request, draft.layout(), needs)
+        and builds_on(request, draft.layout(), start.layout(), needs)
+    }
+
     fuller = sweep(request, needs, draft)
-    if fuller.score.lost == draft.score.lost { break }
+    if fuller.score.lost >= draft.score.lost { break }
     draft = fuller
   }
 
+  proof if is_sane { loss_is_zero_only_if_met(request, draft.layout(), needs) }
   draft
 }
