@@ -8,6 +8,7 @@ import ./src/mapped { maps_are_sound }
 import ./src/needless { has_nothing_needless }
 import ./src/planting { Planting, is_in_sowing_order }
 import ./src/request { BadRequest, Request, has_fault, is_valid }
+import ./src/room { cannot_be_helped }
 import ./src/rules
 import ./src/search { choose_plantings }
 import ./src/shortfalls {
@@ -101,6 +102,13 @@ export fn plan(request: Request) -> Plan fails Problem {
   claim if succeeds {
     every demand in request.demands {
       every week in 0..request.weeks { adds_up(result.shortfalls, demand, result.beds, week) }
+    }
+  }
+
+  // **No chance missed.** There's no room for one more planting that would help a short week.
+  claim if succeeds {
+    every shortfall in result.shortfalls {
+      cannot_be_helped(request, result.beds, shortfall.crop, shortfall.week)
     }
   }
 

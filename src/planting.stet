@@ -43,6 +43,10 @@ pub spec fn overlap(a: Planting, b: Planting) -> Bool {
     and b.sow_week < a.clear_week
 }
 
+pub spec fn have_length(plantings: [Planting]) -> Bool {
+  every planting in plantings { planting.from_foot < planting.to_foot }
+}
+
 pub spec fn are_apart(plantings: [Planting]) -> Bool {
   every second in 0..plantings.size {
     every first in 0..second { not overlap(plantings[first], plantings[second]) }

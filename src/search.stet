@@ -19,6 +19,7 @@ import ./needless { can_be_struck, find_needless, has_nothing_needless, is_new_i
 import ./needs { Need, are_real, list_needs }
 import ./planting { Planting, is_in_sowing_order }
 import ./request { Request, is_valid }
+import ./room { misses_no_chance, settled_misses_no_chance }
 import ./rules { keeps_rotation }
 
 type Order =
@@ -42,6 +43,8 @@ pub fn choose_plantings(request: Request) -> List<Planting> fails BadAnswer {
     are_new(request, result) and is_sound(request, layout_of(request, result))
   }
 
+  claim if succeeds { misses_no_chance(request, map_beds(request, result)) }
+
   needs = list_needs(request)
   var kept = List<Planting>()
   proof request_is_sound(request)
@@ -58,6 +61,8 @@ pub fn choose_plantings(request: Request) -> List<Planting> fails BadAnswer {
     spec mapped = maps
     proof new_ones_give_layout(request, best.layout())
     proof maps_are_sound(request, maps, layout_of(request, added))
+
+    proof settled_misses_no_chance(request, needs, best.layout(), maps)
 
     needless = find_needless(request.demands, maps)
     if needless.is_empty() { return added }

@@ -2,7 +2,7 @@
 
 import ./bed_map { BedMap }
 import ./crops { BadAnswer, Crops, Sowing, harvest_of }
-import ./planting { Planting }
+import ./planting { Planting, have_length }
 import ./request { Demand }
 
 pub data Shortfall {
@@ -86,6 +86,10 @@ pub fn find_shortfalls(demands: [Demand], beds: [BedMap]) -> List<Shortfall> fai
   }
 
   claim if succeeds { is_by_demand_and_week(result, demands) }
+  claim if succeeds and beds.all(map => have_length(map.plantings)) {
+    every shortfall in result { planned_harvest(beds, shortfall.crop, shortfall.week) >= 0 }
+  }
+
   claim if succeeds {
     every demand in demands {
       every week in 0..demand.weekly.size { adds_up(result, demand, beds, week) }
@@ -129,6 +133,7 @@ pub fn find_shortfalls(demands: [Demand], beds: [BedMap]) -> List<Shortfall> fai
 
 pub fn total_harvest(beds: [BedMap], crop: Int, week: Int) -> i128 fails BadAnswer {
   claim if succeeds { result == planned_harvest(beds, crop, week) }
+  claim if succeeds and beds.all(map => have_length(map.plantings)) { result >= 0 }
 
   var total: i128 = 0
   for bed in beds { total += bed_harvest(bed.plantings, crop, week) }
@@ -140,6 +145,8 @@ fn bed_harvest(plantings: [Planting], crop: Int, week: Int) -> i128 fails BadAns
   claim if succeeds {
     result == plantings.sum(planting => picked(planting, crop, week))
   }
+
+  claim if succeeds and have_length(plantings) { result >= 0 }
 
   var total: i128 = 0
   for planting in plantings {
