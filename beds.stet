@@ -1,7 +1,7 @@
 // Fits successive plantings into garden beds, for a planner that's written in C.
 
 import ./src/bed_map { BedMap, map_beds }
-import ./src/calendar { Job, list_jobs }
+import ./src/calendar { Job, has_jobs_of, is_due, is_in_working_order, list_jobs }
 import ./src/crops { BadAnswer }
 import ./src/layout { layout_of }
 import ./src/mapped { maps_are_sound }
@@ -102,6 +102,19 @@ export fn plan(request: Request) -> Plan fails Problem {
   claim if succeeds {
     every demand in request.demands {
       every week in 0..request.weeks { adds_up(result.shortfalls, demand, result.beds, week) }
+    }
+  }
+
+  // **Calendar.** It has each job that the plantings call for in the season, once, and no other.
+  claim if succeeds {
+    every map in result.beds {
+      every planting in map.plantings { has_jobs_of(result.calendar, planting, request.weeks) }
+    }
+  }
+
+  claim if succeeds {
+    is_in_working_order(result.calendar) and every job in result.calendar {
+      is_due(job, request.weeks) and any map in result.beds { map.plantings.has(job.planting) }
     }
   }
 

@@ -2,7 +2,9 @@
 
 import ./bed_map { BedMap }
 import ./crops { BadAnswer, harvest_of }
-import ./planting { Planting }
+import ./history { is_tidy }
+import ./planting { Planting, overlap }
+import ./shortfalls { picked }
 
 // A week's jobs come in this order, so ground is cleared before it's sown again.
 pub type Action = clear | sow | harvest
@@ -16,23 +18,139 @@ pub data Job {
   amount: Int = 0,
 }
 
+// The job is in the season, in the right week for its planting, and has the right amount.
+pub spec fn is_due(job: Job, weeks: Int) -> Bool {
+  0 <= job.week < weeks and match job.action {
+    :clear => job.week == job.planting.clear_week and job.amount == 0
+    :sow => job.week == job.planting.sow_week and job.amount == 0
+    :harvest => job.amount == picked(job.planting, job.planting.crop, job.week) and job.amount > 0
+  }
+}
+
+spec fn has_job(jobs: [Job], week: Int, action: Action, planting: Planting) -> Bool {
+  any job in jobs {
+    job.week == week and job.action == action and job.planting == planting
+  }
+}
+
+// The planting's sowing, its clearing and each picking are there, if they fall in the season.
+pub spec fn has_jobs_of(jobs: [Job], planting: Planting, weeks: Int) -> Bool {
+  every week in 0..weeks {
+    (week != planting.clear_week or has_job(jobs, week, :clear, planting))
+      and (week != planting.sow_week or has_job(jobs, week, :sow, planting))
+      and (picked(planting, planting.crop, week) <= 0 or has_job(jobs, week, :harvest, planting))
+  }
+}
+
+spec fn place_of(job: Job) -> (Int, Int, Int, Int) {
+  step = match job.action {
+    :clear => 0
+    :sow => 1
+    :harvest => 2
+  }
+
+  (job.week, step, job.planting.bed, job.planting.from_foot)
+}
+
+// The order is strict, so no job is there twice.
+pub spec fn is_in_working_order(jobs: [Job]) -> Bool {
+  every later in 0..jobs.size {
+    every earlier in 0..later { place_of(jobs[earlier]) < place_of(jobs[later]) }
+  }
+}
+
 // Lists the jobs that fall in the season, by week, action, bed and foot.
 pub fn list_jobs(beds: [BedMap], weeks: Int) -> List<Job> fails BadAnswer {
+  spec is_sane = every bed, map in beds {
+    is_tidy(map.plantings, bed) and map.plantings.all(each => each.sow_week <= each.harvest_week)
+  }
+
+  claim if succeeds {
+    every job in result {
+      is_due(job, weeks) and any map in beds { map.plantings.has(job.planting) }
+    }
+  }
+
+  claim if succeeds {
+    every map in beds {
+      every planting in map.plantings { has_jobs_of(result, planting, weeks) }
+    }
+  }
+
+  claim if succeeds and is_sane { is_in_working_order(result) }
+
   var jobs = List<Job>()
-  for bed in beds {
-    for planting in bed.plantings { jobs.append(jobs_for(planting, weeks)) }
+  for bed, map in beds {
+    invariant every job in jobs {
+      is_due(job, weeks) and any done in beds[..bed] { done.plantings.has(job.planting) }
+    }
+
+    invariant every done in beds[..bed] {
+      every planting in done.plantings { has_jobs_of(jobs, planting, weeks) }
+    }
+
+    invariant if is_sane { jobs.all_distinct(place_of) }
+
+    for at, planting in map.plantings {
+      invariant every job in jobs {
+        is_due(job, weeks)
+          and (map.plantings[..at].has(job.planting)
+            or any done in beds[..bed] { done.plantings.has(job.planting) })
+      }
+
+      invariant every done in beds[..bed] {
+        every each in done.plantings { has_jobs_of(jobs, each, weeks) }
+      }
+
+      invariant every each in map.plantings[..at] { has_jobs_of(jobs, each, weeks) }
+      invariant if is_sane { jobs.all_distinct(place_of) }
+
+      prove if is_sane {
+        every job in jobs {
+          not overlap(job.planting, planting)
+            and job.planting.from_foot < job.planting.to_foot
+            and job.planting.sow_week < job.planting.clear_week
+            and job.planting.sow_week <= job.planting.harvest_week
+        }
+      }
+
+      jobs.append(jobs_for(planting, weeks))
+    }
   }
 
   jobs.sorted_by(job => (job.week, Int(job.action), job.planting.bed, job.planting.from_foot))
 }
 
 fn jobs_for(planting: Planting, weeks: Int) -> List<Job> fails BadAnswer {
+  claim if succeeds {
+    every job in result { is_due(job, weeks) and job.planting == planting }
+  }
+
+  claim if succeeds {
+    has_jobs_of(result, planting, weeks) and result.all_distinct(place_of)
+  }
+
   var jobs = [
     Job { week: planting.sow_week, action: :sow, planting },
     Job { week: planting.clear_week, action: :clear, planting },
   ].filter(job => 0 <= job.week < weeks)
 
   for week in max(planting.harvest_week, 0)..min(planting.clear_week, weeks) {
+    invariant jobs.all_distinct(place_of)
+    invariant every job in jobs {
+      is_due(job, weeks)
+        and job.planting == planting
+        and (job.action != :harvest or job.week < week)
+    }
+
+    invariant every other in 0..weeks {
+      (other != planting.clear_week or has_job(jobs, other, :clear, planting))
+        and (other != planting.sow_week or has_job(jobs, other, :sow, planting))
+        and (other >= week
+          or picked(planting, planting.crop, other) <= 0
+          or has_job(jobs, other, :harvest, planting))
+    }
+
     amount = harvest_of(planting, week)
     if amount > 0 { jobs.push(Job { week, action: :harvest, planting, amount }) }
   }
