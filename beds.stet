@@ -118,6 +118,11 @@ export fn plan(request: Request) -> Plan fails Problem {
     }
   }
 
+  // **Maps.** Each week shows the whole bed, with just what stands there, on the right feet.
+  claim if succeeds {
+    every bed, feet in request.bed_feet { result.beds[bed].is_drawn_right(feet, request.weeks) }
+  }
+
   // **No chance missed.** There's no room for one more planting that would help a short week.
   claim if succeeds {
     every shortfall in result.shortfalls {
