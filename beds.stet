@@ -2,7 +2,7 @@
 
 import ./src/bed_map { BedMap, map_beds }
 import ./src/calendar { Job, has_jobs_of, is_due, is_in_working_order, list_jobs }
-import ./src/crops { BadAnswer }
+import ./src/crops { BadAnswer, is_wrong }
 import ./src/layout { layout_of }
 import ./src/mapped { maps_are_sound }
 import ./src/needless { has_nothing_needless }
@@ -136,6 +136,13 @@ export fn plan(request: Request) -> Plan fails Problem {
   // **Refusals.** A request is refused just if it's invalid, and for a fault that it really has.
   claim (fails :request(_)) == not is_valid(request)
   claim if fails :request(fault) { has_fault(request, fault) }
+
+  // An answer is refused only if it's out of range, so a valid request with valid answers is
+  // planned.
+  claim if fails :answer(answer) { is_wrong(request, answer) }
+  claim if is_valid(request) and every answer: BadAnswer { not is_wrong(request, answer) } {
+    succeeds
+  }
 
   // **The checks pass.** They can only stop a caller whose answers change.
   claim rules.may_be_added never returned false

@@ -2,7 +2,7 @@
 
 part proofs/beam
 
-import ./crops { BadAnswer, Occupant, occupant_of }
+import ./crops { BadAnswer, Occupant, is_wrong, occupant_of }
 import ./draft { Draft, growth_is_sound }
 import ./ground { Span }
 import ./layout { fits, planting_adds_harvest, short, with_planting }
@@ -59,6 +59,8 @@ pub fn sweep(request: Request, needs: [Need], start: Draft) -> Draft fails BadAn
     all_settled(request, start.layout(), needs)
   }
 
+  claim if is_sane and fails answer { is_wrong(request, answer) }
+
   var outlooks = List.filled(request.demands.size, List.filled(request.weeks, Outlook {}))
   for need in needs {
     invariant if is_sane { marks(outlooks, request, []) }
@@ -108,6 +110,8 @@ fn Search.meet(edit self, need: Need, take beam: List<Draft>) -> List<Draft> fai
       and @progress.start == was.start
       and identical(@progress.reached, was.reached + [need])
   }
+
+  claim if is_sane and fails answer { is_wrong(@request, answer) }
 
   @outlooks[need.demand][need.week].is_reached = true
   @progress = proof_only(Progress { ..@progress, reached: @progress.reached + [need] })
@@ -217,6 +221,8 @@ fn Search.extend(edit self, parents: [Draft], need: Need) -> List<Draft> fails B
     every parent in parents { is_settled(@request, parent.layout(), need) }
   }
 
+  claim if is_sane and fails answer { is_wrong(@request, answer) }
+
   width = @request.beam_width
   var moves = Moves { whole: Shortlist.new(width), partial: Shortlist.new(width) }
   for at, choice in need.choices {
@@ -248,6 +254,15 @@ fn Search.extend(edit self, parents: [Draft], need: Need) -> List<Draft> fails B
       }
     }
 
+    proof unfold is_entrant(@request, was.start, was.reached, parents[move.parent])
+    proof unfold is_good_step(
+      @request,
+      parents[move.parent].layout(),
+      was.reached,
+      need,
+      move.planting,
+      move.score.lost,
+    )
     var child = copy parents[move.parent]
     @last_version += 1
     child.add(move.planting, need.demand, @last_version)

@@ -1,10 +1,10 @@
 // The season's jobs, in the order to do them.
 
 import ./bed_map { BedMap }
-import ./crops { BadAnswer, harvest_of }
+import ./crops { BadAnswer, blames, harvest_of }
 import ./history { is_tidy }
 import ./planting { Planting, overlap }
-import ./shortfalls { picked }
+import ./shortfalls { blames_a_bed, picked }
 
 // A week's jobs come in this order, so ground is cleared before it's sown again.
 pub type Action = clear | sow | harvest
@@ -79,6 +79,10 @@ pub fn list_jobs(beds: [BedMap], weeks: Int) -> List<Job> fails BadAnswer {
 
   claim if succeeds and is_sane { is_in_working_order(result) }
 
+  claim if fails answer {
+    any week in 0..weeks { blames_a_bed(answer, beds, week) }
+  }
+
   var jobs = List<Job>()
   for bed, map in beds {
     invariant every job in jobs {
@@ -128,6 +132,10 @@ fn jobs_for(planting: Planting, weeks: Int) -> List<Job> fails BadAnswer {
 
   claim if succeeds {
     has_jobs_of(result, planting, weeks) and result.all_distinct(place_of)
+  }
+
+  claim if fails answer {
+    any week in 0..weeks { blames(answer, planting, week) }
   }
 
   var jobs = [

@@ -1,7 +1,7 @@
 // The questions that the library asks its caller, who keeps all the knowledge about crops.
 
 import ./planting { Planting }
-import ./request { max_number }
+import ./request { Request, max_number }
 
 // Putting a crop in a bed in a given week.
 pub data Sowing { crop: Int, bed: Int, week: Int }
@@ -58,6 +58,41 @@ pub spec fn is_picked_in(sowing: Sowing, week: Int) -> Bool {
   sowing.week <= first <= week < first + growth.harvest_weeks
 }
 
+// A plan could have this sowing, if the caller says that it grows.
+pub spec fn is_open(request: Request, sowing: Sowing) -> Bool {
+  0 <= sowing.bed < request.bed_feet.size
+    and request.this_week <= sowing.week < request.weeks
+    and any demand in request.demands { demand.crop == sowing.crop }
+}
+
+// The request has this sowing or could use it, and it's picked in this week.
+spec fn has_harvest(request: Request, sowing: Sowing, week: Int) -> Bool {
+  (is_open(request, sowing) and is_picked_in(sowing, week)) or any planting in request.planted {
+    (planting.crop, planting.bed, planting.sow_week) == (sowing.crop, sowing.bed, sowing.week)
+      and planting.harvest_week <= week < planting.clear_week
+  }
+}
+
+// The answer really is out of range, and the request gives a reason to ask for it.
+pub spec fn is_wrong(request: Request, answer: BadAnswer) -> Bool {
+  match answer {
+    :growth(sowing) => is_open(request, sowing)
+      and Crops.growth(sowing) is some(growth)
+      and not is_growth_in_range(growth, sowing.week)
+    :yield_per_foot(sowing) => any week in 0..request.weeks {
+      has_harvest(request, sowing, week)
+        and not 0 <= Crops.yield_per_foot(sowing, week) <= max_number
+    }
+  }
+}
+
+// It's this planting's yield that's out of range, in this week of its harvest.
+pub spec fn blames(answer: BadAnswer, planting: Planting, week: Int) -> Bool {
+  answer == :yield_per_foot(sowing_of(planting))
+    and planting.harvest_week <= week < planting.clear_week
+    and not 0 <= Crops.yield_per_foot(sowing_of(planting), week) <= max_number
+}
+
 pub fn sowing_of(planting: Planting) -> Sowing {
   Sowing { crop: planting.crop, bed: planting.bed, week: planting.sow_week }
 }
@@ -96,6 +131,8 @@ pub fn Sowing.yield_per_foot(self, week: Int) -> Int fails BadAnswer {
 
 // How much a whole planting gives in a week.
 pub fn harvest_of(planting: Planting, week: Int) -> Int fails BadAnswer {
+  claim if fails answer { blames(answer, planting, week) }
+
   if not planting.harvest_week <= week < planting.clear_week { return 0 }
   (planting.to_foot - planting.from_foot) * sowing_of(planting).yield_per_foot(week)
 }

@@ -1,6 +1,6 @@
 // A partial plan.
 
-import ./crops { BadAnswer, harvest_of }
+import ./crops { BadAnswer, blames, harvest_of, is_wrong }
 import ./ground { Ground }
 import ./layout {
   belongs, fit_keeps_sound, fits, harvest, is_sound, layout_of, planting_adds_harvest, short,
@@ -86,6 +86,8 @@ pub fn Draft.new(request: Request, kept: [Planting] = []) -> Draft fails BadAnsw
     result.describes(request) and result.layout() == layout_of(request, kept)
   }
 
+  claim if is_sane and fails answer { is_wrong(request, answer) }
+
   beds = request.bed_feet.size
   var draft = Draft {
     grounds: List.filled_by(beds, bed => Frozen.of(Ground.new(bed, request.bed_feet[bed]))),
@@ -128,6 +130,12 @@ pub fn Draft.add(edit self, planting: Planting, demand: Size?, version: Int) fai
     }
   }
 
+  claim if fails answer {
+    any unmet in old @unmet {
+      any week in 0..unmet.size { blames(answer, planting, week) }
+    }
+  }
+
   @grounds[planting.bed].edit_value(ground => ground.add(planting))
   @versions[planting.bed] = version
   if demand is some(at) {
@@ -145,6 +153,10 @@ pub fn Draft.new_plantings(self) -> List<Planting> {
 fn subtract_harvest(edit unmet: [Int], planting: Planting) fails BadAnswer {
   claim if succeeds and planting.from_foot < planting.to_foot {
     is_less_harvest(unmet, old unmet, planting)
+  }
+
+  claim if fails answer {
+    any week in 0..unmet.size { blames(answer, planting, week) }
   }
 
   for week in max(planting.harvest_week, 0)..min(planting.clear_week, unmet.size) {

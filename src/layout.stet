@@ -1,6 +1,6 @@
 // What the search keeps true, for proofs. A layout has each bed's plantings, in any order.
 
-import ./crops { occupant_of }
+import ./crops { BadAnswer, blames, is_wrong, occupant_of }
 import ./history {
   accepts, history_grows, history_has_all_on_foot, history_of, is_tidy, newcomer_keeps_rotation,
   rotates,
@@ -85,6 +85,13 @@ pub proof fn planting_adds_harvest(layout: [[Planting]], planting: Planting, cro
   require 0 <= planting.bed < layout.size
   claim harvest(with_planting(layout, planting), crop, week)
     == harvest(layout, crop, week) + picked(planting, crop, week)
+}
+
+pub proof fn blame_is_fair(request: Request, answer: BadAnswer, planting: Planting, week: Int) {
+  require belongs(request, planting), 0 <= week < request.weeks, blames(answer, planting, week)
+
+  about belongs(request, planting), blames(answer, planting, week)
+  claim is_wrong(request, answer)
 }
 
 pub proof fn request_is_sound(request: Request) {

@@ -3,13 +3,13 @@
 part proofs/needless
 
 import ./bed_map { BedMap }
-import ./crops { BadAnswer, harvest_of }
+import ./crops { BadAnswer, blames, harvest_of }
 import ./history { is_tidy }
 import ./layout { harvest, short }
 import ./planting { Planting }
 import ./request { Demand }
 import ./rules { is_on, keeps_rotation, rotates_from, stretch_passes, suits_foot }
-import ./shortfalls { picked, planned_harvest, total_harvest }
+import ./shortfalls { blames_a_bed, blames_a_week, picked, planned_harvest, total_harvest }
 
 // Striking this planting alone from the plan would make a shortfall appear or grow.
 spec fn feeds_a_week(demands: [Demand], beds: [BedMap], planting: Planting) -> Bool {
@@ -69,11 +69,17 @@ pub fn find_needless(demands: [Demand], take beds: List<BedMap>) -> List<Plantin
     every each in result { is_new_in(old beds, each) }
   }
 
+  claim if fails answer { blames_a_week(answer, demands, old beds) }
+
   added = largest_first(beds)
   var needless = List<Planting>(), left = beds
   for at, planting in added {
     invariant if needless.is_empty() {
       left == old beds and every each in added[..at] { would_be_missed(demands, old beds, each) }
+    }
+
+    invariant every bed, map in left {
+      bed < (old beds).size and every each in map.plantings { (old beds)[bed].plantings.has(each) }
     }
 
     invariant left.size == (old beds).size and every each in needless { is_new_in(old beds, each) }
@@ -137,6 +143,14 @@ fn largest_first(beds: [BedMap]) -> List<Planting> {
 
 fn is_needed(demands: [Demand], beds: [BedMap], planting: Planting) -> Bool fails BadAnswer {
   claim if succeeds { result == would_be_missed(demands, beds, planting) }
+
+  claim if fails answer {
+    any demand in demands {
+      any week in 0..demand.weekly.size {
+        blames(answer, planting, week) or blames_a_bed(answer, beds, week)
+      }
+    }
+  }
 
   for demand in demands {
     if demand.crop != planting.crop { continue }

@@ -1,6 +1,6 @@
 // The steps of the search: one for each week in which a crop is wanted and could be grown.
 
-import ./crops { BadAnswer, Sowing }
+import ./crops { BadAnswer, Sowing, is_wrong }
 import ./request { Demand, Request, is_valid }
 import ./timings { Choice, Timing, list_choices, would_give }
 
@@ -68,6 +68,8 @@ pub fn Need.least(self, measure: fn(Timing) -> Int) -> Int {
 pub fn list_needs(request: Request) -> List<Need> fails BadAnswer {
   proved require is_valid(request)
   claim if succeeds { are_the_needs(result, request) }
+
+  claim if fails answer { is_wrong(request, answer) }
 
   var needs = List<Need>()
   for at, demand in request.demands {

@@ -5,7 +5,7 @@ part proofs/search
 
 import ./beam { sweep }
 import ./bed_map { BedMap, map_beds }
-import ./crops { BadAnswer }
+import ./crops { BadAnswer, is_wrong }
 import ./draft { Draft, starts_as_given }
 import ./layout { are_new, is_sound, is_sound_bed, layout_of, request_is_sound, short }
 import ./loss {
@@ -45,6 +45,8 @@ pub fn choose_plantings(request: Request) -> List<Planting> fails BadAnswer {
 
   claim if succeeds { misses_no_chance(request, map_beds(request, result)) }
 
+  claim if fails answer { is_wrong(request, answer) }
+
   needs = list_needs(request)
   var kept = List<Planting>()
   proof request_is_sound(request)
@@ -76,12 +78,12 @@ fn best_draft(request: Request, needs: [Need], start: Draft) -> Draft fails BadA
 
   claim if succeeds and is_sane { is_filled(request, needs, start, result) }
 
+  claim if is_sane and fails answer { is_wrong(request, answer) }
+
   first = Order.all[0].arrange(needs, request)
+  proof if is_sane { any_order_fills(request, needs, first, start) }
   var best = fill(request, first, start)
-  proof if is_sane {
-    any_order_fills(request, needs, first, start)
-    any_order_is_filled(request, needs, first, start, best)
-  }
+  proof if is_sane { any_order_is_filled(request, needs, first, start, best) }
 
   for order in Order.all[1..] {
     invariant if is_sane { is_filled(request, needs, start, best) }
@@ -123,6 +125,8 @@ fn improve(edit best: Draft, request: Request, needs: [Need], start: Draft) fail
 
   claim best.score.lost <= old best.score.lost
 
+  claim if may_fill(request, needs, start) and fails answer { is_wrong(request, answer) }
+
   if best.score.lost == 0 { return }
   draft = fill(request, needs, start)
   if draft.score.beats(best.score) { best = draft }
@@ -148,6 +152,8 @@ fn fill(request: Request, needs: [Need], start: Draft) -> Draft fails BadAnswer 
   spec is_sane = may_fill(request, needs, start)
 
   claim if succeeds and is_sane { is_filled(request, needs, start, result) }
+
+  claim if is_sane and fails answer { is_wrong(request, answer) }
 
   var draft = sweep(request, needs, start)
   while draft.score.lost > 0 {

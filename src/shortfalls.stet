@@ -1,7 +1,7 @@
 // The weeks when a plan's harvest falls short of demand.
 
 import ./bed_map { BedMap }
-import ./crops { BadAnswer, Crops, Sowing, harvest_of }
+import ./crops { BadAnswer, Crops, Sowing, blames, harvest_of }
 import ./planting { Planting, have_length }
 import ./request { Demand }
 
@@ -72,6 +72,18 @@ pub spec fn adds_up(shortfalls: [Shortfall], demand: Demand, beds: [BedMap], wee
     == max(0, wanted - planned_harvest(beds, demand.crop, week))
 }
 
+pub spec fn blames_a_bed(answer: BadAnswer, beds: [BedMap], week: Int) -> Bool {
+  any map in beds {
+    any planting in map.plantings { blames(answer, planting, week) }
+  }
+}
+
+pub spec fn blames_a_week(answer: BadAnswer, demands: [Demand], beds: [BedMap]) -> Bool {
+  any demand in demands {
+    any week in 0..demand.weekly.size { blames_a_bed(answer, beds, week) }
+  }
+}
+
 // Works the shortfalls out from the finished maps, so that they don't rely on the search's totals.
 pub fn find_shortfalls(demands: [Demand], beds: [BedMap]) -> List<Shortfall> fails BadAnswer {
   proved require demands.all_distinct(demand => demand.crop)
@@ -95,6 +107,8 @@ pub fn find_shortfalls(demands: [Demand], beds: [BedMap]) -> List<Shortfall> fai
       every week in 0..demand.weekly.size { adds_up(result, demand, beds, week) }
     }
   }
+
+  claim if fails answer { blames_a_week(answer, demands, beds) }
 
   var shortfalls = List<Shortfall>()
   for at, demand in demands {
@@ -135,6 +149,8 @@ pub fn total_harvest(beds: [BedMap], crop: Int, week: Int) -> i128 fails BadAnsw
   claim if succeeds { result == planned_harvest(beds, crop, week) }
   claim if succeeds and beds.all(map => have_length(map.plantings)) { result >= 0 }
 
+  claim if fails answer { blames_a_bed(answer, beds, week) }
+
   var total: i128 = 0
   for bed in beds { total += bed_harvest(bed.plantings, crop, week) }
 
@@ -147,6 +163,10 @@ fn bed_harvest(plantings: [Planting], crop: Int, week: Int) -> i128 fails BadAns
   }
 
   claim if succeeds and have_length(plantings) { result >= 0 }
+
+  claim if fails answer {
+    any planting in plantings { blames(answer, planting, week) }
+  }
 
   var total: i128 = 0
   for planting in plantings {

@@ -1,6 +1,6 @@
 // The ways to time a crop, asked of the caller once before the search.
 
-import ./crops { BadAnswer, Crops, Sowing, is_growth_in_range, is_picked_in }
+import ./crops { BadAnswer, Crops, Sowing, is_growth_in_range, is_open, is_picked_in, is_wrong }
 import ./request { Demand, Request, is_valid, max_number }
 
 pub data Timing {
@@ -80,6 +80,10 @@ pub fn list_choices(request: Request, demand: Demand) -> List<Choice> fails BadA
     }
   }
 
+  claim if request.this_week >= 0 and request.demands.has(demand) and fails answer {
+    is_wrong(request, answer)
+  }
+
   last_wanted = demand.weekly.find_last_where(amount => amount > 0) else return []
   var beds_by_timing = Map<Timing, List<Size>>()
   for week in request.this_week..last_wanted + 1 {
@@ -137,6 +141,14 @@ fn ask_timing(sowing: Sowing, weeks: Int) -> Timing? fails BadAnswer {
       timing.sow_week == sowing.week and timing.is_as_told(sowing.crop, sowing.bed, weeks)
     } else {
       Crops.growth(sowing) is none
+    }
+  }
+
+  claim if fails answer {
+    every request: Request {
+      if request.weeks == weeks and sowing.week >= 0 and is_open(request, sowing) {
+        is_wrong(request, answer)
+      }
     }
   }
 
