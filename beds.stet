@@ -1,5 +1,6 @@
 // Fits successive plantings into garden beds, for a planner that's written in C.
 
+import ./src/beam
 import ./src/bed_map { BedMap, map_beds }
 import ./src/calendar { Job, has_jobs_of, is_due, is_in_working_order, list_jobs }
 import ./src/crops { BadAnswer, is_wrong }
@@ -144,7 +145,11 @@ export fn plan(request: Request) -> Plan fails Problem {
     succeeds
   }
 
+  // **It ends.**
+  claim terminates
+
   // **The checks pass.** They can only stop a caller whose answers change.
+  claim beam.is_closer never returned false
   claim rules.may_be_added never returned false
   claim rules.has_no_collision never returned false
   claim rules.passes_rotation never returned false
@@ -152,7 +157,7 @@ export fn plan(request: Request) -> Plan fails Problem {
   request.validate() catch problem { fail :request(problem) }
   added = choose_plantings(request) catch problem { fail :answer(problem) }
   if not added.all(planting => rules.may_be_added(request, planting)) {
-    panic("a planting isn't allowed, so the search has a bug or `growth` changed an answer")
+    panic("a planting isn't allowed, so `growth` changed an answer")
   }
 
   beds = map_beds(request, added)
@@ -162,7 +167,7 @@ export fn plan(request: Request) -> Plan fails Problem {
   }
 
   if not beds.all(map => rules.passes_rotation(map.plantings)) {
-    panic("the rotation is broken, so the search has a bug or `suits` changed an answer")
+    panic("the rotation is broken, so `suits` changed an answer")
   }
 
   shortfalls = find_shortfalls(request.demands, beds) catch problem { fail :answer(problem) }

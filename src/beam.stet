@@ -61,6 +61,8 @@ pub fn sweep(request: Request, needs: [Need], start: Draft) -> Draft fails BadAn
 
   claim if is_sane and fails answer { is_wrong(request, answer) }
 
+  claim if is_sane { is_closer never returned false }
+
   var outlooks = List.filled(request.demands.size, List.filled(request.weeks, Outlook {}))
   for need in needs {
     invariant if is_sane { marks(outlooks, request, []) }
@@ -113,6 +115,8 @@ fn Search.meet(edit self, need: Need, take beam: List<Draft>) -> List<Draft> fai
 
   claim if is_sane and fails answer { is_wrong(@request, answer) }
 
+  claim if is_sane { is_closer never returned false }
+
   @outlooks[need.demand][need.week].is_reached = true
   @progress = proof_only(Progress { ..@progress, reached: @progress.reached + [need] })
   prove if is_sane { @is_meeting(need) }
@@ -144,7 +148,10 @@ fn Search.meet(edit self, need: Need, take beam: List<Draft>) -> List<Draft> fai
   spec par = @progress.starting_loss(@request)
   spec reached = @progress.reached
 
+  spec var most = Int.max_value()
   while not drafts.is_empty() {
+    decreases most - Int.min_value()
+    invariant every draft in drafts { unmet_in(draft, need) <= most }
     invariant @progress.start == was.start and identical(@progress.reached, reached)
     invariant if is_sane { @is_meeting(need) and best.width >= 1 }
     invariant if is_sane {
@@ -189,6 +196,7 @@ fn Search.meet(edit self, need: Need, take beam: List<Draft>) -> List<Draft> fai
 
     if parents.is_empty() { break }
     drafts = @extend(parents, need)
+    spec most -= 1
   }
 
   best.best_first()
@@ -223,6 +231,14 @@ fn Search.extend(edit self, parents: [Draft], need: Need) -> List<Draft> fails B
 
   claim if is_sane and fails answer { is_wrong(@request, answer) }
 
+  claim if succeeds {
+    every child in result {
+      any parent in parents { unmet_in(child, need) < unmet_in(parent, need) }
+    }
+  }
+
+  claim if is_sane { is_closer never returned false }
+
   width = @request.beam_width
   var moves = Moves { whole: Shortlist.new(width), partial: Shortlist.new(width) }
   for at, choice in need.choices {
@@ -245,6 +261,10 @@ fn Search.extend(edit self, parents: [Draft], need: Need) -> List<Draft> fails B
 
   for at, move in chosen {
     invariant children.size == at
+    invariant every child in children {
+      any parent in parents { unmet_in(child, need) < unmet_in(parent, need) }
+    }
+
     invariant @progress.start == was.start
       and identical(@progress.reached, was.reached)
       and @progress.continues(was)
@@ -288,10 +308,19 @@ fn Search.extend(edit self, parents: [Draft], need: Need) -> List<Draft> fails B
       prove every each in children { @progress.has_versions_of(each) }
     }
 
+    if not is_closer(child, parents[move.parent], need) {
+      panic("a planting gave nothing, so `yield_per_foot` changed an answer")
+    }
+
     children.push(child)
   }
 
   children
+}
+
+// The search would never end if a planting could leave its need as it was.
+fn is_closer(child: Draft, parent: Draft, need: Need) -> Bool {
+  child.unmet[need.demand][need.week] < parent.unmet[need.demand][need.week]
 }
 
 fn Search.offer_moves(self, edit moves: Moves, parents: [Draft], need: Need, choice: Choice) {

@@ -47,6 +47,8 @@ pub fn choose_plantings(request: Request) -> List<Planting> fails BadAnswer {
 
   claim if fails answer { is_wrong(request, answer) }
 
+  claim beam.is_closer never returned false
+
   needs = list_needs(request)
   var kept = List<Planting>()
   proof request_is_sound(request)
@@ -79,6 +81,8 @@ fn best_draft(request: Request, needs: [Need], start: Draft) -> Draft fails BadA
   claim if succeeds and is_sane { is_filled(request, needs, start, result) }
 
   claim if is_sane and fails answer { is_wrong(request, answer) }
+
+  claim if is_sane { beam.is_closer never returned false }
 
   first = Order.all[0].arrange(needs, request)
   proof if is_sane { any_order_fills(request, needs, first, start) }
@@ -127,6 +131,8 @@ fn improve(edit best: Draft, request: Request, needs: [Need], start: Draft) fail
 
   claim if may_fill(request, needs, start) and fails answer { is_wrong(request, answer) }
 
+  claim if may_fill(request, needs, start) { beam.is_closer never returned false }
+
   if best.score.lost == 0 { return }
   draft = fill(request, needs, start)
   if draft.score.beats(best.score) { best = draft }
@@ -154,6 +160,8 @@ fn fill(request: Request, needs: [Need], start: Draft) -> Draft fails BadAnswer 
   claim if succeeds and is_sane { is_filled(request, needs, start, result) }
 
   claim if is_sane and fails answer { is_wrong(request, answer) }
+
+  claim if is_sane { beam.is_closer never returned false }
 
   var draft = sweep(request, needs, start)
   while draft.score.lost > 0 {

@@ -7,18 +7,30 @@
 // A sowing in this week gets a negative yield.
 static int64_t bad_week = INT64_MAX;
 
+// Each function answers differently once it's been asked this many times.
+typedef struct {
+  int64_t asked, changes_after;
+} Mind;
+
+static Mind growth = {0, INT64_MAX}, yield = {0, INT64_MAX}, suits = {0, INT64_MAX};
+
+static bool has_changed(Mind *mind) { return mind->asked++ >= mind->changes_after; }
+
 beds_GrowthOrNone beds_Crops_growth(const beds_Sowing *sowing) {
+  if (has_changed(&growth)) return (beds_GrowthOrNone){.is_some = false};
   return (beds_GrowthOrNone){
       .is_some = sowing->week > 0, .value = {.weeks_to_harvest = 2, .harvest_weeks = 1}};
 }
 
 int64_t beds_Crops_yield_per_foot(const beds_Sowing *sowing, int64_t week) {
   CHECK(sowing->crop == 7 && week >= sowing->week);
+  if (has_changed(&yield)) return 0;
   return sowing->week == bad_week ? -1 : 3;
 }
 
 // Nothing is grown twice on the same ground.
 bool beds_Crops_suits(const beds_Sowing *sowing, beds_OccupantSlice history) {
+  if (has_changed(&suits)) return false;
   for (size_t i = 0; i < history.size; i++) {
     if (history.data[i].crop == sowing->crop) return false;
   }
@@ -95,10 +107,33 @@ static void a_caller_can_survive_running_out_of_memory(void) {
   a_plan_comes_back();
 }
 
+// Counts the times that a function is asked for the small request.
+static int64_t count_questions(Mind *mind) {
+  mind->asked = 0;
+  a_plan_comes_back();
+  return mind->asked;
+}
+
+static void a_changed_answer_stops_the_call(Mind *mind, int64_t changes_after, const char *why) {
+  beds_Request request = small_request();
+  beds_Heap heap = {0};
+  *mind = (Mind){0, changes_after};
+  CHECK(beds_TRY(&heap, beds_plan(&request)) == beds_PANICKED);
+  CHECK(strstr(beds_stopped(), why));
+  mind->changes_after = INT64_MAX;
+  beds_free_heap(&heap);
+}
+
 int main(void) {
   a_plan_comes_back();
   a_caller_can_survive_running_out_of_memory();
   a_bad_request_is_explained();
   a_bad_answer_is_explained(-1, "the yield of crop 7, sown in bed 0 in week -1, is out of range");
   a_bad_answer_is_explained(1, "the yield of crop 7, sown in bed 0 in week 1, is out of range");
+
+  // The last questions about growth and rotation are the final checks, and the first about a yield
+  // is the one that makes a sowing worth trying.
+  a_changed_answer_stops_the_call(&growth, count_questions(&growth) - 1, "`growth` changed");
+  a_changed_answer_stops_the_call(&suits, count_questions(&suits) - 1, "`suits` changed");
+  a_changed_answer_stops_the_call(&yield, 1, "`yield_per_foot` changed");
 }

@@ -140,6 +140,11 @@ spec fn Search.is_good(self, move: Move, parents: [Draft], need: Need) -> Bool {
     )
 }
 
+spec fn unmet_in(draft: Draft, need: Need) -> Int {
+  unmet = draft.unmet.get(need.demand) else return 0
+  unmet.get(need.week) else 0
+}
+
 spec fn Moves.is_empty(self) -> Bool { @whole.entries.size == 0 and @partial.entries.size == 0 }
 
 // What `feet` of a timing give toward the weeks that have been reached, in its first `count` weeks.
