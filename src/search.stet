@@ -84,6 +84,11 @@ fn best_draft(request: Request, needs: [Need], start: Draft) -> Draft fails BadA
 
   claim if is_sane { beam.is_closer never returned false }
 
+  // Of the drafts that are tried, none loses less value.
+  claim if succeeds {
+    every fill returned tried { result.score.lost <= tried.score.lost }
+  }
+
   first = Order.all[0].arrange(needs, request)
   proof if is_sane { any_order_fills(request, needs, first, start) }
   var best = fill(request, first, start)
@@ -91,6 +96,7 @@ fn best_draft(request: Request, needs: [Need], start: Draft) -> Draft fails BadA
 
   for order in Order.all[1..] {
     invariant if is_sane { is_filled(request, needs, start, best) }
+    invariant every fill returned tried { best.score.lost <= tried.score.lost }
 
     arranged = order.arrange(needs, request)
     proof if is_sane {
@@ -128,6 +134,7 @@ fn improve(edit best: Draft, request: Request, needs: [Need], start: Draft) fail
   }
 
   claim best.score.lost <= old best.score.lost
+  claim every fill returned tried { best.score.lost <= tried.score.lost }
 
   claim if may_fill(request, needs, start) and fails answer { is_wrong(request, answer) }
 
