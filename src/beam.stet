@@ -96,7 +96,6 @@ pub fn sweep(request: Request, needs: [Need], start: Draft) -> Draft fails BadAn
     beam = search.meet(need, beam)
   }
 
-  proof unfold is_entrant(request, start.layout(), needs, beam[0])
   beam[0]
 }
 
@@ -261,9 +260,6 @@ fn Search.extend(edit self, parents: [Draft], need: Need) -> List<Draft> fails B
 
   for at, move in chosen {
     invariant children.size == at
-    invariant every child in children {
-      any parent in parents { unmet_in(child, need) < unmet_in(parent, need) }
-    }
 
     invariant @progress.start == was.start
       and identical(@progress.reached, was.reached)
@@ -274,7 +270,6 @@ fn Search.extend(edit self, parents: [Draft], need: Need) -> List<Draft> fails B
       }
     }
 
-    proof unfold is_entrant(@request, was.start, was.reached, parents[move.parent])
     proof unfold is_good_step(
       @request,
       parents[move.parent].layout(),
@@ -449,6 +444,7 @@ fn Search.score_change(self, draft: Draft, need: Need, timing: Timing, spot: Spo
 
   var units: i128 = 0, ground_saved = 0.0
   for at, amount in timing.yields {
+    // This is what ties a draft's score to the value that it really loses.
     invariant units == units_met(outlooks, unmet, timing, feet, at)
 
     week = timing.harvest_week + at

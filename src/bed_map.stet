@@ -95,7 +95,6 @@ pub fn BedMap.new(take plantings: List<Planting>, feet: Int, weeks: Int) -> BedM
 
   along_bed =
     List.filled_by(plantings.size, at => Size(at)).sorted_by(at => plantings[at].from_foot)
-  prove is_along_bed(along_bed, plantings)
   rows = List.filled_by(weeks, week => stretches_in(week, plantings, along_bed, feet))
   BedMap { plantings, weeks: rows }
 }
@@ -138,12 +137,6 @@ fn stretches_in(week: Int, plantings: [Planting], along_bed: [Size], feet: Int) 
             foot <= plantings[other].from_foot
           }
         }
-      }
-    }
-
-    prove if is_sane {
-      every later in done + 1..along_bed.size {
-        not overlap(plantings[at], plantings[along_bed[later]])
       }
     }
 

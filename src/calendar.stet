@@ -144,7 +144,6 @@ fn jobs_for(planting: Planting, weeks: Int) -> List<Job> fails BadAnswer {
   ].filter(job => 0 <= job.week < weeks)
 
   for week in max(planting.harvest_week, 0)..min(planting.clear_week, weeks) {
-    invariant jobs.all_distinct(place_of)
     invariant every job in jobs {
       is_due(job, weeks)
         and job.planting == planting

@@ -77,11 +77,6 @@ pub fn Ground.add(edit self, planting: Planting) {
   spec sown = @sown
   @sown = proof_only(@sown + [planting])
   for at, edit patch in @patches {
-    invariant @patches.size == split.size
-    invariant every i in 0..split.size {
-      @patches[i].from == split[i].from and @patches[i].to == split[i].to
-    }
-
     invariant every i in 0..at { shows(@patches[i], @sown) }
     invariant every i in at..split.size { @patches[i] == split[i] }
 

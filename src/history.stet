@@ -76,8 +76,6 @@ pub proof fn history_grows(bed: [Planting], planting: Planting, foot: Int) {
     } else {
       history_of(bed, foot)
     }
-
-  unfold history_of(bed + [planting], foot)
 }
 
 pub proof fn history_has_all_on_foot(bed: [Planting], foot: Int) {
@@ -89,7 +87,6 @@ pub proof fn history_has_all_on_foot(bed: [Planting], foot: Int) {
     any each in bed { is_on(each, foot) and occupant_of(each) == occupant }
   }
 
-  unfold history_of(bed, foot)
   if bed.size > 0 { history_has_all_on_foot(bed[..bed.size - 1], foot) }
 }
 
@@ -103,7 +100,6 @@ pub proof fn history_is_succession(plantings: [Planting], bed: Int, foot: Int) {
   require is_tidy(plantings, bed)
   claim is_succession(history_of(plantings, foot))
 
-  unfold history_of(plantings, foot)
   if plantings.last() is some(last) {
     earlier = plantings[..plantings.size - 1]
     history_is_succession(earlier, bed, foot)
@@ -126,31 +122,24 @@ pub proof fn order_is_ignored(a: [Planting], b: [Planting], bed: Int, foot: Int)
   history_has_all_on_foot(a, foot)
   history_has_all_on_foot(b, foot)
   prove every each in history_of(a, foot) { history_of(b, foot).has(each) }
-  prove every each in history_of(b, foot) { history_of(a, foot).has(each) }
   same_members_sorted(history_of(a, foot), history_of(b, foot), (x, y) => x.sow_week < y.sow_week)
 }
 
 pub proof fn newcomer_keeps_rotation(history: [Occupant], newcomer: Occupant, bed: Int, week: Int) {
   require rotates(history, bed, week), accepts(history, newcomer, bed)
   claim rotates(with_occupant(history, newcomer), bed, week)
-
-  prove every at in 0..position(history, newcomer.sow_week) {
-    with_occupant(history, newcomer)[..at] == history[..at]
-  }
 }
 
 proof fn history_in_sowing_order(plantings: [Planting], bed: Int, foot: Int) {
   require is_tidy(plantings, bed), is_in_sowing_order(plantings)
   claim history_of(plantings, foot) == plantings.filter(each => is_on(each, foot)).map(occupant_of)
 
-  unfold history_of(plantings, foot)
   if plantings.last() is some(last) {
     earlier = plantings[..plantings.size - 1]
     history_in_sowing_order(earlier, bed, foot)
     if is_on(last, foot) {
       history_has_all_on_foot(earlier, foot)
       prove every each in earlier { each.sow_week <= last.sow_week and not overlap(each, last) }
-      prove every each in history_of(earlier, foot) { each.sow_week < last.sow_week }
       prove position(history_of(earlier, foot), last.sow_week) == history_of(earlier, foot).size
     }
   }

@@ -98,8 +98,6 @@ pub proof fn request_is_sound(request: Request) {
   require is_valid(request)
   claim is_sound(request, layout_of(request, []))
 
-  prove are_apart(request.given())
-  prove every each in request.given() { not each.is_new and belongs(request, each) }
   prove every bed in 0..request.bed_feet.size {
     is_sound_bed(request, request.given().filter(each => each.bed == bed), bed)
   }
@@ -116,9 +114,9 @@ proof fn fit_keeps_bed_sound(request: Request, plantings: [Planting], planting: 
   prove every each in plantings { not overlap(each, planting) } by {
     foot = max(each.from_foot, planting.from_foot)
     history_has_all_on_foot(plantings, foot)
-    prove accepts(history_of(plantings, foot), occupant_of(planting), planting.bed)
   }
 
+  // On its feet, what's sown earlier keeps its history, and the rest has been asked again.
   prove every each in plantings + [planting] {
     every foot in each.from_foot..each.to_foot {
       if each.is_new {

@@ -82,8 +82,4 @@ pub proof fn loss_is_zero_only_if_met(request: Request, layout: [[Planting]], ne
   require is_valid(request)
   claim loss(request, layout, needs) >= 0
   claim if loss(request, layout, needs) == 0 { all_settled(request, layout, needs) }
-
-  prove every need in needs {
-    loss_in(request, layout, need) >= shortage(request, layout, need) >= 0
-  }
 }

@@ -75,7 +75,6 @@ pub fn list_needs(request: Request) -> List<Need> fails BadAnswer {
   for at, demand in request.demands {
     invariant are_distinct(needs)
       and every need in needs { need.is_for(request) and need.demand < at }
-    invariant every done in 0..at { covers(needs, request, done, request.weeks) }
 
     all_choices = list_choices(request, demand).map(choice => Frozen.of(choice))
     for week, wanted in demand.weekly {

@@ -170,8 +170,6 @@ fn find_repeated_crop(demands: [Demand]) -> Size? {
       seen.has(crop) == any earlier in 0..at { demands[earlier].crop == crop }
     }
 
-    invariant demands[..at].all_distinct(each => each.crop)
-
     if seen.has(demand.crop) { return at }
     seen.add(demand.crop)
   }
@@ -190,7 +188,6 @@ fn Request.find_collision(self) -> Collision? {
 
   var seen_by_bed = List.filled(@bed_feet.size, List<Size>())
   for second, planting in @planted {
-    invariant seen_by_bed.size == @bed_feet.size and are_apart(@planted[..second])
     invariant every first in 0..second { seen_by_bed[@planted[first].bed].has(first) }
     invariant every bed, firsts in seen_by_bed {
       every first in firsts { first < second and @planted[first].bed == bed }

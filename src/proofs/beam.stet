@@ -192,21 +192,6 @@ proof fn units_are_of_needs(
 
   if count > 0 {
     units_are_of_needs(outlooks, reached, demand, unmet, timing, feet, count - 1)
-    week = timing.harvest_week + count - 1
-    if reached.find_where(need => need.demand == demand and need.week == week) is some(at) {
-      sum_differs_at(
-        reached,
-        at,
-        need => met_in(need, demand, unmet, timing, feet, count),
-        need => met_in(need, demand, unmet, timing, feet, count - 1),
-      )
-    } else {
-      sum_same(
-        reached,
-        need => met_in(need, demand, unmet, timing, feet, count),
-        need => met_in(need, demand, unmet, timing, feet, count - 1),
-      )
-    }
   }
 }
 
@@ -238,8 +223,6 @@ proof fn one_need_gains(
       * met_in(need, demand, draft.unmet[demand].value, timing, feet, timing.yields.size)
 
   wanted = request.demands[need.demand]
-  planting_adds_harvest(draft.layout(), planting, wanted.crop, need.week)
-  prove picked(planting, wanted.crop, need.week) >= 0
   prove short(draft.layout(), wanted, need.week)
       - short(with_planting(draft.layout(), planting), wanted, need.week)
     == met_in(need, demand, draft.unmet[demand].value, timing, feet, timing.yields.size)
@@ -326,9 +309,6 @@ proof fn step_keeps_entrant(
   claim child.score.lost < loss(request, start, reached)
   claim shortage(request, child.layout(), need) < shortage(request, parent.layout(), need)
 
-  unfold is_entrant(request, start, reached, parent)
-  unfold is_entrant(request, start, reached, child)
-  unfold is_good_step(request, parent.layout(), reached, need, planting, child.score.lost)
   growth_is_sound(request, parent, child, planting, need.demand)
   prove every at in 0..request.demands.size {
     every week in 0..request.weeks { child.unmet[at][week] <= parent.unmet[at][week] }
@@ -336,19 +316,11 @@ proof fn step_keeps_entrant(
 
   prove gives_no_less(request, child.layout(), parent.layout())
   prove child.unmet[need.demand][need.week] < parent.unmet[need.demand][need.week]
-  prove loss_in(request, child.layout(), need) < loss_in(request, parent.layout(), need)
   earlier = reached[..reached.size - 1]
   prove every each in earlier {
     loss_in(request, child.layout(), each) <= loss_in(request, parent.layout(), each)
-  } by {
-    more_harvest_loses_no_more(request, child.layout(), parent.layout(), each)
   }
 
-  sum_le(
-    earlier,
-    each => loss_in(request, child.layout(), each),
-    each => loss_in(request, parent.layout(), each),
-  )
   prove loss(request, child.layout(), reached) < loss(request, parent.layout(), reached)
 }
 
@@ -374,8 +346,6 @@ proof fn charge_keeps_entrant(
   claim loss(request, start, reached + [need]) - after.score.lost
     >= loss(request, start, reached) - before.score.lost
 
-  unfold is_entrant(request, start, reached, before)
-  unfold is_entrant(request, start, reached + [need], after)
   more_harvest_loses_no_more(request, before.layout(), start, need)
 }
 
@@ -448,8 +418,5 @@ proof fn spot_is_good_step(
       )
   claim is_good_step(request, draft.layout(), reached, need, planting, lost)
 
-  unfold is_entrant(request, start, reached, draft)
-  unfold is_good_step(request, draft.layout(), reached, need, planting, lost)
-  opening_fits(request, draft, choice, planting)
   score_is_loss(request, outlooks, reached, draft, need.demand, choice.timing, planting)
 }

@@ -32,17 +32,11 @@ proof fn every_foot_accepts(plantings: [Planting], extra: Planting, together: [P
 
   sharing_nothing_is_tidy(together, extra.bed)
   rotations_agree(together, extra.bed)
-  prove is_tidy(plantings + [extra], extra.bed)
-  prove every each in plantings { not overlap(each, extra) }
-  prove together.has(extra)
   prove every foot in extra.from_foot..extra.to_foot {
     accepts(history_of(plantings, foot), occupant_of(extra), extra.bed)
   } by {
     order_is_ignored(together, plantings + [extra], extra.bed, foot)
-    history_grows(plantings, extra, foot)
     history_has_all_on_foot(plantings, foot)
-    prove is_free(history_of(plantings, foot), occupant_of(extra))
-    prove rotates(history_of(together, foot), extra.bed, extra.sow_week)
   }
 }
 
@@ -76,8 +70,6 @@ proof fn one_chance_is_not_missed(
         and any choice in need.choices { choice.has(sowing_of(extra)) }
     }
 
-    prove has_no_room(request, layout, extra.crop, extra.bed, extra.sow_week)
-    prove is_permutation(together, layout[extra.bed] + [extra])
     every_foot_accepts(layout[extra.bed], extra, together)
     prove fits(request, layout, extra)
   }

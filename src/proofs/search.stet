@@ -17,8 +17,6 @@ spec fn may_fill(request: Request, needs: [Need], start: Draft) -> Bool {
 proof fn any_order_fills(request: Request, needs: [Need], arranged: [Need], start: Draft) {
   require may_fill(request, needs, start), is_permutation(arranged, needs)
   claim may_fill(request, arranged, start)
-
-  permutation_distinct(arranged, needs, need => (need.demand, need.week))
 }
 
 proof fn any_order_is_filled(
@@ -30,9 +28,6 @@ proof fn any_order_is_filled(
 ) {
   require is_filled(request, arranged, start, draft), is_permutation(arranged, needs)
   claim is_filled(request, needs, start, draft)
-
-  permutation_sum(arranged, needs, need => loss_in(request, draft.layout(), need))
-  permutation_sum(arranged, needs, need => loss_in(request, start.layout(), need))
 }
 
 spec fn new_ones(layout: [[Planting]]) -> [Planting] {
@@ -89,7 +84,6 @@ proof fn kept_start_as_given(request: Request, kept: [Planting]) {
     layout_of(request, kept)[bed].filter(each => each.is_new)
       == kept.filter(each => each.bed == bed)
   } by {
-    filter_none(request.given().filter(each => each.bed == bed), each => each.is_new)
     filter_all(kept.filter(each => each.bed == bed), each => each.is_new)
   }
 }
