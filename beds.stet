@@ -145,7 +145,7 @@ export fn plan(request: Request) -> Plan fails Problem {
     succeeds
   }
 
-  // **It ends.**
+  // **It ends,** as long as the caller's functions return.
   claim terminates
 
   // **The checks pass.** They can only stop a caller whose answers change.

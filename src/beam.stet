@@ -34,6 +34,8 @@ type Search {
   // By demand, and then by week.
   outlooks: List<List<Outlook>>,
   last_version: Int,
+
+  // What the proofs know of the sweep so far. It isn't stored.
   progress: ProofOnly<Progress>,
 }
 
@@ -60,7 +62,6 @@ pub fn sweep(request: Request, needs: [Need], start: Draft) -> Draft fails BadAn
   }
 
   claim if is_sane and fails answer { is_wrong(request, answer) }
-
   claim if is_sane { is_closer never returned false }
 
   var outlooks = List.filled(request.demands.size, List.filled(request.weeks, Outlook {}))
@@ -113,7 +114,6 @@ fn Search.meet(edit self, need: Need, take beam: List<Draft>) -> List<Draft> fai
   }
 
   claim if is_sane and fails answer { is_wrong(@request, answer) }
-
   claim if is_sane { is_closer never returned false }
 
   @outlooks[need.demand][need.week].is_reached = true
@@ -123,7 +123,7 @@ fn Search.meet(edit self, need: Need, take beam: List<Draft>) -> List<Draft> fai
   for at, edit draft in drafts {
     invariant drafts.size == (old beam).size
     invariant every i in 0..at {
-      is_sane == false or is_charged(@request, (old beam)[i], drafts[i], need)
+      if is_sane { is_charged(@request, (old beam)[i], drafts[i], need) }
     }
 
     invariant every i in at..drafts.size { identical(drafts[i], (old beam)[i]) }
@@ -132,21 +132,19 @@ fn Search.meet(edit self, need: Need, take beam: List<Draft>) -> List<Draft> fai
     draft.score.lost += @unmet_value(draft, need)
   }
 
-  prove if is_sane {
-    every i in 0..drafts.size { @progress.has(@request, drafts[i]) }
-  } by {
+  proof if is_sane {
     prove every i in 0..drafts.size { @progress.has(@request, drafts[i]) } by {
       charge_keeps_entrant(@request, was.start, was.reached, (old beam)[i], drafts[i], need)
     }
-  }
 
-  proof if is_sane {
     charge_keeps_entrant(@request, was.start, was.reached, (old beam)[0], drafts[0], need)
   }
 
+  // A draft that has added anything loses less than `par`, which is what the start loses.
   spec par = @progress.starting_loss(@request)
   spec reached = @progress.reached
 
+  // Each round's drafts are closer to meeting the need than the last round's.
   spec var most = Int.max_value()
   while not drafts.is_empty() {
     decreases most - Int.min_value()
@@ -158,6 +156,8 @@ fn Search.meet(edit self, need: Need, take beam: List<Draft>) -> List<Draft> fai
     }
 
     invariant if is_sane { @are_entered(best) }
+
+    // Something has beaten the start, or the leader is yet to be offered, or nothing more fits.
     invariant if is_sane {
       best.reaches(par - 1)
         or (drafts.size > 0 and @progress.is_led_by(@request, drafts[0], was.reached))
@@ -184,6 +184,7 @@ fn Search.meet(edit self, need: Need, take beam: List<Draft>) -> List<Draft> fai
       }
     }
 
+    // Until something beats it, the start gets a chance to be extended.
     proof unfold is_entrant(@request, was.start, reached, drafts[0])
     prove if is_sane {
       best.reaches(par - 1)
@@ -229,7 +230,6 @@ fn Search.extend(edit self, parents: [Draft], need: Need) -> List<Draft> fails B
   }
 
   claim if is_sane and fails answer { is_wrong(@request, answer) }
-
   claim if succeeds {
     every child in result {
       any parent in parents { unmet_in(child, need) < unmet_in(parent, need) }
@@ -260,7 +260,6 @@ fn Search.extend(edit self, parents: [Draft], need: Need) -> List<Draft> fails B
 
   for at, move in chosen {
     invariant children.size == at
-
     invariant @progress.start == was.start
       and identical(@progress.reached, was.reached)
       and @progress.continues(was)
@@ -333,9 +332,7 @@ fn Search.offer_moves(self, edit moves: Moves, parents: [Draft], need: Need, cho
     (old moves).is_empty() and @has_no_room_in(choice.beds, parents, need, choice.timing)
   }
 
-  prove if is_sane {
-    every draft in parents { draft.is_sound(@request) }
-  } by {
+  proof if is_sane {
     prove every draft in parents { draft.is_sound(@request) } by {
       unfold is_entrant(@request, @progress.start, @progress.reached, draft)
     }

@@ -1,5 +1,5 @@
 // The rules that a bed's plantings have to obey, stated a foot and a week at a time, and a proved
-// check of them. The search is free to change, since what it finds has to pass.
+// check of them. The search is proved to pass it, so it's there for a caller whose answers change.
 
 import ./crops { Crops, Sowing, occupant_of, sowing_of }
 import ./planting { Planting, are_apart }

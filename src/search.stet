@@ -44,7 +44,6 @@ pub fn choose_plantings(request: Request) -> List<Planting> fails BadAnswer {
   }
 
   claim if succeeds { misses_no_chance(request, map_beds(request, result)) }
-
   claim if fails answer { is_wrong(request, answer) }
 
   claim beam.is_closer never returned false
@@ -65,7 +64,6 @@ pub fn choose_plantings(request: Request) -> List<Planting> fails BadAnswer {
     spec mapped = maps
     proof new_ones_give_layout(request, best.layout())
     proof maps_are_sound(request, maps, layout_of(request, added))
-
     proof settled_misses_no_chance(request, needs, best.layout(), maps)
 
     needless = find_needless(request.demands, maps)
@@ -79,7 +77,6 @@ fn best_draft(request: Request, needs: [Need], start: Draft) -> Draft fails BadA
   spec is_sane = may_fill(request, needs, start)
 
   claim if succeeds and is_sane { is_filled(request, needs, start, result) }
-
   claim if is_sane and fails answer { is_wrong(request, answer) }
 
   claim if is_sane { beam.is_closer never returned false }
@@ -135,7 +132,6 @@ fn improve(edit best: Draft, request: Request, needs: [Need], start: Draft) fail
 
   claim best.score.lost <= old best.score.lost
   claim every fill returned tried { best.score.lost <= tried.score.lost }
-
   claim if may_fill(request, needs, start) and fails answer { is_wrong(request, answer) }
 
   claim if may_fill(request, needs, start) { beam.is_closer never returned false }
@@ -165,7 +161,6 @@ fn fill(request: Request, needs: [Need], start: Draft) -> Draft fails BadAnswer 
   spec is_sane = may_fill(request, needs, start)
 
   claim if succeeds and is_sane { is_filled(request, needs, start, result) }
-
   claim if is_sane and fails answer { is_wrong(request, answer) }
 
   claim if is_sane { beam.is_closer never returned false }
