@@ -9,6 +9,8 @@
 6. No new planting is a sliver, shorter than the shortest stretch that the grower finds useful.
 7. A week isn't left short while there's still room for a planting that would help it.
 8. No new planting is needless. Striking it alone from the plan would make a shortfall appear or grow, or make something that's sown later on its ground fail the rotation check.
+9. The calendar has each of the season's sowings, clearings and pickings once, with the right amount, and each week of a map shows just what stands in the bed, on the right feet.
+10. A valid request with valid answers gets a plan, and a refusal names a real fault.
 
 ## Other rules
 - Value decides what goes short. The caller gives each crop a value per unit, and of the plans that the search tries, the one that loses the least value wins. So a cheap crop may get no ground at all.
@@ -23,4 +25,5 @@
 - The calendar and the shortfalls cover the whole season, including the weeks before `this_week`.
 - The dates of what's already planted come from the request, and its yields from the caller.
 - A request whose existing plantings collide is refused, since no plan could keep both rules 1 and 3.
+- A caller that changes an answer during a call may have that call aborted. An answer that the search never asks for is never refused.
 - The same request and answers always give the same plan.
