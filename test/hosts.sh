@@ -15,6 +15,9 @@ compile() {
 compile interface_test
 $out/interface_test
 
+compile wavering_test
+$out/wavering_test
+
 # The demo leaves the booked onions in place, and is only short in a week that no sowing reaches.
 compile planner hosts/c/catalog.c
 $out/planner > $out/plan.txt

@@ -1,0 +1,79 @@
+// Plans for a caller whose answers keep changing, which the proofs say nothing about. The call may
+// return a plan or be stopped, but it has to end.
+#include <string.h>
+
+#include "beds.h"
+#include "check.h"
+
+// Steady answers take some 10,000 questions, so a call that gets here is going round in circles.
+enum { MOST_QUESTIONS = 5000000 };
+
+enum { WEEKS = 20, CROPS = 3, MOST_BEDS = 40 };
+
+// The percentage of each function's answers that are drawn afresh.
+typedef struct {
+  int growth, yield, suits;
+} Wavering;
+
+static Wavering wavering;
+static int64_t questions;
+static uint64_t random_state;
+
+static int below(int limit) {
+  random_state = random_state * 6364136223846793005u + 1442695040888963407u;
+  return (random_state >> 33) % limit;
+}
+
+static bool wavers(int percent) {
+  CHECK(++questions < MOST_QUESTIONS);
+  return below(100) < percent;
+}
+
+beds_GrowthOrNone beds_Crops_growth(const beds_Sowing *sowing) {
+  int weeks = wavers(wavering.growth) ? below(4) : 2;
+  beds_Growth growth = {.weeks_to_harvest = weeks, .harvest_weeks = 1 + sowing->crop};
+  return (beds_GrowthOrNone){.is_some = weeks > 0, .value = growth};
+}
+
+int64_t beds_Crops_yield_per_foot(const beds_Sowing *sowing, int64_t week) {
+  (void)sowing, (void)week;
+  return wavers(wavering.yield) ? 5 + below(11) : 10;
+}
+
+bool beds_Crops_suits(const beds_Sowing *sowing, beds_OccupantSlice history) {
+  if (wavers(wavering.suits)) return below(2);
+  return history.size == 0 || history.data[history.size - 1].crop != sowing->crop;
+}
+
+// Plans a garden that wants this amount of each crop in every week.
+static void the_call_ends(int beds, int feet, int amount) {
+  int64_t bed_feet[MOST_BEDS], weekly[WEEKS];
+  beds_Demand demands[CROPS];
+  for (int bed = 0; bed < beds; bed++) bed_feet[bed] = feet;
+  for (int week = 0; week < WEEKS; week++) weekly[week] = amount;
+  for (int crop = 0; crop < CROPS; crop++) {
+    demands[crop] = (beds_Demand){.crop = crop, .value = 1, .weekly = {weekly, WEEKS, 0}};
+  }
+
+  beds_Request request = {
+      .weeks = WEEKS,
+      .bed_feet = {bed_feet, beds, 0},
+      .demands = {demands, CROPS, 0},
+      .min_feet = 2,
+      .beam_width = 4,
+  };
+  beds_Heap heap = {0};
+  questions = 0;
+  if (beds_TRY(&heap, beds_plan(&request)) != beds_RETURNED) {
+    CHECK(strstr(beds_stopped(), "changed an answer"));
+  }
+  beds_free_heap(&heap);
+}
+
+// As a planner might do, to allow for the weather.
+static void yields_are_drawn_at_random(void) {
+  wavering = (Wavering){.yield = 100};
+  the_call_ends(MOST_BEDS, 100, 1000);
+}
+
+int main(void) { yields_are_drawn_at_random(); }
