@@ -72,8 +72,23 @@ static void the_call_ends(int beds, int feet, int amount) {
 
 // As a planner might do, to allow for the weather.
 static void yields_are_drawn_at_random(void) {
+  random_state = 0;
   wavering = (Wavering){.yield = 100};
   the_call_ends(MOST_BEDS, 100, 1000);
 }
 
-int main(void) { yields_are_drawn_at_random(); }
+// Each of the three functions never wavers, or does so seldom, often or always.
+static void any_answers_waver(void) {
+  static const int percents[] = {0, 1, 20, 100};
+  for (int run = 0; run < 640; run++) {
+    random_state = run;
+    wavering = (Wavering){percents[run % 4], percents[run / 4 % 4], percents[run / 16 % 4]};
+    int beds = 1 + below(MOST_BEDS), feet = 2 + below(99);
+    the_call_ends(beds, feet, 1 + below(beds * feet));
+  }
+}
+
+int main(void) {
+  any_answers_waver();
+  yields_are_drawn_at_random();
+}
