@@ -25,5 +25,5 @@
 - The calendar and the shortfalls cover the whole season, including the weeks before `this_week`.
 - The dates of what's already planted come from the request, and its yields from the caller.
 - A request whose existing plantings collide is refused, since no plan could keep both rules 1 and 3.
-- A caller that changes an answer during a call may have that call aborted. An answer that the search never asks for is never refused.
+- A caller that changes an answer during a call may have that call aborted, but the call doesn't hang. An answer that the search never asks for is never refused.
 - The same request and answers always give the same plan.

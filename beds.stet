@@ -150,6 +150,7 @@ export fn plan(request: Request) -> Plan fails Problem {
 
   // **The checks pass.** They can only stop a caller whose answers change.
   claim beam.is_closer never returned false
+  claim search.is_progress never returned false
   claim rules.may_be_added never returned false
   claim rules.has_no_collision never returned false
   claim rules.passes_rotation never returned false

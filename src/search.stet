@@ -30,6 +30,9 @@ type Order =
   // Each sowing can follow straight on from the last.
   | earliest_first
 
+// Where a round of the search ended: the value that it loses, and how many plantings it has.
+data Standing { lost: i128, plantings: Int }
+
 // What's sown for one week may also meet the weeks that an earlier choice was for. So this strikes
 // what's needless and searches again around the rest, until there's nothing to strike. That ends,
 // since each round either loses less value, or loses the same with fewer plantings.
@@ -47,15 +50,19 @@ pub fn choose_plantings(request: Request) -> List<Planting> fails BadAnswer {
   claim if fails answer { is_wrong(request, answer) }
 
   claim beam.is_closer never returned false
+  claim is_progress never returned false
 
   needs = list_needs(request)
-  var kept = List<Planting>()
+  var kept = List<Planting>(), last_round: Standing? = none
   proof request_is_sound(request)
   loop {
     spec start = layout_of(request, kept)
 
     decreases (loss(request, start, needs), count_plantings(start))
     invariant are_new(request, kept) and is_sound(request, start)
+    invariant if last_round is some(last) {
+      loss(request, start, needs) <= last.lost and count_plantings(start) < last.plantings
+    }
 
     proof kept_start_as_given(request, kept)
     best = best_draft(request, needs, Draft.new(request, kept))
@@ -66,11 +73,23 @@ pub fn choose_plantings(request: Request) -> List<Planting> fails BadAnswer {
     proof maps_are_sound(request, maps, layout_of(request, added))
     proof settled_misses_no_chance(request, needs, best.layout(), maps)
 
+    standing = Standing { lost: best.score.lost, plantings: maps.sum(map => map.plantings.size) }
+    proof maps_have_the_count(maps, best.layout())
+    if last_round is some(last) and not is_progress(last, standing) {
+      panic("a round of the search gained nothing, so the caller changed an answer")
+    }
+
+    last_round = standing
     needless = find_needless(request.demands, maps)
     if needless.is_empty() { return added }
     kept = added.filter(planting => not needless.has(planting))
     proof striking_is_progress(request, needs, added, mapped, needless)
   }
+}
+
+// If the answers changed, the same plantings could be struck and sown again forever.
+fn is_progress(before: Standing, after: Standing) -> Bool {
+  (after.lost, after.plantings) < (before.lost, before.plantings)
 }
 
 fn best_draft(request: Request, needs: [Need], start: Draft) -> Draft fails BadAnswer {

@@ -133,6 +133,15 @@ proof fn striking_keeps_bed_sound(
 
 spec fn count_plantings(layout: [[Planting]]) -> Int { layout.sum(plantings => plantings.size) }
 
+proof fn maps_have_the_count(maps: [BedMap], layout: [[Planting]]) {
+  require are_maps_of(maps, layout)
+  claim maps.sum(map => map.plantings.size) == count_plantings(layout)
+
+  if maps.size > 0 {
+    maps_have_the_count(maps[..maps.size - 1], layout[..layout.size - 1])
+  }
+}
+
 proof fn striking_leaves_fewer(before: [[Planting]], after: [[Planting]], struck: [Planting]) {
   require after.size == before.size,
     every bed in 0..before.size { after[bed] == without(before[bed], struck) }
