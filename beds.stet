@@ -5,7 +5,7 @@ import ./src/bed_map { BedMap, map_beds }
 import ./src/calendar { Job, has_jobs_of, is_due, is_in_working_order, list_jobs }
 import ./src/crops { BadAnswer, is_wrong }
 import ./src/layout { layout_of }
-import ./src/mapped { maps_are_sound }
+import ./src/mapped { given_are_mapped_once, maps_are_sound }
 import ./src/needless { has_nothing_needless }
 import ./src/planting { Planting, is_in_sowing_order }
 import ./src/request { BadRequest, Request, has_fault, is_valid }
@@ -162,6 +162,7 @@ export fn plan(request: Request) -> Plan fails Problem {
   }
 
   beds = map_beds(request, added)
+  proof given_are_mapped_once(request, added, beds)
   proof maps_are_sound(request, beds, layout_of(request, added))
   if not beds.all(map => rules.has_no_collision(map.plantings)) {
     panic("two plantings collide, so the search has a bug")

@@ -3,7 +3,7 @@
 import ./bed_map { BedMap }
 import ./history { history_of, is_tidy, order_is_ignored, rotates, rules_agree }
 import ./layout { harvest, is_sound, is_sound_bed, new_ones_rotate }
-import ./planting { Planting, are_apart, is_in_sowing_order }
+import ./planting { Planting, are_apart, is_in_sowing_order, lists_bed }
 import ./request { Request }
 import ./rules { keeps_rotation, rotates_from, shares_no_ground }
 import ./shortfalls { picked, planned_harvest }
@@ -46,6 +46,23 @@ pub proof fn maps_are_sound(request: Request, maps: [BedMap], layout: [[Planting
   } by {
     any_order_is_sound(request, layout[bed], maps[bed].plantings, bed)
     rotations_agree(maps[bed].plantings, bed)
+  }
+}
+
+pub proof fn given_are_mapped_once(request: Request, added: [Planting], maps: [BedMap]) {
+  require every each in added { each.is_new }
+  require every bed, map in maps { lists_bed(map.plantings, request.given() + added, bed) }
+  claim every bed in 0..maps.size {
+    is_permutation(
+      maps[bed].plantings.filter(each => not each.is_new),
+      request.given().filter(each => each.bed == bed),
+    )
+  } by {
+    given = request.given().filter(each => each.bed == bed)
+    sown = added.filter(each => each.bed == bed)
+    permutation_filter(maps[bed].plantings, given + sown, each => not each.is_new)
+    filter_all(given, each => not each.is_new)
+    filter_none(sown, each => not each.is_new)
   }
 }
 
