@@ -5,6 +5,7 @@ import ./src/bed_map { BedMap, map_beds }
 import ./src/calendar { Job, has_jobs_of, is_due, is_in_working_order, list_jobs }
 import ./src/crops { BadAnswer, is_wrong }
 import ./src/layout { layout_of }
+import ./src/lengthen { cannot_be_lengthened }
 import ./src/mapped { given_are_mapped_once, maps_are_sound }
 import ./src/needless { has_nothing_needless }
 import ./src/planting { Planting, is_in_sowing_order }
@@ -128,6 +129,13 @@ export fn plan(request: Request) -> Plan fails Problem {
   claim if succeeds {
     every shortfall in result.shortfalls {
       cannot_be_helped(request, result.beds, shortfall.crop, shortfall.week)
+    }
+  }
+
+  // Nor is there room to help one by making a new planting longer.
+  claim if succeeds {
+    every shortfall in result.shortfalls {
+      cannot_be_lengthened(request, result.beds, shortfall.crop, shortfall.week)
     }
   }
 

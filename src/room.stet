@@ -19,21 +19,23 @@ import ./shortfalls { picked, planned_harvest }
 import ./timings { would_give }
 
 // `together` is a bed's plantings and this new one, and it obeys rules 1, 2, 5 and 6.
-pub spec fn has_room(
+pub spec fn may_join(
   request: Request,
-  beds: [BedMap],
+  plantings: [Planting],
   extra: Planting,
   together: [Planting],
 ) -> Bool {
-  map = beds.get(extra.bed) else return false
-
   extra.is_new
     and is_allowed(request, extra)
     and extra.sow_week <= extra.harvest_week
-    and is_permutation(together, map.plantings + [extra])
+    and is_permutation(together, plantings + [extra])
     and is_in_sowing_order(together)
     and shares_no_ground(together)
     and keeps_rotation(together)
+}
+
+spec fn has_room(request: Request, beds: [BedMap], extra: Planting, together: [Planting]) -> Bool {
+  beds.get(extra.bed) is some(map) and may_join(request, map.plantings, extra, together)
 }
 
 // No planting that there's room for would give any of this crop in this week.

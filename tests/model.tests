@@ -180,6 +180,7 @@ fn audit_shortfalls(request: Request, made: Plan, plantings: [Planting]) {
       if picked >= wanted { continue }
       shortfalls.push((demand.crop, week, wanted - picked))
       expect missed_chance(request, plantings, demand.crop, week) == none
+      expect missed_foot(request, plantings, demand.crop, week) == none
     }
   }
 
@@ -195,6 +196,20 @@ fn missed_chance(request: Request, plantings: [Planting], crop: Int, short_week:
         if harvest(extra, short_week) == 0 or not is_free(plantings, extra) { continue }
         if rotates(plantings + [extra], extra) { return extra }
       }
+    }
+  }
+
+  none
+}
+
+// Tries one more foot at each end of every new planting that gives this crop in this week.
+fn missed_foot(request: Request, plantings: [Planting], crop: Int, short_week: Int) -> Planting? {
+  for each in plantings {
+    if not each.is_new or each.crop != crop or harvest(each, short_week) == 0 { continue }
+    for foot in [each.from_foot - 1, each.to_foot] {
+      if not 0 <= foot < request.bed_feet[each.bed] { continue }
+      extra = Planting { ..each, from_foot: foot, to_foot: foot + 1 }
+      if is_free(plantings, extra) and rotates(plantings + [extra], extra) { return extra }
     }
   }
 

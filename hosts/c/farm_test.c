@@ -82,6 +82,40 @@ static bool prepares_ground(beds_PlantingList plantings, const beds_Planting *pl
   return false;
 }
 
+static bool feeds_a_short_week(const beds_Planting *planting) {
+  for (int64_t week = planting->harvest_week; week < planting->clear_week; week++) {
+    if (picked[planting->crop][week] < wanted[planting->crop][week]) return true;
+  }
+  return false;
+}
+
+// Whether the planting could cover this foot as well.
+static bool could_cover(beds_PlantingList plantings, const beds_Planting *planting, int64_t foot) {
+  if (foot < 0 || foot >= BED_FEET) return false;
+  beds_Occupant history[YEARS * WEEKS];
+  size_t count = 0;
+  for (size_t i = 0; i < plantings.size; i++) {
+    const beds_Planting *each = &plantings.data[i];
+    if (each != planting && (foot < each->from_foot || foot >= each->to_foot)) continue;
+
+    beds_Sowing sowing = {.crop = each->crop, .bed = each->bed, .week = each->sow_week};
+    if (count > 0 && history[count - 1].clear_week > each->sow_week) return false;
+    if (!beds_Crops_suits(&sowing, (beds_OccupantSlice){history, count})) return false;
+    history[count++] = (beds_Occupant){
+        .crop = each->crop, .sow_week = each->sow_week, .clear_week = each->clear_week};
+  }
+  return true;
+}
+
+static void audit_lengths(beds_PlantingList plantings) {
+  for (size_t i = 0; i < plantings.size; i++) {
+    const beds_Planting *each = &plantings.data[i];
+    if (!each->is_new || !feeds_a_short_week(each)) continue;
+    CHECK(!could_cover(plantings, each, each->from_foot - 1));
+    CHECK(!could_cover(plantings, each, each->to_foot));
+  }
+}
+
 static void audit_need(beds_PlantingList plantings) {
   for (size_t i = 0; i < plantings.size; i++) {
     const beds_Planting *each = &plantings.data[i];
@@ -95,7 +129,10 @@ static double audit(const beds_Plan *plan) {
   for (size_t bed = 0; bed < plan->beds.size; bed++) {
     for (int foot = 0; foot < BED_FEET; foot++) audit_foot(plan->beds.data[bed].plantings, foot);
   }
-  for (size_t bed = 0; bed < plan->beds.size; bed++) audit_need(plan->beds.data[bed].plantings);
+  for (size_t bed = 0; bed < plan->beds.size; bed++) {
+    audit_need(plan->beds.data[bed].plantings);
+    audit_lengths(plan->beds.data[bed].plantings);
+  }
 
   double value = 0, lost = 0;
   size_t reported = 0;
