@@ -7,7 +7,7 @@
 4. The shortfalls are exactly the weeks when demand is more than the planned harvest, and each is demand minus harvest.
 5. Every new planting lies inside its bed, is sown in what's left of the season, and takes as long as the caller said.
 6. No new planting is a sliver, shorter than the shortest stretch that the grower finds useful.
-7. A week isn't left short while there's still room for a planting that would help it.
+7. A week isn't left short while there's still room for a planting that would help it, or room to help it by lengthening a new planting.
 8. No new planting is needless. Striking it alone from the plan would make a shortfall appear or grow, or make something that's sown later on its ground fail the rotation check.
 9. The calendar has each of the season's sowings, clearings and pickings once, with the right amount, and each week of a map shows just what stands in the bed, on the right feet.
 10. A valid request with valid answers gets a plan, and a refusal names a real fault.
@@ -19,6 +19,7 @@
 - A needed planting may be longer than demand calls for. One that only a later crop needs stays whole, even if that crop follows just one foot of it, and whether that crop is new or booked.
 - If either of two plantings could be struck, but not both, the one with more foot-weeks goes.
 - Bare slivers are avoided, not forbidden. A planting may be made longer than demand needs to take one in, and one may be left if that meets more demand or wastes less ground.
+- If two new plantings could each help a short week with the same leftover sliver, it goes to the one that gains more value. What's already planted or booked is never lengthened.
 - A week that needs less than `min_feet` still gets `min_feet`.
 - A new planting may hold its ground past the end of the season. It still keeps clear of later bookings, but the calendar, the maps' weeks and the shortfalls stop at the season's end.
 - The search only tries a crop for its own demand, and never adds one just for another to follow. So a cover crop has to be booked in `planted`.

@@ -139,13 +139,63 @@ pub fn Ground.openings(self, newcomer: Occupant, min_feet: Int) -> List<Span> {
     }
 
     proof if is_sane { history_is_succession(@sown, @bed, patch.from) }
-    if patch.is_free_for(newcomer) and patch.rotation_allows(newcomer, @bed) { continue }
+    if patch.accepts(newcomer, @bed) { continue }
     if patch.from - from >= min_feet { openings.push(Span { from, to: patch.from }) }
     from = patch.to
   }
 
   if @feet - from >= min_feet { openings.push(Span { from, to: @feet }) }
   openings
+}
+
+// Returns a planting of this bed with as much of the ground at each of its ends as would accept it.
+pub fn Ground.lengthened(self, planting: Planting) -> Planting {
+  spec is_sane = is_tidy(@sown, @bed)
+    and planting.sow_week < planting.clear_week
+    and 0 <= planting.from_foot < planting.to_foot <= @feet
+
+  claim result == Planting { ..planting, from_foot: result.from_foot, to_foot: result.to_foot }
+  claim if is_sane {
+    0 <= result.from_foot <= planting.from_foot
+      and not @would_accept(planting, result.from_foot - 1)
+      and every foot in result.from_foot..planting.from_foot { @would_accept(planting, foot) }
+  }
+
+  claim if is_sane {
+    planting.to_foot <= result.to_foot <= @feet
+      and not @would_accept(planting, result.to_foot)
+      and every foot in planting.to_foot..result.to_foot { @would_accept(planting, foot) }
+  }
+
+  occupant = occupant_of(planting)
+  var from = planting.from_foot, to = planting.to_foot
+  for at, patch in reverse @patches {
+    invariant if is_sane {
+      0 <= from <= planting.from_foot
+        and (from <= (@patches.get(at)?.from else @feet) or not @would_accept(planting, from - 1))
+        and every foot in from..planting.from_foot { @would_accept(planting, foot) }
+    }
+
+    proof if is_sane { history_is_succession(@sown, @bed, patch.from) }
+    if patch.from < from <= patch.to and patch.accepts(occupant, @bed) { from = patch.from }
+  }
+
+  for at, patch in @patches {
+    invariant if is_sane {
+      planting.to_foot <= to <= @feet
+        and (to >= (@patches.get(at)?.from else @feet) or not @would_accept(planting, to))
+        and every foot in planting.to_foot..to { @would_accept(planting, foot) }
+    }
+
+    proof if is_sane { history_is_succession(@sown, @bed, patch.from) }
+    if patch.from <= to < patch.to and patch.accepts(occupant, @bed) { to = patch.to }
+  }
+
+  Planting { ..planting, from_foot: from, to_foot: to }
+}
+
+spec fn Ground.would_accept(self, planting: Planting, foot: Int) -> Bool {
+  0 <= foot < @feet and accepts(history_of(@sown, foot), occupant_of(planting), @bed)
 }
 
 // Returns the bare weeks around a free one, from the last clearing to the next sowing.
@@ -155,6 +205,10 @@ pub fn Patch.bare_spell(self, week: Int) -> Span {
     from: @occupants.get(at - 1)?.clear_week else Int.min_value(),
     to: @occupants.get(at)?.sow_week else Int.max_value(),
   }
+}
+
+fn Patch.accepts(self, newcomer: Occupant, bed: Int) -> Bool {
+  @is_free_for(newcomer) and @rotation_allows(newcomer, bed)
 }
 
 fn Patch.is_free_for(self, newcomer: Occupant) -> Bool {

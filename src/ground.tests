@@ -31,3 +31,15 @@ test "an opening doesn't spoil the ground for any later crop" {
   plantings = [planted(lettuce, (0, 9), (8, 9, 10)), planted(cabbage, (0, 6), (12, 18, 19))]
   expect room_for(cabbage, (0, 7), plantings) == [(6, 20)]
 }
+
+test "a planting is lengthened at both ends, as far as the ground is free and suits it" {
+  sown = planted(cabbage, (8, 12), (0, 6, 7))
+  var ground = Ground.new(0, 20)
+  ground.add(sown)
+  ground.add(planted(beans, (6, 14), (-9, -6, -5)))
+  expect ground.lengthened(sown) == Planting { ..sown, from_foot: 0, to_foot: 20 }
+
+  ground.add(planted(lettuce, (2, 3), (6, 8, 9)))
+  ground.add(planted(cabbage, (17, 18), each((-30, -21, -20), (12, 18, 19))))
+  expect ground.lengthened(sown) == Planting { ..sown, from_foot: 3, to_foot: 17 }
+}

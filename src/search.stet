@@ -8,6 +8,9 @@ import ./bed_map { BedMap, map_beds }
 import ./crops { BadAnswer, is_wrong }
 import ./draft { Draft, starts_as_given }
 import ./layout { are_new, is_sound, is_sound_bed, layout_of, request_is_sound, short }
+import ./lengthen {
+  find_lengthening, lengthening_is_progress, maps_miss_no_length, misses_no_length,
+}
 import ./loss {
   all_settled, builds_on, loss, loss_in, loss_is_zero_only_if_met, more_harvest_loses_no_more,
 }
@@ -33,9 +36,10 @@ type Order =
 // Where a round of the search ended: the value that it loses, and how many plantings it has.
 data Standing { lost: i128, plantings: Int }
 
-// What's sown for one week may also meet the weeks that an earlier choice was for. So this strikes
-// what's needless and searches again around the rest, until there's nothing to strike. That ends,
-// since each round either loses less value, or loses the same with fewer plantings.
+// A sweep never changes a planting, though later choices may make it needless, or leave a sliver
+// beside it that a short week could use. So this strikes or lengthens such plantings and searches
+// again around the result, until there are none. That ends, since each round either loses less
+// value, or loses the same with fewer plantings.
 pub fn choose_plantings(request: Request) -> List<Planting> fails BadAnswer {
   proved require is_valid(request)
   claim if succeeds {
@@ -47,6 +51,7 @@ pub fn choose_plantings(request: Request) -> List<Planting> fails BadAnswer {
   }
 
   claim if succeeds { misses_no_chance(request, map_beds(request, result)) }
+  claim if succeeds { misses_no_length(request, map_beds(request, result)) }
   claim if fails answer { is_wrong(request, answer) }
 
   claim beam.is_closer never returned false
@@ -61,7 +66,8 @@ pub fn choose_plantings(request: Request) -> List<Planting> fails BadAnswer {
     decreases (loss(request, start, needs), count_plantings(start))
     invariant are_new(request, kept) and is_sound(request, start)
     invariant if last_round is some(last) {
-      loss(request, start, needs) <= last.lost and count_plantings(start) < last.plantings
+      loss(request, start, needs) < last.lost
+        or (loss(request, start, needs) == last.lost and count_plantings(start) < last.plantings)
     }
 
     proof kept_start_as_given(request, kept)
@@ -81,9 +87,16 @@ pub fn choose_plantings(request: Request) -> List<Planting> fails BadAnswer {
 
     last_round = standing
     needless = find_needless(request.demands, maps)
-    if needless.is_empty() { return added }
-    kept = added.filter(planting => not needless.has(planting))
-    proof striking_is_progress(request, needs, added, mapped, needless)
+    if not needless.is_empty() {
+      kept = added.filter(planting => not needless.has(planting))
+      proof striking_is_progress(request, needs, added, mapped, needless)
+    } else if find_lengthening(request, best, added) is some(found) {
+      kept = added.filter(planting => planting != found.planting) + [found.longer]
+      proof lengthening_is_progress(request, needs, added, found.planting, found.longer)
+    } else {
+      proof maps_miss_no_length(request, added, mapped)
+      return added
+    }
   }
 }
 

@@ -28,7 +28,7 @@ proof fn striking_keeps_rotation(bed: [Planting], struck: Planting) {
   }
 }
 
-proof fn striking_takes_one_harvest(
+pub proof fn striking_takes_one_harvest(
   plantings: [Planting],
   bed: Int,
   struck: Planting,

@@ -19,7 +19,7 @@ proof fn sharing_nothing_is_tidy(plantings: [Planting], bed: Int) {
   }
 }
 
-proof fn every_foot_accepts(plantings: [Planting], extra: Planting, together: [Planting]) {
+pub proof fn every_foot_accepts(plantings: [Planting], extra: Planting, together: [Planting]) {
   require is_tidy(plantings, extra.bed),
     extra.is_new,
     extra.from_foot < extra.to_foot,

@@ -1,0 +1,254 @@
+// Why lengthening a planting keeps a layout sound, and why the feet at its ends decide if it can
+// be.
+
+part of lengthen
+
+proof fn history_ignores(bed: [Planting], planting: Planting, foot: Int) {
+  require not is_on(planting, foot)
+  claim history_of(bed.filter(each => each != planting), foot) == history_of(bed, foot)
+
+  if bed.last() is some(last) {
+    history_ignores(bed[..bed.size - 1], planting, foot)
+    history_grows(bed[..bed.size - 1].filter(each => each != planting), last, foot)
+  }
+}
+
+proof fn lengthened_history(bed: [Planting], planting: Planting, longer: Planting, foot: Int) {
+  require is_tidy(bed, planting.bed), bed.has(planting), is_lengthened(planting, longer)
+  claim history_of(replaced(bed, planting, longer), foot)
+    == if is_on(longer, foot) and not is_on(planting, foot) {
+      with_occupant(history_of(bed, foot), occupant_of(planting))
+    } else {
+      history_of(bed, foot)
+    }
+
+  others = bed.filter(each => each != planting)
+  history_grows(others, longer, foot)
+  if is_on(planting, foot) {
+    history_grows(others, planting, foot)
+    prove every each in others { not overlap(each, planting) }
+    order_is_ignored(others + [planting], bed, planting.bed, foot)
+  } else {
+    history_ignores(bed, planting, foot)
+  }
+}
+
+proof fn lengthening_keeps_bed_sound(
+  request: Request,
+  bed: [Planting],
+  planting: Planting,
+  longer: Planting,
+) {
+  require is_sound_bed(request, bed, planting.bed), bed.has(planting), planting.is_new
+  require may_lengthen(request, bed, planting, longer)
+  claim is_sound_bed(request, replaced(bed, planting, longer), planting.bed)
+
+  others = bed.filter(each => each != planting)
+  prove every each in others { not overlap(each, planting) }
+  prove every each in others { not overlap(each, longer) } by {
+    history_has_all_on_foot(bed, max(each.from_foot, longer.from_foot))
+  }
+
+  prove every each in others + [longer] {
+    every foot in each.from_foot..each.to_foot {
+      if each.is_new {
+        rotates(history_of(others + [longer], foot), planting.bed, each.sow_week)
+      }
+    }
+  } by {
+    lengthened_history(bed, planting, longer, foot)
+    if is_on(longer, foot) and not is_on(planting, foot) and each != longer {
+      newcomer_keeps_rotation(
+        history_of(bed, foot),
+        occupant_of(planting),
+        planting.bed,
+        each.sow_week,
+      )
+    }
+  }
+}
+
+proof fn lengthening_in_layout(
+  request: Request,
+  added: [Planting],
+  planting: Planting,
+  longer: Planting,
+) {
+  require planting.is_new, longer.bed == planting.bed
+  claim every bed in 0..request.bed_feet.size {
+    before = layout_of(request, added)[bed]
+    layout_of(request, replaced(added, planting, longer))[bed]
+      == if bed == planting.bed { replaced(before, planting, longer) } else { before }
+  } by {
+    filter_all(request.given(), each => each != planting)
+    removal_by_bed(request.given() + added, planting, bed)
+  }
+}
+
+proof fn removal_by_bed(plantings: [Planting], planting: Planting, bed: Int) {
+  spec in_bed = plantings.filter(each => each.bed == bed)
+  claim plantings.filter(each => each != planting).filter(each => each.bed == bed)
+    == if bed == planting.bed { in_bed.filter(each => each != planting) } else { in_bed }
+
+  if plantings.size > 0 {
+    removal_by_bed(plantings[..plantings.size - 1], planting, bed)
+  }
+}
+
+proof fn lengthening_adds_harvest(
+  layout: [[Planting]],
+  planting: Planting,
+  longer: Planting,
+  crop: Int,
+  week: Int,
+) {
+  require 0 <= planting.bed < layout.size
+
+  spec bed = layout[planting.bed]
+
+  require is_tidy(bed, planting.bed), bed.has(planting)
+
+  claim harvest(layout.with_item_at(planting.bed, replaced(bed, planting, longer)), crop, week)
+    == harvest(layout, crop, week) + picked(longer, crop, week) - picked(planting, crop, week)
+
+  striking_takes_one_harvest(bed, planting.bed, planting, crop, week)
+}
+
+proof fn a_shorter_week_loses_less(
+  request: Request,
+  needs: [Need],
+  after: [[Planting]],
+  before: [[Planting]],
+) {
+  require is_valid(request), every need in needs { 0 <= need.week < request.weeks }
+  require gives_no_less(request, after, before)
+  claim 0 <= loss(request, after, needs) <= loss(request, before, needs)
+  claim if any need in needs {
+    shortage(request, after, need) < shortage(request, before, need)
+  } {
+    loss(request, after, needs) < loss(request, before, needs)
+  }
+
+  if needs.last() is some(last) {
+    a_shorter_week_loses_less(request, needs[..needs.size - 1], after, before)
+    more_harvest_loses_no_more(request, after, before, last)
+  }
+}
+
+pub proof fn lengthening_is_progress(
+  request: Request,
+  needs: [Need],
+  added: [Planting],
+  planting: Planting,
+  longer: Planting,
+) {
+  spec before = layout_of(request, added)
+  spec after = layout_of(request, replaced(added, planting, longer))
+
+  require is_valid(request), are_the_needs(needs, request), is_sound(request, before)
+  require are_new(request, added), added.has(planting)
+  require may_lengthen(request, before[planting.bed], planting, longer)
+  require gains(request, before, planting, longer)
+
+  claim are_new(request, replaced(added, planting, longer)) and is_sound(request, after)
+  claim 0 <= loss(request, after, needs) < loss(request, before, needs)
+
+  lengthening_in_layout(request, added, planting, longer)
+  prove after == before.with_item_at(planting.bed, replaced(before[planting.bed], planting, longer))
+  lengthening_keeps_bed_sound(request, before[planting.bed], planting, longer)
+  prove every demand in request.demands {
+    every week in 0..request.weeks {
+      harvest(after, demand.crop, week)
+        == harvest(before, demand.crop, week)
+          + picked(longer, demand.crop, week)
+          - picked(planting, demand.crop, week)
+    }
+  } by {
+    lengthening_adds_harvest(before, planting, longer, demand.crop, week)
+  }
+
+  // A week that gains is one of the needs, since this sowing gives something in it.
+  prove every at, demand in request.demands {
+    every week in 0..request.weeks {
+      if short(before, demand, week) > 0
+          and demand.weekly[week] > 0
+          and picked(longer, demand.crop, week) > picked(planting, demand.crop, week) {
+        any need in needs { need.demand == at and need.week == week }
+      }
+    }
+  } by {
+    prove would_give(request, demand, sowing_of(planting), week)
+  }
+
+  a_shorter_week_loses_less(request, needs, after, before)
+}
+
+proof fn hemmed_in_is_full_length(
+  request: Request,
+  bed: [Planting],
+  planting: Planting,
+  longer: Planting,
+  together: [Planting],
+) {
+  require is_tidy(bed, planting.bed), bed.has(planting), is_hemmed_in(request, bed, planting)
+  require is_lengthened(planting, longer)
+  claim not may_join(request, bed.filter(each => each != planting), longer, together)
+
+  others = bed.filter(each => each != planting)
+  if may_join(request, others, longer, together) {
+    every_foot_accepts(others, longer, together)
+    history_ignores(bed, planting, planting.from_foot - 1)
+    history_ignores(bed, planting, planting.to_foot)
+  }
+}
+
+proof fn mapped_is_full_length(
+  request: Request,
+  bed: [Planting],
+  mapped: [Planting],
+  planting: Planting,
+) {
+  require is_tidy(bed, planting.bed), is_permutation(mapped, bed), mapped.has(planting)
+  require is_hemmed_in(request, bed, planting)
+  claim is_at_full_length(request, mapped, planting)
+
+  prove is_tidy(mapped, planting.bed)
+
+  order_is_ignored(mapped, bed, planting.bed, planting.from_foot - 1)
+  order_is_ignored(mapped, bed, planting.bed, planting.to_foot)
+  prove every longer: Planting, together: List<Planting> {
+    if is_lengthened(planting, longer) {
+      not may_join(request, mapped.filter(each => each != planting), longer, together)
+    }
+  } by {
+    hemmed_in_is_full_length(request, mapped, planting, longer, together)
+  }
+}
+
+pub proof fn maps_miss_no_length(request: Request, added: [Planting], maps: [BedMap]) {
+  spec layout = layout_of(request, added)
+
+  require is_valid(request), is_sound(request, layout), are_maps_of(maps, layout)
+  require are_hemmed_in(request, layout, added)
+
+  claim misses_no_length(request, maps)
+
+  prove every demand in request.demands {
+    every week, wanted in demand.weekly {
+      every bed, map in maps {
+        every planting in map.plantings {
+          if wanted > max(0, planned_harvest(maps, demand.crop, week))
+              and planting.is_new
+              and picked(planting, demand.crop, week) > 0 {
+            is_at_full_length(request, map.plantings, planting)
+          }
+        }
+      }
+    }
+  } by {
+    maps_have_the_harvest(maps, layout, demand.crop, week)
+    prove layout[bed].has(planting) and added.has(planting)
+    prove is_short(layout, demand, week)
+    mapped_is_full_length(request, layout[bed], map.plantings, planting)
+  }
+}
