@@ -176,6 +176,7 @@ pub fn Ground.lengthened(self, planting: Planting) -> Planting {
         and every foot in from..planting.from_foot { @would_accept(planting, foot) }
     }
 
+    // In both loops, `accepts` relies on a patch's occupants following one another.
     proof if is_sane { history_is_succession(@sown, @bed, patch.from) }
     if patch.from < from <= patch.to and patch.accepts(occupant, @bed) { from = patch.from }
   }

@@ -10,7 +10,7 @@ import ./history {
   order_is_ignored, rotates, with_occupant,
 }
 import ./layout { are_new, belongs, harvest, is_sound, is_sound_bed, layout_of, short }
-import ./loss { gives_no_less, loss, more_harvest_loses_no_more, shortage }
+import ./loss { loss, more_harvest_loses_less }
 import ./mapped { are_maps_of, maps_have_the_harvest }
 import ./needless { striking_takes_one_harvest }
 import ./needs { Need, are_the_needs }
@@ -125,6 +125,18 @@ pub spec fn replaced(plantings: [Planting], planting: Planting, longer: Planting
 
 pub data Lengthening { planting: Planting, longer: Planting }
 
+spec fn Lengthening.is_worthwhile(
+  self,
+  request: Request,
+  layout: [[Planting]],
+  added: [Planting],
+) -> Bool {
+  bed = layout.get(@planting.bed) else return false
+  added.has(@planting)
+    and may_lengthen(request, bed, @planting, @longer)
+    and gains(request, layout, @planting, @longer)
+}
+
 // Finds which of the draft's new plantings would meet the most value by being longer, if any would.
 pub fn find_lengthening(request: Request, draft: Draft, added: [Planting]) -> Lengthening?
     fails BadAnswer {
@@ -133,9 +145,7 @@ pub fn find_lengthening(request: Request, draft: Draft, added: [Planting]) -> Le
 
   claim if succeeds and is_sane {
     if result is some(found) {
-      added.has(found.planting)
-        and may_lengthen(request, layout[found.planting.bed], found.planting, found.longer)
-        and gains(request, layout, found.planting, found.longer)
+      found.is_worthwhile(request, layout, added)
     } else {
       are_hemmed_in(request, layout, added)
     }
@@ -148,9 +158,7 @@ pub fn find_lengthening(request: Request, draft: Draft, added: [Planting]) -> Le
     invariant most >= 0
     invariant if is_sane {
       if best is some(found) {
-        added.has(found.planting)
-          and may_lengthen(request, layout[found.planting.bed], found.planting, found.longer)
-          and gains(request, layout, found.planting, found.longer)
+        found.is_worthwhile(request, layout, added)
       } else {
         most == 0 and are_hemmed_in(request, layout, added[..at])
       }

@@ -78,6 +78,27 @@ pub proof fn more_harvest_loses_no_more(
   claim 0 <= loss_in(request, after, need) <= loss_in(request, before, need)
 }
 
+pub proof fn more_harvest_loses_less(
+  request: Request,
+  needs: [Need],
+  after: [[Planting]],
+  before: [[Planting]],
+) {
+  require is_valid(request), every need in needs { 0 <= need.week < request.weeks }
+  require gives_no_less(request, after, before)
+  claim 0 <= loss(request, after, needs) <= loss(request, before, needs)
+  claim if any need in needs {
+    shortage(request, after, need) < shortage(request, before, need)
+  } {
+    loss(request, after, needs) < loss(request, before, needs)
+  }
+
+  if needs.last() is some(last) {
+    more_harvest_loses_less(request, needs[..needs.size - 1], after, before)
+    more_harvest_loses_no_more(request, after, before, last)
+  }
+}
+
 pub proof fn loss_is_zero_only_if_met(request: Request, layout: [[Planting]], needs: [Need]) {
   require is_valid(request)
   claim loss(request, layout, needs) >= 0

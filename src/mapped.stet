@@ -61,6 +61,8 @@ pub proof fn given_are_mapped_once(request: Request, added: [Planting], maps: [B
     given = request.given().filter(each => each.bed == bed)
     sown = added.filter(each => each.bed == bed)
     permutation_filter(maps[bed].plantings, given + sown, each => not each.is_new)
+
+    // Leaving out what's new keeps all that was given, and none of the rest.
     filter_all(given, each => not each.is_new)
     filter_none(sown, each => not each.is_new)
   }

@@ -12,7 +12,7 @@ import ./lengthen {
   find_lengthening, lengthening_is_progress, maps_miss_no_length, misses_no_length,
 }
 import ./loss {
-  all_settled, builds_on, loss, loss_in, loss_is_zero_only_if_met, more_harvest_loses_no_more,
+  all_settled, builds_on, loss, loss_in, loss_is_zero_only_if_met, more_harvest_loses_less,
 }
 import ./mapped {
   any_order_is_sound, are_maps_of, harvests_agree, maps_are_sound, maps_have_the_harvest,

@@ -1,5 +1,4 @@
-// Why lengthening a planting keeps a layout sound, and why the feet at its ends decide if it can
-// be.
+// Why lengthening keeps a layout sound and loses less, and why no room for it is overlooked.
 
 part of lengthen
 
@@ -7,10 +6,7 @@ proof fn history_ignores(bed: [Planting], planting: Planting, foot: Int) {
   require not is_on(planting, foot)
   claim history_of(bed.filter(each => each != planting), foot) == history_of(bed, foot)
 
-  if bed.last() is some(last) {
-    history_ignores(bed[..bed.size - 1], planting, foot)
-    history_grows(bed[..bed.size - 1].filter(each => each != planting), last, foot)
-  }
+  if bed.last() is some(last) { history_ignores(bed[..bed.size - 1], planting, foot) }
 }
 
 proof fn lengthened_history(bed: [Planting], planting: Planting, longer: Planting, foot: Int) {
@@ -23,9 +19,7 @@ proof fn lengthened_history(bed: [Planting], planting: Planting, longer: Plantin
     }
 
   others = bed.filter(each => each != planting)
-  history_grows(others, longer, foot)
   if is_on(planting, foot) {
-    history_grows(others, planting, foot)
     prove every each in others { not overlap(each, planting) }
     order_is_ignored(others + [planting], bed, planting.bed, foot)
   } else {
@@ -114,27 +108,6 @@ proof fn lengthening_adds_harvest(
   striking_takes_one_harvest(bed, planting.bed, planting, crop, week)
 }
 
-proof fn a_shorter_week_loses_less(
-  request: Request,
-  needs: [Need],
-  after: [[Planting]],
-  before: [[Planting]],
-) {
-  require is_valid(request), every need in needs { 0 <= need.week < request.weeks }
-  require gives_no_less(request, after, before)
-  claim 0 <= loss(request, after, needs) <= loss(request, before, needs)
-  claim if any need in needs {
-    shortage(request, after, need) < shortage(request, before, need)
-  } {
-    loss(request, after, needs) < loss(request, before, needs)
-  }
-
-  if needs.last() is some(last) {
-    a_shorter_week_loses_less(request, needs[..needs.size - 1], after, before)
-    more_harvest_loses_no_more(request, after, before, last)
-  }
-}
-
 pub proof fn lengthening_is_progress(
   request: Request,
   needs: [Need],
@@ -154,7 +127,6 @@ pub proof fn lengthening_is_progress(
   claim 0 <= loss(request, after, needs) < loss(request, before, needs)
 
   lengthening_in_layout(request, added, planting, longer)
-  prove after == before.with_item_at(planting.bed, replaced(before[planting.bed], planting, longer))
   lengthening_keeps_bed_sound(request, before[planting.bed], planting, longer)
   prove every demand in request.demands {
     every week in 0..request.weeks {
@@ -180,7 +152,7 @@ pub proof fn lengthening_is_progress(
     prove would_give(request, demand, sowing_of(planting), week)
   }
 
-  a_shorter_week_loses_less(request, needs, after, before)
+  more_harvest_loses_less(request, needs, after, before)
 }
 
 proof fn hemmed_in_is_full_length(
@@ -212,8 +184,7 @@ proof fn mapped_is_full_length(
   require is_hemmed_in(request, bed, planting)
   claim is_at_full_length(request, mapped, planting)
 
-  prove is_tidy(mapped, planting.bed)
-
+  // The foot beyond each end has the same history in the map as in the layout.
   order_is_ignored(mapped, bed, planting.bed, planting.from_foot - 1)
   order_is_ignored(mapped, bed, planting.bed, planting.to_foot)
   prove every longer: Planting, together: List<Planting> {

@@ -195,13 +195,7 @@ proof fn striking_is_progress(
     maps_have_the_harvest(maps, before, demand.crop, week)
   }
 
-  prove every need in needs {
-    0 <= loss_in(request, after, need) <= loss_in(request, before, need)
-  } by {
-    more_harvest_loses_no_more(request, after, before, need)
-  }
-
-  sum_le(needs, need => loss_in(request, after, need), need => loss_in(request, before, need))
+  more_harvest_loses_less(request, needs, after, before)
   prove is_new_in(maps, struck[0])
   prove any plantings in before { plantings.has(struck[0]) }
   striking_leaves_fewer(before, after, struck)
