@@ -18,6 +18,9 @@ $out/interface_test
 compile wavering_test
 $out/wavering_test
 
+compile catalog_test hosts/c/catalog.c
+$out/catalog_test
+
 # The demo leaves the booked onions in place, and is only short in a week that no sowing reaches.
 compile planner hosts/c/catalog.c
 $out/planner > $out/plan.txt
