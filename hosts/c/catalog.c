@@ -31,6 +31,12 @@ const Crop crops[CROP_COUNT] = {
     [SQUASH]   = {"squash",   CUCURBIT,   21, 25, 14, 2, 24,  9},
 };
 
+// An early or late sowing takes a week longer outdoors.
+static int weeks_to_harvest(const beds_Sowing *sowing) {
+  bool is_cold = sowing->bed != TUNNEL_BED && (sowing->week < 16 || sowing->week > 33);
+  return crops[sowing->crop].weeks_to_harvest + (is_cold ? 1 : 0);
+}
+
 beds_GrowthOrNone beds_Crops_growth(const beds_Sowing *sowing) {
   const Crop *crop = &crops[sowing->crop];
   bool is_sheltered = sowing->bed == TUNNEL_BED;
@@ -39,9 +45,8 @@ beds_GrowthOrNone beds_Crops_growth(const beds_Sowing *sowing) {
     return (beds_GrowthOrNone){.is_some = false};
   }
 
-  bool is_cold = !is_sheltered && (sowing->week < 16 || sowing->week > 33);
   beds_Growth growth = {
-      .weeks_to_harvest = crop->weeks_to_harvest + (is_cold ? 1 : 0),
+      .weeks_to_harvest = weeks_to_harvest(sowing),
       .harvest_weeks = crop->harvest_weeks,
   };
   return (beds_GrowthOrNone){.is_some = true, .value = growth};
@@ -50,7 +55,7 @@ beds_GrowthOrNone beds_Crops_growth(const beds_Sowing *sowing) {
 // A long harvest tails off in its last week.
 int64_t beds_Crops_yield_per_foot(const beds_Sowing *sowing, int64_t week) {
   const Crop *crop = &crops[sowing->crop];
-  int64_t last_week = sowing->week + crop->weeks_to_harvest + crop->harvest_weeks - 1;
+  int64_t last_week = sowing->week + weeks_to_harvest(sowing) + crop->harvest_weeks - 1;
   bool is_tired = crop->harvest_weeks > 4 && week >= last_week;
   return is_tired ? crop->ounces_per_foot / 2 : crop->ounces_per_foot;
 }
