@@ -103,3 +103,15 @@ test "a planting is never a sliver, and takes in one that it would leave" {
   made = plan(Request { weeks: 3, bed_feet: [10], demands, min_feet: 3 })
   expect made.plantings().map(each => each.to_foot - each.from_foot) == [feet]
 }
+
+test "a week gets one planting, though two could fill a bed exactly" {
+  demands = [Demand { crop: lettuce, weekly: wanted_in(3, 31, 4) }]
+  made = plan(Request { weeks: 4, bed_feet: [20, 26, 9], demands, min_feet: 6 })
+  expect made.plantings().size == 1 and made.shortfalls.is_empty()
+}
+
+test "a week is split between beds if that's the only way to fit every week" {
+  demands = [Demand { crop: lettuce, weekly: [0, 0, 0, 0, 0, 0, 0, 21, 23, 35] }]
+  made = plan(Request { weeks: 10, bed_feet: [33, 9], demands, min_feet: 6 })
+  expect made.shortfalls.is_empty()
+}
