@@ -1,5 +1,10 @@
 # Notes
 
+## Open questions
+1. Should a planting give up feet that it doesn't need, if a short week could use them? Today it keeps them, since a needed planting may be longer than demand calls for. Cut the season in tests/slivers.tests to 7 weeks, and the plan sows 7 and 11 feet and is 17 short, where 12 and 6 feet would be 12 short. The alternative is to trim plantings and search again, which takes longer.
+2. Should the search try a planting that only nearly meets its week? Today a planting meets the week or fills its opening. So on 8 feet with a `min_feet` of 4, where lettuce gives 4 a foot and two weeks running want 17 and 15, the first week may get none, and its 4 feet go to a much cheaper crop. The alternative is to try more lengths, which slows every plan.
+3. Does "a few seconds at most" for two acres include short beds? Today 200 beds of 100 feet take up to 2 s, but 800 of 25 feet take about 6 s. Cutting that would take a narrower beam, or a search that doesn't visit and copy every bed at each step.
+
 ## Rules that must always hold
 1. No two plantings occupy the same foot of bed in the same week.
 2. Every new planting passes the rotation check on every foot that it covers, and so does whatever follows it there.
