@@ -6,7 +6,10 @@ import ./planting { Planting, are_apart, overlap }
 // them fits in 64 bits.
 export const max_number = 2_147_483_647
 
-// How much of one crop is wanted.
+// An amount of a crop in store. What's left of it spoils at the end of its last good week.
+pub data Lot { amount: Int, last_good_week: Int }
+
+// How much of one crop is wanted, and how it keeps.
 pub data Demand {
   crop: Int,
 
@@ -15,6 +18,12 @@ pub data Demand {
 
   // An amount for each week of the season, in the same unit as the crop's yields.
   weekly: List<Int>,
+
+  // A picking's last good week is its own week plus this, which is from 0 to `max_number`.
+  keep_weeks: Int = 0,
+
+  // What's on hand as week 0 begins, in any order. Each number is from 0 to `max_number`.
+  opening_store: List<Lot> = [],
 }
 
 pub data Request {
@@ -52,6 +61,8 @@ pub type BadRequest =
   | outside_bed(Size)
   | planting_weeks(Size)
   | collision(Collision)
+  | keep_weeks(Size)
+  | opening_store(Size)
 
 // Two positions in the request's `planted`.
 pub data Collision { first: Size, second: Size }
@@ -68,6 +79,9 @@ pub fn BadRequest.message(self) -> Text {
     :outside_bed(at) => "planting {at} isn't on a stretch of any bed"
     :planting_weeks(at) => "the weeks of planting {at} are out of order, or beyond {max_number}"
     :collision(pair) => "plantings {pair.first} and {pair.second} are on the same ground at once"
+    :keep_weeks(at) => "the keeping time of demand {at} has to be from 0 to {max_number} weeks"
+    :opening_store(at) =>
+      "the opening store of demand {at} needs amounts and last good weeks from 0 to {max_number}"
   }
 }
 
@@ -75,6 +89,12 @@ pub spec fn is_well_formed(demand: Demand, weeks: Int) -> Bool {
   1 <= demand.value <= max_number
     and demand.weekly.size == weeks
     and every amount in demand.weekly { amount >= 0 }
+}
+
+pub spec fn are_in_range(lots: [Lot]) -> Bool {
+  every lot in lots {
+    0 <= lot.amount <= max_number and 0 <= lot.last_good_week <= max_number
+  }
 }
 
 pub spec fn is_inside_a_bed(planting: Planting, bed_feet: [Int]) -> Bool {
@@ -96,6 +116,8 @@ pub spec fn is_valid(request: Request) -> Bool {
     and beam_width >= 1
     and bed_feet.all(feet => 1 <= feet <= max_number)
     and demands.all(demand => is_well_formed(demand, weeks))
+    and demands.all(demand => 0 <= demand.keep_weeks <= max_number)
+    and demands.all(demand => are_in_range(demand.opening_store))
     and demands.all_distinct(demand => demand.crop)
     and planted.all(each => is_inside_a_bed(each, bed_feet) and is_well_dated(each))
     and are_apart(planted)
@@ -118,6 +140,8 @@ pub spec fn has_fault(request: Request, fault: BadRequest) -> Bool {
     :planting_weeks(at) => at < planted.size and not is_well_dated(planted[at])
     :collision(pair) =>
       pair.first < pair.second < planted.size and overlap(planted[pair.first], planted[pair.second])
+    :keep_weeks(at) => at < demands.size and not 0 <= demands[at].keep_weeks <= max_number
+    :opening_store(at) => at < demands.size and not are_in_range(demands[at].opening_store)
   }
 }
 
@@ -131,6 +155,14 @@ pub fn Request.validate(self) fails BadRequest {
   if @beam_width < 1 { fail :beam_width }
   if @bed_feet.find_where(feet => not 1 <= feet <= max_number) is some(at) { fail :bed(at) }
   if @demands.find_where(demand => not demand.is_valid(@weeks)) is some(at) { fail :demand(at) }
+  if @demands.find_where(demand => not 0 <= demand.keep_weeks <= max_number) is some(at) {
+    fail :keep_weeks(at)
+  }
+
+  if @demands.find_where(demand => not demand.opening_store.all(is_valid_lot)) is some(at) {
+    fail :opening_store(at)
+  }
+
   if find_repeated_crop(@demands) is some(at) { fail :repeated_crop(at) }
   if @planted.find_where(each => not @has_ground_for(each)) is some(at) { fail :outside_bed(at) }
   if @planted.find_where(each => not has_valid_weeks(each)) is some(at) { fail :planting_weeks(at) }
@@ -155,6 +187,10 @@ pub fn Request.plantings_with(self, added: [Planting]) -> List<Planting> {
 
 fn Demand.is_valid(self, weeks: Int) -> Bool {
   1 <= @value <= max_number and @weekly.size == weeks and @weekly.all(amount => amount >= 0)
+}
+
+fn is_valid_lot(lot: Lot) -> Bool {
+  0 <= lot.amount <= max_number and 0 <= lot.last_good_week <= max_number
 }
 
 fn find_repeated_crop(demands: [Demand]) -> Size? {

@@ -34,6 +34,25 @@ test "a demand needs a value, an amount for each week and a crop of its own" {
   expect two_beds(demands: [good, good]).validate() fails :repeated_crop(1)
 }
 
+fn second_keeps(keep_weeks: Int, opening_store: [Lot]) -> Request {
+  first = Demand { crop: 1, weekly: [0, 5] }
+  two_beds(demands: [first, Demand { crop: 2, weekly: [5, 5], keep_weeks, opening_store }])
+}
+
+test "a keeping time has to be in range" {
+  expect second_keeps(each(0, max_number), []).validate() succeeds
+  expect second_keeps(each(-1, max_number + 1), []).validate() fails :keep_weeks(1)
+}
+
+test "each opening lot's amount and last good week have to be in range" {
+  good = Lot { amount: each(0, max_number), last_good_week: each(0, max_number) }
+  wrong = each(-1, max_number + 1)
+  bad = each(Lot { ..good, amount: wrong }, Lot { ..good, last_good_week: wrong })
+
+  expect second_keeps(0, [good, good]).validate() succeeds
+  expect second_keeps(0, [good, bad]).validate() fails :opening_store(1)
+}
+
 test "a planting has to be on a bed" {
   stray = each(
     Planting { ..kale, bed: -1 },
