@@ -16,6 +16,7 @@ import ./src/search { choose_plantings }
 import ./src/shortfalls {
   Shortfall, adds_up, find_shortfalls, is_by_demand_and_week, is_met_or_reported, is_real,
 }
+import ./src/store_record { StoreRecord, record_stores }
 
 pub data Plan {
   // The season's jobs, by week, action, bed and foot.
@@ -26,6 +27,9 @@ pub data Plan {
 
   // In the order of the request's demands, and then by week.
   shortfalls: List<Shortfall>,
+
+  // A record for each of the request's demands, whether or not its crop keeps.
+  stores: List<StoreRecord>,
 }
 
 pub type Problem = request(BadRequest) | answer(BadAnswer)
@@ -86,7 +90,7 @@ export fn plan(request: Request) -> Plan fails Problem {
     }
   }
 
-  // **Shortfalls.** Each is demand minus planned harvest, and none is left out.
+  // **Shortfalls.** Each is demand minus all that's on hand, fresh or stored, and none is left out.
   claim if succeeds {
     every shortfall in result.shortfalls { is_real(shortfall, request.demands, result.beds) }
   }
@@ -180,7 +184,8 @@ export fn plan(request: Request) -> Plan fails Problem {
     panic("the rotation is broken, so `suits` changed an answer")
   }
 
-  shortfalls = find_shortfalls(request.demands, beds) catch problem { fail :answer(problem) }
+  stores = record_stores(request.demands, beds) catch problem { fail :answer(problem) }
+  shortfalls = find_shortfalls(request.demands, stores, proof_only(beds))
   calendar = list_jobs(beds, request.weeks) catch problem { fail :answer(problem) }
-  Plan { calendar, beds, shortfalls }
+  Plan { calendar, beds, shortfalls, stores }
 }

@@ -2,6 +2,7 @@
 
 import ./crops { Crops, Growth, Occupant, Sowing }
 import ./planting { Planting }
+import ./request { Lot }
 
 // `feet` is where it starts and ends, and `weeks` is when it's sown, first picked and cleared.
 pub fn planted(crop: Int, feet: (Int, Int), weeks: (Int, Int, Int), bed: Int = 0) -> Planting {
@@ -13,6 +14,8 @@ pub fn planted(crop: Int, feet: (Int, Int), weeks: (Int, Int, Int), bed: Int = 0
 pub fn planned(crop: Int, feet: (Int, Int), weeks: (Int, Int, Int), bed: Int = 0) -> Planting {
   Planting { ..planted(crop, feet, weeks, bed), is_new: true }
 }
+
+pub fn lot(amount: Int, last_good_week: Int) -> Lot { Lot { amount, last_good_week } }
 
 pub const lettuce = 1
 pub const cabbage = 2

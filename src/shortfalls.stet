@@ -1,15 +1,17 @@
-// The weeks when a plan's harvest falls short of demand.
+// A plan's harvest, and the weeks when all that's on hand falls short of demand.
 
 import ./bed_map { BedMap }
 import ./crops { BadAnswer, Crops, Sowing, blames, harvest_of }
 import ./planting { Planting, have_length }
 import ./request { Demand }
+import ./stock { lacking }
+import ./store_record { StoreRecord }
 
 pub data Shortfall {
   crop: Int,
   week: Int,
 
-  // Demand minus harvest, which is at least 1.
+  // Demand minus what's used, which is at least 1.
   amount: Int,
 }
 
@@ -24,12 +26,22 @@ pub spec fn planned_harvest(beds: [BedMap], crop: Int, week: Int) -> Int {
   beds.sum(bed => bed.plantings.sum(planting => picked(planting, crop, week)))
 }
 
-// Says that a shortfall is some demand minus its planned harvest.
+// What the plan picks of a demand's crop in each week.
+pub spec fn planned_pickings(beds: [BedMap], demand: Demand) -> [Int] {
+  range_list(0, demand.weekly.size).map(week => planned_harvest(beds, demand.crop, week))
+}
+
+// A week's demand minus all that the plan has on hand for it, or 0 if that's enough.
+pub spec fn planned_shortfall(beds: [BedMap], demand: Demand, week: Int) -> Int {
+  lacking(demand, planned_pickings(beds, demand), week)
+}
+
+// Says that a shortfall is some demand minus all that's on hand for it.
 pub spec fn is_real(shortfall: Shortfall, demands: [Demand], beds: [BedMap]) -> Bool {
   shortfall.amount > 0 and any demand in demands {
     demand.crop == shortfall.crop
-      and demand.weekly.get(shortfall.week) is some(wanted)
-      and shortfall.amount == wanted - planned_harvest(beds, shortfall.crop, shortfall.week)
+      and 0 <= shortfall.week < demand.weekly.size
+      and shortfall.amount == planned_shortfall(beds, demand, shortfall.week)
   }
 }
 
@@ -39,8 +51,7 @@ pub spec fn is_met_or_reported(
   beds: [BedMap],
   shortfalls: [Shortfall],
 ) -> Bool {
-  wanted = demand.weekly.get(week) else return true
-  wanted <= planned_harvest(beds, demand.crop, week)
+  planned_shortfall(beds, demand, week) == 0
     or any shortfall in shortfalls { shortfall.crop == demand.crop and shortfall.week == week }
 }
 
@@ -67,9 +78,7 @@ pub spec fn reported(shortfalls: [Shortfall], crop: Int, week: Int) -> Int {
 
 // A grower who buys in what's reported has just what she wants, unless she grew more.
 pub spec fn adds_up(shortfalls: [Shortfall], demand: Demand, beds: [BedMap], week: Int) -> Bool {
-  wanted = demand.weekly.get(week) else return true
-  reported(shortfalls, demand.crop, week)
-    == max(0, wanted - planned_harvest(beds, demand.crop, week))
+  reported(shortfalls, demand.crop, week) == planned_shortfall(beds, demand, week)
 }
 
 pub spec fn blames_a_bed(answer: BadAnswer, beds: [BedMap], week: Int) -> Bool {
@@ -84,31 +93,35 @@ pub spec fn blames_a_week(answer: BadAnswer, demands: [Demand], beds: [BedMap]) 
   }
 }
 
-// Works the shortfalls out from the finished maps, so that they don't rely on the search's totals.
-pub fn find_shortfalls(demands: [Demand], beds: [BedMap]) -> List<Shortfall> fails BadAnswer {
+// `stores` are the records of `beds`.
+pub fn find_shortfalls(
+  demands: [Demand],
+  stores: [StoreRecord],
+  beds: ProofOnly<List<BedMap>>,
+) -> List<Shortfall> {
   proved require demands.all_distinct(demand => demand.crop)
-  claim if succeeds {
+  spec is_sane = stores.size == demands.size and every at, demand in demands {
+    stores[at].weeks.size == demand.weekly.size and every week, wanted in demand.weekly {
+      wanted - stores[at].weeks[week].used == planned_shortfall(beds, demand, week)
+    }
+  }
+
+  claim if is_sane {
     every shortfall in result { is_real(shortfall, demands, beds) }
   }
 
-  claim if succeeds {
+  claim if is_sane {
     every demand in demands {
       every week in 0..demand.weekly.size { is_met_or_reported(demand, week, beds, result) }
     }
   }
 
-  claim if succeeds { is_by_demand_and_week(result, demands) }
-  claim if succeeds and beds.all(map => have_length(map.plantings)) {
-    every shortfall in result { planned_harvest(beds, shortfall.crop, shortfall.week) >= 0 }
-  }
-
-  claim if succeeds {
+  claim is_by_demand_and_week(result, demands)
+  claim if is_sane {
     every demand in demands {
       every week in 0..demand.weekly.size { adds_up(result, demand, beds, week) }
     }
   }
-
-  claim if fails answer { blames_a_week(answer, demands, beds) }
 
   var shortfalls = List<Shortfall>()
   for at, demand in demands {
@@ -118,7 +131,9 @@ pub fn find_shortfalls(demands: [Demand], beds: [BedMap]) -> List<Shortfall> fai
     }
 
     invariant every done in demands[..at] {
-      every week in 0..done.weekly.size { adds_up(shortfalls, done, beds, week) }
+      every week in 0..done.weekly.size {
+        if is_sane { adds_up(shortfalls, done, beds, week) }
+      }
     }
 
     for week, wanted in demand.weekly {
@@ -129,20 +144,30 @@ pub fn find_shortfalls(demands: [Demand], beds: [BedMap]) -> List<Shortfall> fai
       }
 
       invariant every done in demands[..at] {
-        every other in 0..done.weekly.size { adds_up(shortfalls, done, beds, other) }
+        every other in 0..done.weekly.size {
+          if is_sane { adds_up(shortfalls, done, beds, other) }
+        }
       }
 
-      invariant every earlier in 0..week { adds_up(shortfalls, demand, beds, earlier) }
+      invariant every earlier in 0..week {
+        if is_sane { adds_up(shortfalls, demand, beds, earlier) }
+      }
 
       prove reported(shortfalls, demand.crop, week) == 0
-      missing = i128(wanted) - total_harvest(beds, demand.crop, week)
-      if missing > 0 {
-        shortfalls.push(Shortfall { crop: demand.crop, week, amount: Int(missing) })
+      amount = wanted - stores[at].weeks[week].used
+      if amount > 0 {
+        shortfalls.push(Shortfall { crop: demand.crop, week, amount })
       }
     }
   }
 
   shortfalls
+}
+
+pub fn weekly_harvest(beds: [BedMap], demand: Demand) -> List<i128> fails BadAnswer {
+  var amounts = List<i128>()
+  for week in 0..demand.weekly.size { amounts.push(total_harvest(beds, demand.crop, week)) }
+  amounts
 }
 
 pub fn total_harvest(beds: [BedMap], crop: Int, week: Int) -> i128 fails BadAnswer {

@@ -1,0 +1,39 @@
+// How a crop's stock changes from week to week, for proofs. `picked` has each week's pickings.
+
+import ./request { Demand, are_in_range, max_number }
+
+// The demand's numbers are as a valid request has them.
+pub spec fn can_be_stocked(demand: Demand) -> Bool {
+  0 <= demand.keep_weeks <= max_number
+    and are_in_range(demand.opening_store)
+    and every amount in demand.weekly { amount >= 0 }
+}
+
+pub spec fn amount_in(amounts: [Int], week: Int) -> Int { max(0, amounts.get(week) else 0) }
+
+// How much of the opening store has `until` or a later week as its last good one.
+pub spec fn opening_stock(demand: Demand, until: Int) -> Int {
+  demand.opening_store.sum(lot => if lot.last_good_week >= until { lot.amount } else { 0 })
+}
+
+// How much of what's in store as `week` begins has `until` or a later week as its last good one.
+// `until` isn't before `week`, so this leaves out whatever has spoiled.
+pub spec fn stock(demand: Demand, picked: [Int], week: Int, until: Int) -> Int {
+  if week <= 0 { return opening_stock(demand, until) }
+
+  last = week - 1
+  joined = if last + demand.keep_weeks >= until { amount_in(picked, last) } else { 0 }
+  all = stock(demand, picked, last, last) + amount_in(picked, last)
+
+  // What lasts longest is used last, so it's only touched once nothing else remains.
+  min(stock(demand, picked, last, until) + joined, max(0, all - amount_in(demand.weekly, last)))
+}
+
+// All that's on hand for a week, fresh or stored.
+pub spec fn on_hand(demand: Demand, picked: [Int], week: Int) -> Int {
+  stock(demand, picked, week, week) + amount_in(picked, week)
+}
+
+pub spec fn lacking(demand: Demand, picked: [Int], week: Int) -> Int {
+  max(0, amount_in(demand.weekly, week) - on_hand(demand, picked, week))
+}
