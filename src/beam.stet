@@ -203,7 +203,7 @@ fn Search.meet(edit self, need: Need, take beam: List<Draft>) -> List<Draft> fai
 }
 
 fn Search.unmet_value(self, draft: Draft, need: Need) -> i128 {
-  i128(draft.unmet[need.demand][need.week]) * @request.demands[need.demand].value
+  i128(draft.supplies[need.demand].unmet[need.week]) * @request.demands[need.demand].value
 }
 
 // Whether the draft is still short, and would earn a place if the rest of the need cost no ground.
@@ -280,7 +280,8 @@ fn Search.extend(edit self, parents: [Draft], need: Need) -> List<Draft> fails B
     var child = copy parents[move.parent]
     @last_version += 1
     child.add(move.planting, need.demand, @last_version)
-    child.score = move.score
+    child.score.lost -= @value_met(parents[move.parent], child, need.demand)
+    child.score.effort = move.score.effort
     spec earlier = @progress
     @progress = proof_only(
       Progress {
@@ -312,9 +313,21 @@ fn Search.extend(edit self, parents: [Draft], need: Need) -> List<Draft> fails B
   children
 }
 
+// How much more of a demand's value the child meets, in the weeks that have been reached.
+fn Search.value_met(self, parent: Draft, child: Draft, demand: Size) -> i128 {
+  var units: i128 = 0
+  for week, outlook in @outlooks[demand] {
+    if outlook.is_reached {
+      units += parent.supplies[demand].unmet[week] - child.supplies[demand].unmet[week]
+    }
+  }
+
+  units * @request.demands[demand].value
+}
+
 // The search would never end if a planting could leave its need as it was.
 fn is_closer(child: Draft, parent: Draft, need: Need) -> Bool {
-  child.unmet[need.demand][need.week] < parent.unmet[need.demand][need.week]
+  child.supplies[need.demand].unmet[need.week] < parent.supplies[need.demand].unmet[need.week]
 }
 
 fn Search.offer_moves(self, edit moves: Moves, parents: [Draft], need: Need, choice: Choice) {
@@ -342,7 +355,7 @@ fn Search.offer_moves(self, edit moves: Moves, parents: [Draft], need: Need, cho
   Timing { sow_week, harvest_week, clear_week, .. } = choice.timing
   newcomer = Occupant { crop, sow_week, clear_week }
   lengths = parents.map(draft => {
-    Lengths.new(choice.timing, draft.unmet[need.demand], need.week, @request.min_feet)
+    Lengths.new(choice.timing, draft.supplies[need.demand].unmet, need.week, @request.min_feet)
   })
 
   // Most parents have the same version of a bed, so its spots are found once for all of them.
@@ -432,7 +445,7 @@ fn Search.offer_moves(self, edit moves: Moves, parents: [Draft], need: Need, cho
 // value, it would favor huge plantings that meet a later week with the tail of their harvest.
 fn Search.score_change(self, draft: Draft, need: Need, timing: Timing, spot: Spot) -> Score {
   spec outlooks = @outlooks.get(need.demand) else []
-  spec unmet = draft.unmet.get(need.demand)?.value else []
+  spec unmet = draft.supplies.get(need.demand)?.unmet else []
   spec feet = spot.feet.to - spot.feet.from
 
   claim result.lost
@@ -446,7 +459,7 @@ fn Search.score_change(self, draft: Draft, need: Need, timing: Timing, spot: Spo
 
     week = timing.harvest_week + at
     outlook = @outlooks[need.demand][week]
-    useful = min(amount * spot.feet.length(), draft.unmet[need.demand][week])
+    useful = min(amount * spot.feet.length(), draft.supplies[need.demand].unmet[week])
     if outlook.is_reached { units += useful }
     ground_saved += F64(useful) * outlook.ground_per_unit
   }

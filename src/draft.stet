@@ -10,6 +10,7 @@ import ./planting { Planting }
 import ./request { Request, is_valid }
 import ./shortfalls { picked }
 import ./shortlist { Score }
+import ./supply { Supply }
 
 // The drafts in a beam differ in only a few beds and crops, and share the rest.
 pub type Draft {
@@ -18,8 +19,8 @@ pub type Draft {
   // The number of the last change to each bed. Two drafts with the same one have the same ground.
   pub readonly versions: List<Int>,
 
-  // For each of the request's demands, how much is still wanted in each week.
-  pub readonly unmet: List<Frozen<List<Int>>>,
+  // One for each of the request's demands.
+  pub readonly supplies: List<Frozen<Supply>>,
 
   pub score: Score = Score { lost: 0, effort: 0.0 },
 }
@@ -30,13 +31,14 @@ pub spec fn Draft.layout(self) -> [[Planting]] { @grounds.map(ground => ground.s
 pub spec fn Draft.describes(self, request: Request) -> Bool {
   @grounds.size == request.bed_feet.size
     and @versions.size == request.bed_feet.size
-    and @unmet.size == request.demands.size
+    and @supplies.size == request.demands.size
     and (every bed, ground in @grounds {
       ground.bed == bed and ground.feet == request.bed_feet[bed]
     })
     and every at, demand in request.demands {
-      @unmet[at].size == request.weeks
-        and every week in 0..request.weeks { @unmet[at][week] == short(@layout(), demand, week) }
+      @supplies[at].unmet.size == request.weeks and every week in 0..request.weeks {
+        @supplies[at].unmet[week] == short(@layout(), demand, week)
+      }
     }
 }
 
@@ -61,21 +63,8 @@ pub spec fn Draft.grows_to(self, after: Draft, planting: Planting, demand: Int?)
     and (every bed, ground in @grounds {
       after.grounds[bed].bed == ground.bed and after.grounds[bed].feet == ground.feet
     })
-    and after.unmet.size == @unmet.size
-    and every at, unmet in @unmet {
-      if at == demand {
-        is_less_harvest(after.unmet[at].value, unmet.value, planting)
-      } else {
-        after.unmet[at].value == unmet.value
-      }
-    }
-}
-
-spec fn is_less_harvest(after: [Int], before: [Int], planting: Planting) -> Bool {
-  after.size == before.size and every week in 0..before.size {
-    amount = picked(planting, planting.crop, week)
-    amount >= 0 and (before[week] < 0 or after[week] == max(0, before[week] - amount))
-  }
+    and after.supplies.size == @supplies.size
+    and every at, supply in @supplies { at == demand or after.supplies[at].value == supply.value }
 }
 
 // The draft that has only what's already planted, and any new plantings that are being kept.
@@ -92,7 +81,7 @@ pub fn Draft.new(request: Request, kept: [Planting] = []) -> Draft fails BadAnsw
   var draft = Draft {
     grounds: List.filled_by(beds, bed => Frozen.of(Ground.new(bed, request.bed_feet[bed]))),
     versions: List.filled(beds, 0),
-    unmet: request.demands.map(demand => Frozen.of(demand.weekly)),
+    supplies: request.demands.map(demand => Frozen.of(Supply.new(demand))),
   }
 
   plantings = request.plantings_with(kept)
@@ -131,16 +120,14 @@ pub fn Draft.add(edit self, planting: Planting, demand: Size?, version: Int) fai
   }
 
   claim if fails answer {
-    any unmet in old @unmet {
-      any week in 0..unmet.size { blames(answer, planting, week) }
+    any supply in old @supplies {
+      any week in 0..supply.unmet.size { blames(answer, planting, week) }
     }
   }
 
   @grounds[planting.bed].edit_value(ground => ground.add(planting))
   @versions[planting.bed] = version
-  if demand is some(at) {
-    @unmet[at].edit_value(unmet => subtract_harvest(edit unmet, planting))
-  }
+  if demand is some(at) { @supplies[at].edit_value(supply => supply.add(planting)) }
 }
 
 pub fn Draft.new_plantings(self) -> List<Planting> {
@@ -148,20 +135,6 @@ pub fn Draft.new_plantings(self) -> List<Planting> {
     .flat_map(bed => bed.filter(each => each.clear_week > 0).filter(each => each.is_new))
 
   @grounds.flat_map(ground => ground.plantings.filter(planting => planting.is_new))
-}
-
-fn subtract_harvest(edit unmet: [Int], planting: Planting) fails BadAnswer {
-  claim if succeeds and planting.from_foot < planting.to_foot {
-    is_less_harvest(unmet, old unmet, planting)
-  }
-
-  claim if fails answer {
-    any week in 0..unmet.size { blames(answer, planting, week) }
-  }
-
-  for week in max(planting.harvest_week, 0)..min(planting.clear_week, unmet.size) {
-    unmet[week] -= min(unmet[week], harvest_of(planting, week))
-  }
 }
 
 proof fn growth_is_described(
@@ -178,7 +151,7 @@ proof fn growth_is_described(
 
   prove every at in 0..request.demands.size {
     every week in 0..request.weeks {
-      after.unmet[at][week] == short(after.layout(), request.demands[at], week)
+      after.supplies[at].unmet[week] == short(after.layout(), request.demands[at], week)
     }
   } by {
     planting_adds_harvest(before.layout(), planting, request.demands[at].crop, week)

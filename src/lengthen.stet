@@ -219,7 +219,7 @@ fn value_gained(request: Request, draft: Draft, planting: Planting, longer: Plan
     }
 
     extra = harvest_of(longer, week) - harvest_of(planting, week)
-    if wanted > 0 { units += min(extra, draft.unmet[at][week]) }
+    if wanted > 0 { units += min(extra, draft.supplies[at].unmet[week]) }
   }
 
   units * demand.value

@@ -9,7 +9,10 @@ import ./layout { harvest, short }
 import ./planting { Planting }
 import ./request { Demand }
 import ./rules { is_on, keeps_rotation, rotates_from, stretch_passes, suits_foot }
-import ./shortfalls { blames_a_bed, blames_a_week, picked, planned_harvest, total_harvest }
+import ./shortfalls {
+  blames_a_bed, blames_a_week, picked, planned_harvest, total_harvest, weekly_harvest,
+}
+import ./store { Store }
 
 // Striking this planting alone from the plan would make a shortfall appear or grow.
 spec fn feeds_a_week(demands: [Demand], beds: [BedMap], planting: Planting) -> Bool {
@@ -154,11 +157,25 @@ fn is_needed(demands: [Demand], beds: [BedMap], planting: Planting) -> Bool fail
 
   for demand in demands {
     if demand.crop != planting.crop { continue }
-    for week, wanted in demand.weekly {
-      own = harvest_of(planting, week)
-      if own > 0 and total_harvest(beds, demand.crop, week) - own < wanted { return true }
-    }
+    if feeds(demand, beds, planting) { return true }
   }
 
   not stretch_passes(beds[planting.bed].plantings.filter(each => each != planting), planting)
+}
+
+// Whether some week would be short, or shorter, without this planting of the demand's crop.
+fn feeds(demand: Demand, beds: [BedMap], planting: Planting) -> Bool fails BadAnswer {
+  if demand.is_stored() {
+    var store = Store.new(demand, weekly_harvest(beds, demand))
+    unmet = store.unmet()
+    store.remove(planting)
+    return store.unmet() != unmet
+  }
+
+  for week, wanted in demand.weekly {
+    own = harvest_of(planting, week)
+    if own > 0 and total_harvest(beds, demand.crop, week) - own < wanted { return true }
+  }
+
+  false
 }

@@ -1,7 +1,7 @@
 import ./bed_map { map_beds }
 import ./crops { Crops }
 import ./request { Request }
-import ./samples { Almanac, beans, corn, lettuce, planned, planted }
+import ./samples { Almanac, beans, corn, lettuce, lot, planned, planted }
 
 with Crops = Almanac {}
 
@@ -45,4 +45,23 @@ test "a planting that only prepares ground for a needless one goes after it" {
   (earlier, following) = (planned(beans, (0, 5), (0, 3, 5)), planned(corn, (0, 4), (5, 9, 10)))
   expect needless_among([earlier, following], []) == [following]
   expect needless_among([earlier], []) == [earlier]
+}
+
+test "a planting is needed for a later week that it keeps until, unless the store has enough" {
+  early = planned(lettuce, (0, 3), (0, 2, 3))
+  demand = Demand { ..wanted(lettuce, 5, 6), keep_weeks: 3 }
+
+  expect needless_among([early], [demand]).is_empty()
+  expect needless_among([early], [Demand { ..demand, keep_weeks: 2 }]) == [early]
+  expect needless_among([early], [Demand { ..demand, opening_store: [lot(5, 5)] }]).is_empty()
+  expect needless_among([early], [Demand { ..demand, opening_store: [lot(6, 5)] }]) == [early]
+}
+
+test "a planting is needed if it only spares other stock" {
+  early = planned(lettuce, (0, 3), (0, 2, 3))
+  var demand = Demand { ..wanted(lettuce, 2, 6), opening_store: [lot(6, 9)] }
+  expect needless_among([early], [demand]) == [early]
+
+  demand.weekly[9] = 1
+  expect needless_among([early], [demand]).is_empty()
 }

@@ -139,7 +139,7 @@ fn best_draft(request: Request, needs: [Need], start: Draft) -> Draft fails BadA
 
   // What's still short often had few places to go, and lost them to a crop that had many.
   short_first = Order.most_valuable_first.arrange(needs, request)
-    .sorted_by(need => best.unmet[need.demand][need.week] == 0)
+    .sorted_by(need => best.supplies[need.demand].unmet[need.week] == 0)
 
   proof if is_sane {
     any_order_fills(request, needs, short_first, start)

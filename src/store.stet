@@ -1,5 +1,7 @@
 // One crop's store, reckoned by totals and not by lots, since the search does it very often.
 
+import ./crops { BadAnswer, harvest_of }
+import ./planting { Planting }
 import ./request { Demand }
 
 pub data Store {
@@ -14,6 +16,25 @@ pub data Store {
 pub fn Store.new(demand: Demand, take picked: List<i128>) -> Store {
   opening = opening_by_week(demand)
   Store { keep_weeks: demand.keep_weeks, wanted: demand.weekly, picked, opening }
+}
+
+pub fn Store.add(edit self, planting: Planting) fails BadAnswer {
+  for week in max(planting.harvest_week, 0)..min(planting.clear_week, @picked.size) {
+    @picked[week] += harvest_of(planting, week)
+  }
+}
+
+// Takes out the harvest of a planting that has been counted.
+pub fn Store.remove(edit self, planting: Planting) fails BadAnswer {
+  for week in max(planting.harvest_week, 0)..min(planting.clear_week, @picked.size) {
+    @picked[week] -= harvest_of(planting, week)
+  }
+}
+
+// How much of each week's demand the store can't meet.
+pub fn Store.unmet(self) -> List<Int> {
+  levels = @levels()
+  List.filled_by(@wanted.size, week => Int(max(@wanted[week] - levels[week] - @picked[week], 0)))
 }
 
 // What's in store as each week begins, and after the final one.

@@ -141,8 +141,8 @@ spec fn Search.is_good(self, move: Move, parents: [Draft], need: Need) -> Bool {
 }
 
 spec fn unmet_in(draft: Draft, need: Need) -> Int {
-  unmet = draft.unmet.get(need.demand) else return 0
-  unmet.get(need.week) else 0
+  supply = draft.supplies.get(need.demand) else return 0
+  supply.unmet.get(need.week) else 0
 }
 
 spec fn Moves.is_empty(self) -> Bool { @whole.entries.size == 0 and @partial.entries.size == 0 }
@@ -220,12 +220,12 @@ proof fn one_need_gains(
   claim loss_in(request, draft.layout(), need)
       - loss_in(request, with_planting(draft.layout(), planting), need)
     == request.demands[demand].value
-      * met_in(need, demand, draft.unmet[demand].value, timing, feet, timing.yields.size)
+      * met_in(need, demand, draft.supplies[demand].unmet, timing, feet, timing.yields.size)
 
   wanted = request.demands[need.demand]
   prove short(draft.layout(), wanted, need.week)
       - short(with_planting(draft.layout(), planting), wanted, need.week)
-    == met_in(need, demand, draft.unmet[demand].value, timing, feet, timing.yields.size)
+    == met_in(need, demand, draft.supplies[demand].unmet, timing, feet, timing.yields.size)
 }
 
 proof fn score_is_loss(
@@ -248,11 +248,11 @@ proof fn score_is_loss(
   claim loss(request, draft.layout(), reached)
       - loss(request, with_planting(draft.layout(), planting), reached)
     == request.demands[demand].value
-      * units_met(outlooks[demand], draft.unmet[demand].value, timing, feet, timing.yields.size)
+      * units_met(outlooks[demand], draft.supplies[demand].unmet, timing, feet, timing.yields.size)
 
   (before, after) = (draft.layout(), with_planting(draft.layout(), planting))
   (unmet, value, count) =
-    (draft.unmet[demand].value, request.demands[demand].value, timing.yields.size)
+    (draft.supplies[demand].unmet, request.demands[demand].value, timing.yields.size)
   units_are_of_needs(outlooks[demand], reached, demand, unmet, timing, feet, count)
   prove every need in reached {
     loss_in(request, before, need) - loss_in(request, after, need)
@@ -311,11 +311,13 @@ proof fn step_keeps_entrant(
 
   growth_is_sound(request, parent, child, planting, need.demand)
   prove every at in 0..request.demands.size {
-    every week in 0..request.weeks { child.unmet[at][week] <= parent.unmet[at][week] }
+    every week in 0..request.weeks {
+      child.supplies[at].unmet[week] <= parent.supplies[at].unmet[week]
+    }
   }
 
   prove gives_no_less(request, child.layout(), parent.layout())
-  prove child.unmet[need.demand][need.week] < parent.unmet[need.demand][need.week]
+  prove child.supplies[need.demand].unmet[need.week] < parent.supplies[need.demand].unmet[need.week]
   earlier = reached[..reached.size - 1]
   prove every each in earlier {
     loss_in(request, child.layout(), each) <= loss_in(request, parent.layout(), each)
@@ -327,7 +329,7 @@ proof fn step_keeps_entrant(
 // `after` is the same draft, with this need counted in its score.
 spec fn is_charged(request: Request, before: Draft, after: Draft, need: Need) -> Bool {
   identical(after.grounds, before.grounds)
-    and identical(after.unmet, before.unmet)
+    and identical(after.supplies, before.supplies)
     and after.versions == before.versions
     and after.score.lost == before.score.lost + loss_in(request, before.layout(), need)
 }
@@ -411,7 +413,7 @@ proof fn spot_is_good_step(
     == draft.score.lost
       - request.demands[need.demand].value * units_met(
         outlooks[need.demand],
-        draft.unmet[need.demand].value,
+        draft.supplies[need.demand].unmet,
         choice.timing,
         planting.to_foot - planting.from_foot,
         choice.timing.yields.size,
