@@ -12,10 +12,12 @@ import ./loss {
 }
 import ./needs { Need, are_distinct, are_real }
 import ./planting { Planting }
+import ./prospect { find_prospect }
 import ./request { Request, is_valid }
 import ./shortfalls { picked }
 import ./shortlist { Score, Shortlist }
 import ./spots { Lengths, Spot, are_spots, find_spots }
+import ./supply { Supply }
 import ./timings { Choice, Timing }
 
 // What the work of one more planting is worth, in foot-weeks for each foot of `min_feet`.
@@ -28,8 +30,13 @@ const later_markup = 1.1
 // What the search knows about one crop in one week.
 data Outlook { is_reached: Bool = false, ground_per_unit: F64 = 0.0 }
 
+// What a planting does for its crop: the units that it meets, and the ground that they'd take
+// later.
+data Gain { units: i128 = 0, ground_saved: F64 = 0.0 }
+
 type Search {
   request: read Request,
+  longest_bed: Int,
 
   // By demand, and then by week.
   outlooks: List<List<Outlook>>,
@@ -79,7 +86,15 @@ pub fn sweep(request: Request, needs: [Need], start: Draft) -> Draft fails BadAn
     changed: [],
   }
 
-  var search = Search { request, outlooks, last_version, progress: proof_only(progress) }
+  longest_bed = request.bed_feet.max() else 0
+  var search = Search {
+    request,
+    longest_bed,
+    outlooks,
+    last_version,
+    progress: proof_only(progress),
+  }
+
   var beam: List<Draft> = [start]
   beam[0].score.lost = 0  // No need has been reached yet.
   prove if is_sane { is_entrant(request, start.layout(), [], beam[0]) } by {
@@ -354,9 +369,20 @@ fn Search.offer_moves(self, edit moves: Moves, parents: [Draft], need: Need, cho
   crop = @request.demands[need.demand].crop
   Timing { sow_week, harvest_week, clear_week, .. } = choice.timing
   newcomer = Occupant { crop, sow_week, clear_week }
-  lengths = parents.map(draft => {
-    Lengths.new(choice.timing, draft.supplies[need.demand].unmet, need.week, @request.min_feet)
+  prospects = parents.map(draft => {
+    find_prospect(
+      draft.supplies[need.demand],
+      choice.timing,
+      need.week,
+      @request.min_feet,
+      @longest_bed,
+    )
   })
+
+  if prospects.all(prospect => prospect is none) { return }
+
+  // It's slow to reckon a store, so that's done once for each parent and length.
+  var gains = Map<(Int, Int), Gain>()
 
   // Most parents have the same version of a bed, so its spots are found once for all of them.
   var known = Map<(Int, Lengths), List<Spot>>()
@@ -393,8 +419,9 @@ fn Search.offer_moves(self, edit moves: Moves, parents: [Draft], need: Need, cho
         }
       }
 
-      spots = known.get_or_insert_by((draft.versions[bed], lengths[parent]), () => {
-        find_spots(@request, draft.grounds[bed], newcomer, lengths[parent])
+      prospect = prospects[parent] else continue
+      spots = known.get_or_insert_by((draft.versions[bed], prospect.lengths), () => {
+        find_spots(@request, draft.grounds[bed], newcomer, prospect.lengths)
       })
 
       prove if is_sane {
@@ -413,7 +440,16 @@ fn Search.offer_moves(self, edit moves: Moves, parents: [Draft], need: Need, cho
 
         invariant if is_sane and moves.is_empty() { was_empty and tried == 0 }
 
-        score = draft.score.plus(@score_change(draft, need, choice.timing, spot))
+        feet = spot.feet.length()
+        if feet < prospect.shortest { continue }
+        supply = draft.supplies[need.demand]
+        gain = if supply.store is none {
+          @gain(supply, need, choice.timing, feet)
+        } else {
+          gains.get_or_insert_by((parent, feet), () => @gain(supply, need, choice.timing, feet))
+        }
+
+        score = draft.score.plus(@score_change(need, spot, gain))
         (from_foot, to_foot) = (spot.feet.from, spot.feet.to)
         planting = Planting {
           crop,
@@ -433,7 +469,7 @@ fn Search.offer_moves(self, edit moves: Moves, parents: [Draft], need: Need, cho
           )
         }
 
-        is_whole = spot.feet.length() >= lengths[parent].one_week
+        is_whole = feet >= prospect.lengths.one_week
         edit shortlist = if is_whole { moves.whole } else { moves.partial }
         shortlist.offer(score, Move { parent, planting, score })
       }
@@ -441,31 +477,33 @@ fn Search.offer_moves(self, edit moves: Moves, parents: [Draft], need: Need, cho
   }
 }
 
+fn Search.score_change(self, need: Need, spot: Spot, gain: Gain) -> Score {
+  Score {
+    lost: -gain.units * @request.demands[need.demand].value,
+    effort: spot.cost + planting_cost * F64(@request.min_feet) - later_markup * gain.ground_saved,
+  }
+}
+
+fn Search.gain(self, supply: Supply, need: Need, timing: Timing, feet: Int) -> Gain {
+  outlooks = @outlooks[need.demand]
+  var gain = Gain {}
+  if supply.store is some(store) {
+    for week, unmet in store.unmet_with(timing, feet) {
+      gain.count(supply.unmet[week] - unmet, outlooks[week])
+    }
+  } else {
+    for at, amount in timing.yields {
+      week = timing.harvest_week + at
+      gain.count(min(amount * feet, supply.unmet[week]), outlooks[week])
+    }
+  }
+
+  gain
+}
+
 // Harvest for a week that hasn't been reached only counts as ground that won't be needed later. As
 // value, it would favor huge plantings that meet a later week with the tail of their harvest.
-fn Search.score_change(self, draft: Draft, need: Need, timing: Timing, spot: Spot) -> Score {
-  spec outlooks = @outlooks.get(need.demand) else []
-  spec unmet = draft.supplies.get(need.demand)?.unmet else []
-  spec feet = spot.feet.to - spot.feet.from
-
-  claim result.lost
-    == -@request.demands[need.demand].value
-      * units_met(outlooks, unmet, timing, feet, timing.yields.size)
-
-  var units: i128 = 0, ground_saved = 0.0
-  for at, amount in timing.yields {
-    // This is what ties a draft's score to the value that it really loses.
-    invariant units == units_met(outlooks, unmet, timing, feet, at)
-
-    week = timing.harvest_week + at
-    outlook = @outlooks[need.demand][week]
-    useful = min(amount * spot.feet.length(), draft.supplies[need.demand].unmet[week])
-    if outlook.is_reached { units += useful }
-    ground_saved += F64(useful) * outlook.ground_per_unit
-  }
-
-  Score {
-    lost: -units * @request.demands[need.demand].value,
-    effort: spot.cost + planting_cost * F64(@request.min_feet) - later_markup * ground_saved,
-  }
+fn Gain.count(edit self, units: Int, outlook: Outlook) {
+  if outlook.is_reached { @units += units }
+  @ground_saved += F64(units) * outlook.ground_per_unit
 }

@@ -3,7 +3,7 @@
 part proofs/lengthen
 
 import ./bed_map { BedMap }
-import ./crops { BadAnswer, harvest_of, is_wrong, occupant_of, sowing_of }
+import ./crops { BadAnswer, is_wrong, occupant_of, sowing_of }
 import ./draft { Draft }
 import ./history {
   accepts, history_grows, history_has_all_on_foot, history_of, is_tidy, newcomer_keeps_rotation,
@@ -197,30 +197,14 @@ fn value_gained(request: Request, draft: Draft, planting: Planting, longer: Plan
   at = request.demands.find_where(each => each.crop == planting.crop)
     else panic("a new planting is for a demand")
   demand = request.demands[at]
+  supply = draft.supplies[at]
+
+  // The extra feet give the same wherever they are.
+  feet = (longer.to_foot - longer.from_foot) - (planting.to_foot - planting.from_foot)
+  var fuller = copy supply.value
+  fuller.add(Planting { ..planting, from_foot: 0, to_foot: feet })
+
   var units: i128 = 0
-  for week, wanted in demand.weekly {
-    invariant if is_sane {
-      units >= 0 and every done in 0..week {
-        picked(longer, demand.crop, done) >= picked(planting, demand.crop, done)
-      }
-    }
-
-    invariant if is_sane and units > 0 {
-      any done in 0..week {
-        is_short(draft.layout(), demand, done)
-          and picked(longer, demand.crop, done) > picked(planting, demand.crop, done)
-      }
-    }
-
-    invariant if is_sane and units == 0 {
-      every done in 0..week {
-        not is_short(draft.layout(), demand, done) or picked(planting, demand.crop, done) <= 0
-      }
-    }
-
-    extra = harvest_of(longer, week) - harvest_of(planting, week)
-    if wanted > 0 { units += min(extra, draft.supplies[at].unmet[week]) }
-  }
-
+  for week, unmet in supply.unmet { units += unmet - fuller.unmet[week] }
   units * demand.value
 }

@@ -1,5 +1,5 @@
 import ./crops { Crops }
-import ./samples { Almanac, beans, lettuce, planned, planted }
+import ./samples { Almanac, beans, lettuce, lot, planned, planted }
 
 with Crops = Almanac {}
 
@@ -30,4 +30,20 @@ test "a sliver goes to whichever neighbor meets more value with it" {
 test "what's already planted is never lengthened" {
   request = Request { ..garden(20, 8), planted: [planted(lettuce, (0, 4), (0, 2, 3))] }
   expect longer_among(request, [planned(beans, (6, 10), (0, 3, 5))]) == none
+}
+
+test "a planting is lengthened for a later week that it keeps until, or spares other stock for" {
+  added = [planned(lettuce, (0, 8), (0, 2, 3))]
+  var request = garden(16, 0)
+  request.demands[0].weekly[3] = 1
+  expect longer_among(request, added) == none
+
+  if each(true, false) {
+    request.demands[0].keep_weeks = 1
+  } else {
+    request.demands[0].weekly[2] = 17
+    request.demands[0].opening_store = [lot(1, 3)]
+  }
+
+  expect longer_among(request, added) == (lettuce, 0, 10)
 }

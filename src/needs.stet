@@ -9,7 +9,7 @@ pub data Need {
   demand: Size,
   week: Int,
 
-  // The sowings that give something in this week. There's at least one.
+  // The sowings that may help this week, fresh or through the store. There's at least one.
   choices: List<Frozen<Choice>>,
 
   // The fewest foot-weeks that a unit takes, if a sowing's ground is shared among its useful weeks.
@@ -56,12 +56,22 @@ spec fn covers(needs: [Need], request: Request, at: Int, weeks: Int) -> Bool {
   }
 }
 
-// The number of beds that have a sowing for this need, whatever is in them.
-pub fn Need.count_beds(self) -> Int { Set.of(@choices.flat_map(choice => choice.beds)).size }
+// The number of beds that have one of the need's nearest sowings, whatever is in them.
+pub fn Need.count_beds(self, demand: Demand) -> Int {
+  Set.of(nearest(@choices, demand, @week).flat_map(choice => choice.beds)).size
+}
 
-// The least that `measure` gives for any of the need's timings.
-pub fn Need.least(self, measure: fn(Timing) -> Int) -> Int {
-  @choices.map(choice => measure(choice.timing)).min() else panic("a need has a choice")
+// The least that `measure` gives for any of the need's nearest sowings.
+pub fn Need.least(self, demand: Demand, measure: fn(Timing) -> Int) -> Int {
+  nearest(@choices, demand, @week).map(choice => measure(choice.timing)).min()
+    else panic("a need has a choice")
+}
+
+// A need is judged by the sowings whose own pickings reach it, if it has any. The others seldom
+// turn out to help.
+fn nearest(choices: [Frozen<Choice>], demand: Demand, week: Int) -> List<Frozen<Choice>> {
+  reaching = choices.filter(choice => choice.timing.reaches(demand, week))
+  if reaching.is_empty() { choices } else { reaching }
 }
 
 // Lists the needs by demand, and then by week.
@@ -86,8 +96,8 @@ pub fn list_needs(request: Request) -> List<Need> fails BadAnswer {
       invariant covers(needs, request, at, week)
 
       if wanted == 0 { continue }
-      choices = all_choices.filter(choice => choice.timing.yield_in(week) > 0)
-      rates = choices.map(choice => ground_per_unit(choice, demand, week))
+      choices = all_choices.filter(choice => choice.timing.may_help(demand, week))
+      rates = nearest(choices, demand, week).map(choice => ground_per_unit(choice, demand, week))
       best = rates.min_by(rate => rate) else continue
       needs.push(Need { demand: at, week, choices, ground_per_unit: best })
     }
@@ -98,5 +108,13 @@ pub fn list_needs(request: Request) -> List<Need> fails BadAnswer {
 
 fn ground_per_unit(choice: Choice, demand: Demand, week: Int) -> F64 {
   timing = choice.timing
-  F64(timing.duration()) / F64(timing.count_useful_weeks(demand) * timing.yield_in(week))
+
+  // Without a store, a planting is sized for one week, and its better weeks may go to waste.
+  units = if demand.is_stored() {
+    timing.useful_yield(demand)
+  } else {
+    timing.count_useful_weeks(demand) * timing.yield_in(week)
+  }
+
+  F64(timing.duration()) / F64(units)
 }

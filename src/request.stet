@@ -190,6 +190,11 @@ pub fn Demand.is_stored(self) -> Bool {
   @keep_weeks > 0 or @opening_store.any(lot => lot.amount > 0)
 }
 
+// Whether any of the crop is wanted while a picking from this week is still good.
+pub fn Demand.has_use_for(self, week: Int) -> Bool {
+  any later in week..min(week + @keep_weeks + 1, @weekly.size) { @weekly[later] > 0 }
+}
+
 fn Demand.is_valid(self, weeks: Int) -> Bool {
   1 <= @value <= max_number and @weekly.size == weeks and @weekly.all(amount => amount >= 0)
 }

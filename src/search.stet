@@ -180,10 +180,12 @@ fn Order.arrange(self, needs: [Need], request: Request) -> List<Need> {
 }
 
 fn Order.rank(self, need: Need, request: Request) -> F64 {
+  demand = request.demands[need.demand]
   match self {
-    :hardest_first => F64(need.count_beds()) / F64(need.least(timing => timing.duration()))
-    :most_valuable_first => need.ground_per_unit / F64(request.demands[need.demand].value)
-    :earliest_first => F64(need.least(timing => timing.sow_week))
+    :hardest_first =>
+      F64(need.count_beds(demand)) / F64(need.least(demand, timing => timing.duration()))
+    :most_valuable_first => need.ground_per_unit / F64(demand.value)
+    :earliest_first => F64(need.least(demand, timing => timing.sow_week))
   }
 }
 

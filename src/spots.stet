@@ -8,7 +8,7 @@ import ./timings { Timing }
 import ./waste { added_waste }
 
 // The two lengths that the search tries: one meets the week in hand, and one meets every week that
-// the sowing is picked in.
+// the sowing can help.
 pub data Lengths { one_week: Int, all_weeks: Int }
 
 // `timing` has to give something in `week`.

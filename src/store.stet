@@ -3,6 +3,7 @@
 import ./crops { BadAnswer, harvest_of }
 import ./planting { Planting }
 import ./request { Demand }
+import ./timings { Timing }
 
 pub data Store {
   keep_weeks: Int,
@@ -32,23 +33,32 @@ pub fn Store.remove(edit self, planting: Planting) fails BadAnswer {
 }
 
 // How much of each week's demand the store can't meet.
-pub fn Store.unmet(self) -> List<Int> {
-  levels = @levels()
-  List.filled_by(@wanted.size, week => Int(max(@wanted[week] - levels[week] - @picked[week], 0)))
+pub fn Store.unmet(self) -> List<Int> { @unmet_for(@picked) }
+
+// What would be unmet with one more planting, of this many feet.
+pub fn Store.unmet_with(self, timing: Timing, feet: Int) -> List<Int> {
+  var picked = copy @picked
+  for at, amount in timing.yields { picked[timing.harvest_week + at] += amount * feet }
+  @unmet_for(picked)
+}
+
+fn Store.unmet_for(self, picked: [i128]) -> List<Int> {
+  levels = @levels(picked)
+  List.filled_by(@wanted.size, week => Int(max(@wanted[week] - levels[week] - picked[week], 0)))
 }
 
 // What's in store as each week begins, and after the final one.
 //
 // That's what the week before didn't use, as far as it can still be good. What can be good is the
 // recent pickings, and as much of the opening store as lasts and hasn't had to be used.
-pub fn Store.levels(self) -> List<i128> {
+pub fn Store.levels(self, picked: [i128]) -> List<i128> {
   var level = @opening[0], lowest = @opening[0], recent: i128 = 0
   var levels = List.filled(@wanted.size + 1, level)
   for week, wanted in @wanted {
-    recent += @picked[week]
-    if week >= @keep_weeks { recent -= @picked[week - @keep_weeks] }
+    recent += picked[week]
+    if week >= @keep_weeks { recent -= picked[week - @keep_weeks] }
 
-    unused = max(level + @picked[week] - wanted, 0)
+    unused = max(level + picked[week] - wanted, 0)
     level = min(unused, recent + min(@opening[week + 1], lowest))
     lowest = min(lowest, level)
     levels[week + 1] = level

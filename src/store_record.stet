@@ -41,7 +41,7 @@ pub fn record_stores(demands: [Demand], beds: [BedMap]) -> List<StoreRecord> fai
 }
 
 fn record_store(demand: Demand, picked: [i128]) -> StoreRecord {
-  levels = Store.new(demand, picked).levels()
+  levels = Store.new(demand, picked).levels(picked)
   weeks = List.filled_by(demand.weekly.size, week => {
     record_week(levels[week], picked[week], demand.weekly[week], levels[week + 1])
   })

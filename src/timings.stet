@@ -65,7 +65,7 @@ spec fn is_useful(request: Request, demand: Demand, sowing: Sowing) -> Bool {
   any week in 0..demand.weekly.size { would_give(request, demand, sowing, week) }
 }
 
-// Lists the sowings that would give something in a week when the crop is wanted.
+// Lists the sowings that would give something that's wanted while it's good.
 pub fn list_choices(request: Request, demand: Demand) -> List<Choice> fails BadAnswer {
   proved require demand.weekly.size == request.weeks
   claim if succeeds {
@@ -129,10 +129,35 @@ pub fn Timing.count_useful_weeks(self, demand: Demand) -> Int {
 
   var count = 0
   for at, amount in @yields {
-    if amount > 0 and demand.weekly[@harvest_week + at] > 0 { count += 1 }
+    if amount > 0 and demand.has_use_for(@harvest_week + at) { count += 1 }
   }
 
   count
+}
+
+// What a foot gives in all of those weeks.
+pub fn Timing.useful_yield(self, demand: Demand) -> Int {
+  var total = 0
+  for at, amount in @yields {
+    if demand.has_use_for(@harvest_week + at) { total += amount }
+  }
+
+  total
+}
+
+// Whether it could make this week less short. Any earlier picking of a stored crop might, since it
+// can spare other stock even if it doesn't last.
+pub fn Timing.may_help(self, demand: Demand, week: Int) -> Bool {
+  if demand.is_stored() { @gives_between(0, week) } else { @yield_in(week) > 0 }
+}
+
+// Whether any of its own pickings is good in this week.
+pub fn Timing.reaches(self, demand: Demand, week: Int) -> Bool {
+  @gives_between(week - demand.keep_weeks, week)
+}
+
+fn Timing.gives_between(self, first: Int, last: Int) -> Bool {
+  any week in max(first, @harvest_week)..min(last + 1, @clear_week) { @yield_in(week) > 0 }
 }
 
 fn ask_timing(sowing: Sowing, weeks: Int) -> Timing? fails BadAnswer {
