@@ -5,7 +5,7 @@ import random
 import /beds { plan }
 import /src/crops { Crops, Growth, Occupant, Sowing }
 import /src/planting { Planting }
-import /src/request { Demand, Request, max_number }
+import /src/request { Demand, Lot, Request, max_number }
 
 const amounts: List<Int> = [1, 2, 3, max_number / 2, max_number - 1, max_number]
 const demanded: List<Int> = [0, 1, 7, max_number, Int.max_value() - 1, Int.max_value()]
@@ -79,6 +79,29 @@ test "extreme numbers get a plan, and the same one each time" (seed: u32, variat
     request = extreme_request(seed)
     made = plan(request)
     expect made.beds.size == request.bed_feet.size
+    expect plan(request) == made
+  }
+}
+
+test "extreme stores get a plan, whose shortfalls are exact" (seed: u32, variation: u32) {
+  var request = extreme_request(seed), rng = random.new(variation)
+  numbers = amounts + [0]
+  for edit demand in request.demands {
+    demand.keep_weeks = pick(edit rng, numbers)
+    demand.opening_store = List.filled_by(rng.below(4), _ => {
+      Lot { amount: pick(edit rng, numbers), last_good_week: pick(edit rng, numbers) }
+    })
+  }
+
+  with Crops = ExtremeCaller { seed: seed ^ variation } {
+    made = plan(request)
+    for at, demand in request.demands {
+      for week, wanted in demand.weekly {
+        short = made.shortfalls.filter(each => each.crop == demand.crop and each.week == week)
+        expect short.sum(each => each.amount) == wanted - made.stores[at].weeks[week].used
+      }
+    }
+
     expect plan(request) == made
   }
 }

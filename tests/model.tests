@@ -5,7 +5,8 @@ import random
 import /beds { Plan, plan }
 import /src/crops { Crops, Growth, Occupant, Sowing }
 import /src/planting { Planting }
-import /src/request { Demand, Request }
+import /src/request { Demand, Lot, Request }
+import /src/store_record { StoreRecord, StoreWeek }
 
 // Each answer is a hash of the whole question, so any mistake in a question is likely to show.
 data FickleCaller { seed: u32 }
@@ -57,6 +58,19 @@ fn random_request(seed: u32) -> Request {
 
   (this_week, min_feet, beam_width) = (rng.below(3), 1 + rng.below(3), 1 + rng.below(6))
   Request { weeks, this_week, bed_feet, planted, demands, min_feet, beam_width }
+}
+
+// Some of the crops keep, some have an opening store, and some have both.
+fn with_stores(take request: Request, seed: u32) -> Request {
+  var rng = random.new(seed)
+  for edit demand in request.demands {
+    demand.keep_weeks = [0, 0, 1, 1, 2, 3, 5, 20][rng.below(8)]
+    demand.opening_store = List.filled_by(rng.below(2) * rng.below(4), _ => {
+      Lot { amount: rng.below(15), last_good_week: rng.below(request.weeks + 3) }
+    })
+  }
+
+  request
 }
 
 // It may be long gone, growing, or booked for during or after the season.
@@ -172,29 +186,72 @@ fn audit_calendar(request: Request, made: Plan, plantings: [Planting]) {
   expect made.calendar.map(job => (job.week, job.action.name, job.planting, job.amount)) == jobs
 }
 
+// Keeps a crop's store a unit at a time, where each unit is its last good week.
+fn kept_store(demand: Demand, plantings: [Planting]) -> StoreRecord {
+  grown = plantings.filter(each => each.crop == demand.crop)
+  var units = demand.opening_store.flat_map(lot => List.filled(lot.amount, lot.last_good_week))
+  var weeks = List<StoreWeek>()
+  for week, wanted in demand.weekly {
+    picked = grown.sum(each => harvest(each, week))
+    units.grow_by(picked, week + demand.keep_weeks)
+    units.sort()
+    used = min(wanted, units.size)
+    units.remove_range(0, used)
+    spoiled = units.count(unit => unit == week)
+    units.remove_range(0, spoiled)
+    weeks.push(StoreWeek { picked, used, spoiled, left: units.size })
+  }
+
+  closing_store = units
+    .chunks_by(unit => unit)
+    .map(alike => { Lot { amount: alike.size, last_good_week: alike[0] } })
+
+  StoreRecord { crop: demand.crop, weeks, closing_store }
+}
+
+// Whether the week would be less short with the extra planting.
+fn helps(extra: Planting, plantings: [Planting], demand: Demand, week: Int) -> Bool {
+  kept_store(demand, plantings + [extra]).weeks[week].used
+    > kept_store(demand, plantings).weeks[week].used
+}
+
 fn audit_shortfalls(request: Request, made: Plan, plantings: [Planting]) {
+  stores = request.demands.map(demand => kept_store(demand, plantings))
+  expect made.stores == stores
+
   var shortfalls = List<(Int, Int, Int)>()
-  for demand in request.demands {
+  for at, demand in request.demands {
     for week, wanted in demand.weekly {
-      picked = plantings.filter(each => each.crop == demand.crop).sum(each => harvest(each, week))
-      if picked >= wanted { continue }
-      shortfalls.push((demand.crop, week, wanted - picked))
-      expect missed_chance(request, plantings, demand.crop, week) == none
-      expect missed_foot(request, plantings, demand.crop, week) == none
+      used = stores[at].weeks[week].used
+      if used == wanted { continue }
+      shortfalls.push((demand.crop, week, wanted - used))
+      expect missed_chance(request, plantings, demand, week) == none
+      expect missed_length(request, plantings, demand, week) == none
     }
   }
 
   expect made.shortfalls.map(each => (each.crop, each.week, each.amount)) == shortfalls
 }
 
-// Tries every bed, week and foot for one more planting that would give this crop in this week.
-fn missed_chance(request: Request, plantings: [Planting], crop: Int, short_week: Int) -> Planting? {
+fn has_room(plantings: [Planting], extra: Planting) -> Bool {
+  is_free(plantings, extra) and rotates(plantings + [extra], extra)
+}
+
+// Tries every bed, week and stretch for one more planting that would help this week.
+fn missed_chance(
+  request: Request,
+  plantings: [Planting],
+  demand: Demand,
+  short_week: Int,
+) -> Planting? {
   for bed, feet in request.bed_feet {
     for week in request.this_week..=short_week {
       for foot in 0..=feet - request.min_feet {
-        extra = sown(Sowing { crop, bed, week }, foot, foot + request.min_feet) else continue
-        if harvest(extra, short_week) == 0 or not is_free(plantings, extra) { continue }
-        if rotates(plantings + [extra], extra) { return extra }
+        for end in foot + request.min_feet..=feet {
+          extra = sown(Sowing { crop: demand.crop, bed, week }, foot, end) else break
+          if not has_room(plantings, extra) { break }
+          if helps(extra, plantings, demand, short_week) { return extra }
+        }
       }
     }
   }
@@ -202,14 +259,24 @@ fn missed_chance(request: Request, plantings: [Planting], crop: Int, short_week:
   none
 }
 
-// Tries one more foot at each end of every new planting that gives this crop in this week.
-fn missed_foot(request: Request, plantings: [Planting], crop: Int, short_week: Int) -> Planting? {
+// Tries every stretch at each end of every new planting, for one that would help this week.
+fn missed_length(
+  request: Request,
+  plantings: [Planting],
+  demand: Demand,
+  short_week: Int,
+) -> Planting? {
   for each in plantings {
-    if not each.is_new or each.crop != crop or harvest(each, short_week) == 0 { continue }
-    for foot in [each.from_foot - 1, each.to_foot] {
-      if not 0 <= foot < request.bed_feet[each.bed] { continue }
-      extra = Planting { ..each, from_foot: foot, to_foot: foot + 1 }
-      if is_free(plantings, extra) and rotates(plantings + [extra], extra) { return extra }
+    if not each.is_new or each.crop != demand.crop { continue }
+    for foot in 0..request.bed_feet[each.bed] {
+      extra = if foot < each.from_foot {
+        Planting { ..each, from_foot: foot, to_foot: each.from_foot }
+      } else {
+        Planting { ..each, from_foot: each.to_foot, to_foot: foot + 1 }
+      }
+
+      if extra.from_foot >= extra.to_foot or not has_room(plantings, extra) { continue }
+      if helps(extra, plantings, demand, short_week) { return extra }
     }
   }
 
@@ -218,15 +285,9 @@ fn missed_foot(request: Request, plantings: [Planting], crop: Int, short_week: I
 
 // All that's short, of every crop in every week.
 fn total_shortfall(request: Request, plantings: [Planting]) -> Int {
-  var total = 0
-  for demand in request.demands {
-    grown = plantings.filter(each => each.crop == demand.crop)
-    for week, wanted in demand.weekly {
-      total += max(0, wanted - grown.sum(each => harvest(each, week)))
-    }
-  }
-
-  total
+  request.demands.sum(demand => {
+    demand.weekly.sum() - kept_store(demand, plantings).weeks.sum(week => week.used)
+  })
 }
 
 // Strikes each new planting in turn, and expects a week or a later crop to miss it.
@@ -238,16 +299,23 @@ fn audit_need(request: Request, plantings: [Planting]) {
   }
 }
 
-test "every plan passes the audit" (seed: u32, variation: u32) {
-  with Crops = FickleCaller { seed: seed ^ variation } {
-    request = random_request(seed)
-    made = plan(request)
-    plantings = made.beds.flat_map(map => map.plantings)
+fn audit(request: Request) {
+  made = plan(request)
+  plantings = made.beds.flat_map(map => map.plantings)
 
-    audit_plantings(request, plantings)
-    audit_maps(request, made, plantings)
-    audit_calendar(request, made, plantings)
-    audit_shortfalls(request, made, plantings)
-    audit_need(request, plantings)
+  audit_plantings(request, plantings)
+  audit_maps(request, made, plantings)
+  audit_calendar(request, made, plantings)
+  audit_shortfalls(request, made, plantings)
+  audit_need(request, plantings)
+}
+
+test "every plan passes the audit" (seed: u32, variation: u32) {
+  with Crops = FickleCaller { seed: seed ^ variation } { audit(random_request(seed)) }
+}
+
+test "every plan with crops in store passes the audit" (seed: u32, variation: u32) {
+  with Crops = FickleCaller { seed: seed ^ variation } {
+    audit(with_stores(random_request(seed), variation))
   }
 }
