@@ -12,7 +12,7 @@ import ./loss {
 }
 import ./needs { Need, are_distinct, are_real }
 import ./planting { Planting }
-import ./prospect { find_prospect }
+import ./prospect { find_prospect, first_helpful_week }
 import ./request { Request, is_valid }
 import ./shortfalls { picked }
 import ./shortlist { Score, Shortlist }
@@ -26,6 +26,10 @@ const planting_cost = 2.0
 // Demand that's left for later is unlikely to be met at its best rate. A higher markup gives fewer
 // and longer plantings, with more surplus.
 const later_markup = 1.1
+
+// If every bed grows a stored crop differently, thousands of choices can help each of its weeks.
+// A step compares this many of the best that there's room for, and more only if none of them helps.
+const stored_choices = 32
 
 // What the search knows about one crop in one week.
 data Outlook { is_reached: Bool = false, ground_per_unit: F64 = 0.0 }
@@ -52,6 +56,8 @@ data Move { parent: Size, planting: Planting, score: Score }
 // The moves that meet a need are kept apart from those that only meet some of it. Those always look
 // worse, but may be better once the rest has been planted somewhere else.
 type Moves { whole: Shortlist<Move>, partial: Shortlist<Move> }
+
+fn Moves.is_empty(self) -> Bool { @whole.entries.is_empty() and @partial.entries.is_empty() }
 
 // Adds to a draft for each of the needs, in the order given, and returns the best result.
 pub fn sweep(request: Request, needs: [Need], start: Draft) -> Draft fails BadAnswer {
@@ -253,20 +259,7 @@ fn Search.extend(edit self, parents: [Draft], need: Need) -> List<Draft> fails B
 
   claim if is_sane { is_closer never returned false }
 
-  width = @request.beam_width
-  var moves = Moves { whole: Shortlist.new(width), partial: Shortlist.new(width) }
-  for at, choice in need.choices {
-    invariant if is_sane {
-      @are_good(moves.whole, parents, need) and @are_good(moves.partial, parents, need)
-    }
-
-    invariant if is_sane and moves.is_empty() {
-      every tried in need.choices[..at] { @has_no_room_in(tried.beds, parents, need, tried.timing) }
-    }
-
-    @offer_moves(edit moves, parents, need, choice)
-  }
-
+  moves = @find_moves(parents, need)
   var children = List<Draft>()
   chosen = moves.whole.best_first() + moves.partial.best_first()
   prove if is_sane {
@@ -343,6 +336,48 @@ fn Search.value_met(self, parent: Draft, child: Draft, demand: Size) -> i128 {
 // The search would never end if a planting could leave its need as it was.
 fn is_closer(child: Draft, parent: Draft, need: Need) -> Bool {
   child.supplies[need.demand].unmet[need.week] < parent.supplies[need.demand].unmet[need.week]
+}
+
+fn Search.find_moves(self, parents: [Draft], need: Need) -> Moves {
+  spec is_sane = @may_extend(parents, need)
+
+  width = @request.beam_width
+  is_stored = parents[0].supplies[need.demand].store is not none
+  since = parents.map(draft => first_helpful_week(draft.supplies[need.demand], need.week)).min()
+    else panic("a step has a parent")
+
+  var moves = Moves { whole: Shortlist.new(width), partial: Shortlist.new(width) }, compared = 0
+  for choice in need.choices {
+    invariant if is_sane {
+      @are_good(moves.whole, parents, need) and @are_good(moves.partial, parents, need)
+    }
+
+    if compared >= stored_choices and not moves.is_empty() { break }
+
+    // It's slow to size a planting against a store, so these cheaper tests come first.
+    if is_stored {
+      if not choice.timing.gives_between(since, need.week) { continue }
+      parent = @find_parent_with_room(parents, need, choice) else continue
+      if parent == 0 { compared += 1 }
+    }
+
+    @offer_moves(edit moves, parents, need, choice)
+  }
+
+  moves
+}
+
+fn Search.find_parent_with_room(self, parents: [Draft], need: Need, choice: Choice) -> Size? {
+  Timing { sow_week, clear_week, .. } = choice.timing
+  newcomer = Occupant { crop: @request.demands[need.demand].crop, sow_week, clear_week }
+  for parent, draft in parents {
+    for bed in choice.beds {
+      if parent > 0 and draft.versions[bed] == parents[parent - 1].versions[bed] { continue }
+      if not draft.grounds[bed].openings(newcomer, @request.min_feet).is_empty() { return parent }
+    }
+  }
+
+  none
 }
 
 fn Search.offer_moves(self, edit moves: Moves, parents: [Draft], need: Need, choice: Choice) {

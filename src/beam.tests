@@ -40,3 +40,10 @@ test "a wider beam keeps the only ground that a later crop can use" {
   expect swept(Request { ..request, beam_width: 1 }).score.lost == 10
   expect swept(Request { ..request, beam_width: 2 }).score.lost == 0
 }
+
+test "a stored crop goes on past the best choices, if it takes more than those to meet a week" {
+  weekly = List.filled_by(120, week => if week == 119 { 800 } else { 0 })
+  demands = [Demand { crop: lettuce, weekly, keep_weeks: 120 }]
+  draft = swept(Request { weeks: 120, bed_feet: [10], demands, beam_width: 2 })
+  expect draft.score.lost == 0 and draft.new_plantings().size > stored_choices
+}

@@ -9,7 +9,8 @@ pub data Need {
   demand: Size,
   week: Int,
 
-  // The sowings that may help this week, fresh or through the store. There's at least one.
+  // The sowings that may help this week, fresh or through the store. There's at least one. For a
+  // stored crop, those that take the least ground for their harvest come first.
   choices: List<Frozen<Choice>>,
 
   // The fewest foot-weeks that a unit takes, if a sowing's ground is shared among its useful weeks.
@@ -86,7 +87,11 @@ pub fn list_needs(request: Request) -> List<Need> fails BadAnswer {
     invariant are_distinct(needs)
       and every need in needs { need.is_for(request) and need.demand < at }
 
-    all_choices = list_choices(request, demand).map(choice => Frozen.of(choice))
+    var all_choices = list_choices(request, demand).map(choice => Frozen.of(choice))
+    if demand.is_stored() {
+      all_choices.sort_by(choice => ground_per_stored_unit(choice.timing, demand))
+    }
+
     for week, wanted in demand.weekly {
       invariant are_distinct(needs) and every need in needs {
         need.is_for(request) and (need.demand < at or (need.demand == at and need.week < week))
@@ -97,7 +102,8 @@ pub fn list_needs(request: Request) -> List<Need> fails BadAnswer {
 
       if wanted == 0 { continue }
       choices = all_choices.filter(choice => choice.timing.may_help(demand, week))
-      rates = nearest(choices, demand, week).map(choice => ground_per_unit(choice, demand, week))
+      rates =
+        nearest(choices, demand, week).map(choice => ground_per_unit(choice.timing, demand, week))
       best = rates.min_by(rate => rate) else continue
       needs.push(Need { demand: at, week, choices, ground_per_unit: best })
     }
@@ -106,15 +112,12 @@ pub fn list_needs(request: Request) -> List<Need> fails BadAnswer {
   needs
 }
 
-fn ground_per_unit(choice: Choice, demand: Demand, week: Int) -> F64 {
-  timing = choice.timing
+fn ground_per_unit(timing: Timing, demand: Demand, week: Int) -> F64 {
+  if demand.is_stored() { return ground_per_stored_unit(timing, demand) }
+  F64(timing.duration()) / F64(timing.count_useful_weeks(demand) * timing.yield_in(week))
+}
 
-  // Without a store, a planting is sized for one week, and its better weeks may go to waste.
-  units = if demand.is_stored() {
-    timing.useful_yield(demand)
-  } else {
-    timing.count_useful_weeks(demand) * timing.yield_in(week)
-  }
-
-  F64(timing.duration()) / F64(units)
+// A store evens out a sowing's better and worse weeks.
+fn ground_per_stored_unit(timing: Timing, demand: Demand) -> F64 {
+  F64(timing.duration()) / F64(timing.useful_yield(demand))
 }

@@ -1,4 +1,5 @@
 import ./request { Demand }
+import ./samples { lot }
 
 // Onions give 4 a foot in week 2, and keep until week 5. Each of weeks 2 to 7 wants 10.
 fn lengths_for(week: Int, min_feet: Int, most_feet: Int) -> (Int, Int, Int)? {
@@ -17,4 +18,11 @@ test "a planting only reaches a week once it has met the earlier ones" {
 test "no length helps a week after the crop has spoiled, or if the beds are too short" {
   expect lengths_for(6, 1, 30) == none
   expect lengths_for(5, 1, 6) == none
+}
+
+test "an early picking can only help through a chain of stock that it spares" {
+  (opening, first) = each((0, 5), (1, 1))
+  weekly: List<Int> = [0, 0, 10, 0, 0, 0, 10]
+  supply = Supply.new(Demand { crop: 1, weekly, keep_weeks: 1, opening_store: [lot(opening, 6)] })
+  expect first_helpful_week(supply, 6) == first
 }

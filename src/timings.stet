@@ -156,7 +156,7 @@ pub fn Timing.reaches(self, demand: Demand, week: Int) -> Bool {
   @gives_between(week - demand.keep_weeks, week)
 }
 
-fn Timing.gives_between(self, first: Int, last: Int) -> Bool {
+pub fn Timing.gives_between(self, first: Int, last: Int) -> Bool {
   any week in max(first, @harvest_week)..min(last + 1, @clear_week) { @yield_in(week) > 0 }
 }
 

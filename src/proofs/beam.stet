@@ -145,8 +145,6 @@ spec fn unmet_in(draft: Draft, need: Need) -> Int {
   supply.unmet.get(need.week) else 0
 }
 
-spec fn Moves.is_empty(self) -> Bool { @whole.entries.size == 0 and @partial.entries.size == 0 }
-
 // What `feet` of a timing give toward the weeks that have been reached, in its first `count` weeks.
 spec fn units_met(outlooks: [Outlook], unmet: [Int], timing: Timing, feet: Int, count: Int) -> Int {
   if count <= 0 { return 0 }
