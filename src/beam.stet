@@ -12,7 +12,7 @@ import ./loss {
 }
 import ./needs { Need, are_distinct, are_real }
 import ./planting { Planting }
-import ./prospect { find_prospect, first_helpful_week }
+import ./prospect { Prospect, find_prospect, first_helpful_week }
 import ./request { Request, is_valid }
 import ./shortfalls { picked }
 import ./shortlist { Score, Shortlist }
@@ -404,16 +404,7 @@ fn Search.offer_moves(self, edit moves: Moves, parents: [Draft], need: Need, cho
   crop = @request.demands[need.demand].crop
   Timing { sow_week, harvest_week, clear_week, .. } = choice.timing
   newcomer = Occupant { crop, sow_week, clear_week }
-  prospects = parents.map(draft => {
-    find_prospect(
-      draft.supplies[need.demand],
-      choice.timing,
-      need.week,
-      @request.min_feet,
-      @longest_bed,
-    )
-  })
-
+  prospects = @find_prospects(parents, need, choice.timing)
   if prospects.all(prospect => prospect is none) { return }
 
   // It's slow to reckon a store, so that's done once for each parent and length.
@@ -510,6 +501,24 @@ fn Search.offer_moves(self, edit moves: Moves, parents: [Draft], need: Need, cho
       }
     }
   }
+}
+
+// Parents often differ only in other crops or in where they sowed, and then share a prospect.
+fn Search.find_prospects(self, parents: [Draft], need: Need, timing: Timing) -> List<Prospect?> {
+  var prospects = List<Prospect?>()
+  for at, draft in parents {
+    supply = draft.supplies[need.demand]
+    twin = parents[..at].find_where(each => each.supplies[need.demand] == supply)
+    prospects.push(
+      if twin is some(earlier) {
+        prospects[earlier]
+      } else {
+        find_prospect(supply, timing, need.week, @request.min_feet, @longest_bed)
+      }
+    )
+  }
+
+  prospects
 }
 
 fn Search.score_change(self, need: Need, spot: Spot, gain: Gain) -> Score {
