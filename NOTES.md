@@ -21,6 +21,7 @@ None.
 - Value decides what goes short. The caller gives each crop a value per unit, and of the plans that the search tries, the one that loses the least value wins. So a cheap crop may get no ground at all.
 - Each week uses as much as it can, first from whatever has the earliest last good week. Nothing is held back, a shortfall isn't carried forward, and a surplus isn't reported as a negative shortfall.
 - A unit from store is worth as much as a fresh one, and holds no ground. So the search doesn't prefer fresh produce, or mind what spoils.
+- Keeping times and opening stores never leave more value short, in all, than the same request has without them. One crop or week may still be shorter.
 - Pickings before week 0 never enter the store.
 - A keeping time, and an opening lot's amount and last good week, are each from 0 to 2,147,483,647.
 - Every demand gets a store record. A figure in it that's too large for 64 bits is given as the largest that fits, and the shortfalls are still exact.

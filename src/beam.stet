@@ -150,7 +150,7 @@ fn Search.meet(edit self, need: Need, take beam: List<Draft>) -> List<Draft> fai
     invariant every i in at..drafts.size { identical(drafts[i], (old beam)[i]) }
 
     proof unfold is_entrant(@request, was.start, was.reached, draft)
-    draft.score.lost += @unmet_value(draft, need)
+    draft.score.lost += draft.unmet_value(@request, need)
   }
 
   proof if is_sane {
@@ -223,13 +223,9 @@ fn Search.meet(edit self, need: Need, take beam: List<Draft>) -> List<Draft> fai
   best.best_first()
 }
 
-fn Search.unmet_value(self, draft: Draft, need: Need) -> i128 {
-  i128(draft.supplies[need.demand].unmet[need.week]) * @request.demands[need.demand].value
-}
-
 // Whether the draft is still short, and would earn a place if the rest of the need cost no ground.
 fn Search.is_worth_extending(self, draft: Draft, need: Need, best: Shortlist<Draft>) -> Bool {
-  at_stake = @unmet_value(draft, need)
+  at_stake = draft.unmet_value(@request, need)
   at_stake > 0 and best.has_room_for(draft.score.plus(Score { lost: -at_stake, effort: 0.0 }))
 }
 

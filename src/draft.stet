@@ -6,6 +6,7 @@ import ./layout {
   belongs, fit_keeps_sound, fits, harvest, is_sound, layout_of, planting_adds_harvest, short,
   with_planting,
 }
+import ./needs { Need }
 import ./planting { Planting }
 import ./request { Request, is_valid }
 import ./shortfalls { picked }
@@ -128,6 +129,16 @@ pub fn Draft.add(edit self, planting: Planting, demand: Size?, version: Int) fai
   @grounds[planting.bed].edit_value(ground => ground.add(planting))
   @versions[planting.bed] = version
   if demand is some(at) { @supplies[at].edit_value(supply => supply.add(planting)) }
+}
+
+pub fn Draft.value_lost(self, request: Request, needs: [Need]) -> i128 {
+  var lost: i128 = 0
+  for need in needs { lost += @unmet_value(request, need) }
+  lost
+}
+
+pub fn Draft.unmet_value(self, request: Request, need: Need) -> i128 {
+  i128(@supplies[need.demand].unmet[need.week]) * request.demands[need.demand].value
 }
 
 pub fn Draft.new_plantings(self) -> List<Planting> {

@@ -57,6 +57,11 @@ spec fn covers(needs: [Need], request: Request, at: Int, weeks: Int) -> Bool {
   }
 }
 
+// Whether some sowing is picked in the need's own week.
+pub fn Need.could_be_fresh(self) -> Bool {
+  @choices.any(choice => choice.timing.yield_in(@week) > 0)
+}
+
 // The number of beds that have one of the need's nearest sowings, whatever is in them.
 pub fn Need.count_beds(self, demand: Demand) -> Int {
   Set.of(nearest(@choices, demand, @week).flat_map(choice => choice.beds)).size

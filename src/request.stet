@@ -185,6 +185,11 @@ pub fn Request.plantings_with(self, added: [Planting]) -> List<Planting> {
   @planted.map(planting => Planting { ..planting, is_new: false }) + added
 }
 
+pub fn Request.without_stores(self) -> Request {
+  demands = @demands.map(demand => Demand { ..demand, keep_weeks: 0, opening_store: [] })
+  Request { ..self, demands }
+}
+
 // Whether the crop can ever come from store. If not, a harvest counts only in its own week.
 pub fn Demand.is_stored(self) -> Bool {
   @keep_weeks > 0 or @opening_store.any(lot => lot.amount > 0)

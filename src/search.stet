@@ -36,10 +36,9 @@ type Order =
 // Where a round of the search ended: the value that it loses, and how many plantings it has.
 data Standing { lost: i128, plantings: Int }
 
-// A sweep never changes a planting, though later choices may make it needless, or leave a sliver
-// beside it that a short week could use. So this strikes or lengthens such plantings and searches
-// again around the result, until there are none. That ends, since each round either loses less
-// value, or loses the same with fewer plantings.
+// A stored crop can take a whole bed at its first need, and crowd out a crop that smaller plantings
+// would have left room for. So that a store never makes a plan worse, this also tries starting from
+// the plan that has none.
 pub fn choose_plantings(request: Request) -> List<Planting> fails BadAnswer {
   proved require is_valid(request)
   claim if succeeds {
@@ -58,7 +57,41 @@ pub fn choose_plantings(request: Request) -> List<Planting> fails BadAnswer {
   claim is_progress never returned false
 
   needs = list_needs(request)
-  var kept = List<Planting>(), last_round: Standing? = none
+  added = search_from(request, needs, [])
+  if not request.demands.any(demand => demand.is_stored()) { return added }
+
+  fresh = request.without_stores()
+  lost = Draft.new(request, added).value_lost(request, needs)
+  only_stored = needs.filter(need => not need.could_be_fresh())
+  if lost <= Draft.new(fresh).value_lost(fresh, only_stored) { return added }
+
+  other = search_from(request, needs, search_from(fresh, list_needs(fresh), []))
+  if Draft.new(request, other).value_lost(request, needs) < lost { other } else { added }
+}
+
+// A sweep never changes a planting, though later choices may make it needless, or leave a sliver
+// beside it that a short week could use. So this strikes or lengthens such plantings and searches
+// again around the result, until there are none. That ends, since each round either loses less
+// value, or loses the same with fewer plantings.
+fn search_from(request: Request, needs: [Need], first: [Planting]) -> List<Planting>
+    fails BadAnswer {
+  proved require is_valid(request)
+  claim if succeeds {
+    has_nothing_needless(request.demands, map_beds(request, result))
+  }
+
+  claim if succeeds {
+    are_new(request, result) and is_sound(request, layout_of(request, result))
+  }
+
+  claim if succeeds { misses_no_chance(request, map_beds(request, result)) }
+  claim if succeeds { misses_no_length(request, map_beds(request, result)) }
+  claim if fails answer { is_wrong(request, answer) }
+
+  claim beam.is_closer never returned false
+  claim is_progress never returned false
+
+  var kept = copy first, last_round: Standing? = none
   proof request_is_sound(request)
   loop {
     spec start = layout_of(request, kept)

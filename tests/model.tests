@@ -319,3 +319,17 @@ test "every plan with crops in store passes the audit" (seed: u32, variation: u3
     audit(with_stores(random_request(seed), variation))
   }
 }
+
+fn value_short(request: Request) -> Int {
+  shortfalls = plan(request).shortfalls
+  request.demands.sum(demand => {
+    demand.value * shortfalls.filter(each => each.crop == demand.crop).sum(each => each.amount)
+  })
+}
+
+test "a store never leaves more value short than there is without one" (seed: u32, variation: u32) {
+  with Crops = FickleCaller { seed: seed ^ variation } {
+    request = random_request(seed)
+    expect value_short(with_stores(request, variation)) <= value_short(request)
+  }
+}
