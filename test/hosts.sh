@@ -27,6 +27,9 @@ $out/planner > $out/plan.txt
 grep -q 'week 14: onion    in bed 2, feet  0 to 10, ready in week 30 (already booked)' $out/plan.txt
 test "$(sed '1,/^Shortfalls/d' $out/plan.txt)" = '  week 44: 96 oz of lettuce'
 
+# Its carrots have a record, in which each of their 15 weeks is met.
+test "$(sed '1,/^Store of carrot/d' $out/plan.txt | grep -c ' 70 used')" = 15
+
 # Two acres, with room to spare, nearly full, and with twice the demand that it can meet.
 compile farm_test hosts/c/catalog.c
 $out/farm_test 200 80 16 100 0.1

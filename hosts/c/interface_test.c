@@ -88,6 +88,40 @@ static void a_bad_request_is_explained(void) {
   CHECK(says(beds_Problem_message(&result.failed), "beam_width has to be at least 1"));
 }
 
+static void a_store_goes_in_and_comes_back(void) {
+  beds_Lot lots[] = {{.amount = 30, .last_good_week = 9}, {.amount = 7, .last_good_week = 0}};
+  beds_Demand stored = demand;
+  stored.keep_weeks = 1;
+  stored.opening_store = (beds_LotList){lots, 2, 0};
+  beds_Request request = small_request();
+  request.demands.data = &stored;
+  beds_PlanOrProblem result = beds_plan(&request);
+  CHECK(result.kind == beds_PlanOrProblem_ok);
+  CHECK(result.ok.stores.size == 1 && result.ok.shortfalls.size == 0);
+
+  beds_StoreRecord record = result.ok.stores.data[0];
+  beds_StoreWeek weeks[] = {{0, 5, 2, 30}, {12, 15, 0, 27}, {0, 0, 0, 27}, {0, 9, 0, 18}};
+  CHECK(record.crop == 7 && record.weeks.size == 4);
+  CHECK(!memcmp(record.weeks.data, weeks, sizeof weeks));
+  CHECK(record.closing_store.size == 1);
+  CHECK(record.closing_store.data[0].amount == 18);
+  CHECK(record.closing_store.data[0].last_good_week == 9);
+
+  beds_drop_Plan(&result.ok);
+}
+
+static void a_bad_store_is_explained(int64_t keep_weeks, beds_Lot lot, const char *expected) {
+  beds_Demand demands[] = {demand, demand};
+  demands[1].crop++;
+  demands[1].keep_weeks = keep_weeks;
+  demands[1].opening_store = (beds_LotList){&lot, 1, 0};
+  beds_Request request = small_request();
+  request.demands = (beds_DemandList){demands, 2, 0};
+  beds_PlanOrProblem result = beds_plan(&request);
+  CHECK(result.kind == beds_PlanOrProblem_failed);
+  CHECK(says(beds_Problem_message(&result.failed), expected));
+}
+
 static void a_bad_answer_is_explained(int64_t week, const char *expected) {
   beds_Request request = small_request();
   bad_week = week;
@@ -127,7 +161,13 @@ static void a_changed_answer_stops_the_call(Mind *mind, int64_t changes_after, c
 int main(void) {
   a_plan_comes_back();
   a_caller_can_survive_running_out_of_memory();
+  a_store_goes_in_and_comes_back();
   a_bad_request_is_explained();
+  a_bad_store_is_explained(
+      -1, (beds_Lot){0}, "the keeping time of demand 1 has to be from 0 to 2147483647 weeks");
+  a_bad_store_is_explained(
+      0, (beds_Lot){.amount = -1},
+      "the opening store of demand 1 needs amounts and last good weeks from 0 to 2147483647");
   a_bad_answer_is_explained(-1, "the yield of crop 7, sown in bed 0 in week -1, is out of range");
   a_bad_answer_is_explained(1, "the yield of crop 7, sown in bed 0 in week 1, is out of range");
 

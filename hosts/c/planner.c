@@ -17,6 +17,11 @@ static beds_Demand every_week(int crop, int first_week, int last_week, int ounce
       .crop = crop, .value = crops[crop].cents_per_ounce, .weekly = LIST(weekly[crop])};
 }
 
+static beds_Demand keeping(int weeks, beds_Demand demand) {
+  demand.keep_weeks = weeks;
+  return demand;
+}
+
 static void print_sowings(beds_JobList calendar) {
   puts("Sowings");
   for (size_t i = 0; i < calendar.size; i++) {
@@ -63,6 +68,25 @@ static void print_shortfalls(beds_ShortfallList shortfalls) {
   }
 }
 
+// Leaves out the weeks when there's nothing on hand.
+static void print_store(const beds_StoreRecord *store) {
+  printf("\nStore of %s, in oz\n", crops[store->crop].name);
+  for (size_t week = 0; week < store->weeks.size; week++) {
+    beds_StoreWeek row = store->weeks.data[week];
+    if (row.used == 0 && row.spoiled == 0 && row.left == 0) continue;
+    printf("  week %zu: %3" PRId64 " picked, %3" PRId64 " used, %3" PRId64 " spoiled, %3" PRId64
+           " left\n",
+           week, row.picked, row.used, row.spoiled, row.left);
+  }
+
+  if (store->closing_store.size == 0) puts("  closing store: empty");
+  for (size_t i = 0; i < store->closing_store.size; i++) {
+    beds_Lot lot = store->closing_store.data[i];
+    printf("  closing store: %" PRId64 " good until week %" PRId64 "\n", lot.amount,
+           lot.last_good_week);
+  }
+}
+
 int main(void) {
   int64_t bed_feet[] = {16, 24, 24, 24};
   beds_Planting planted[] = {
@@ -78,7 +102,7 @@ int main(void) {
   beds_Demand demands[] = {
       every_week(LETTUCE, 16, 44, 96),
       every_week(TOMATO, 29, 36, 80),
-      every_week(CARROT, 27, 41, 70),
+      keeping(20, every_week(CARROT, 27, 41, 70)),
       every_week(KALE, 24, 37, 36),
   };
   beds_Request request = {
@@ -101,6 +125,9 @@ int main(void) {
 
   print_sowings(result.ok.calendar);
   print_maps(result.ok.beds, 10, 44);
+  for (size_t i = 0; i < COUNT(demands); i++) {
+    if (demands[i].keep_weeks > 0) print_store(&result.ok.stores.data[i]);
+  }
   print_shortfalls(result.ok.shortfalls);
   beds_drop_Plan(&result.ok);
 }

@@ -46,13 +46,14 @@ bool beds_Crops_suits(const beds_Sowing *sowing, beds_OccupantSlice history) {
 }
 
 // Plans a garden that wants this amount of each crop in every week.
-static void the_call_ends(int beds, int feet, int amount) {
+static void the_call_ends(int beds, int feet, int amount, int keep_weeks) {
   int64_t bed_feet[MOST_BEDS], weekly[WEEKS];
   beds_Demand demands[CROPS];
   for (int bed = 0; bed < beds; bed++) bed_feet[bed] = feet;
   for (int week = 0; week < WEEKS; week++) weekly[week] = amount;
   for (int crop = 0; crop < CROPS; crop++) {
-    demands[crop] = (beds_Demand){.crop = crop, .value = 1, .weekly = {weekly, WEEKS, 0}};
+    demands[crop] = (beds_Demand){
+        .crop = crop, .value = 1, .weekly = {weekly, WEEKS, 0}, .keep_weeks = keep_weeks};
   }
 
   beds_Request request = {
@@ -74,21 +75,23 @@ static void the_call_ends(int beds, int feet, int amount) {
 static void yields_are_drawn_at_random(void) {
   random_state = 0;
   wavering = (Wavering){.yield = 100};
-  the_call_ends(MOST_BEDS, 100, 1000);
+  the_call_ends(MOST_BEDS, 100, 1000, 0);
+  the_call_ends(MOST_BEDS, 100, 1000, 3);
 }
 
 // Each of the three functions never wavers, or does so seldom, often or always.
-static void any_answers_waver(void) {
+static void any_answers_waver(int keep_weeks) {
   static const int percents[] = {0, 1, 20, 100};
   for (int run = 0; run < 640; run++) {
     random_state = run;
     wavering = (Wavering){percents[run % 4], percents[run / 4 % 4], percents[run / 16 % 4]};
     int beds = 1 + below(MOST_BEDS), feet = 2 + below(99);
-    the_call_ends(beds, feet, 1 + below(beds * feet));
+    the_call_ends(beds, feet, 1 + below(beds * feet), keep_weeks);
   }
 }
 
 int main(void) {
-  any_answers_waver();
+  any_answers_waver(0);
+  any_answers_waver(3);
   yields_are_drawn_at_random();
 }
