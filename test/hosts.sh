@@ -39,6 +39,10 @@ $out/farm_test 200 200 16 78 0.1
 # With three times the demand, some of the search's plantings make earlier ones needless.
 $out/farm_test 200 300 16 60 0.1
 
+# Six crops keep for half a year, with room to spare, and then for two months on crowded ground.
+$out/farm_test 200 80 16 99.8 0.1 26
+$out/farm_test 200 130 16 82 0.1 8
+
 # Farms whose whole demand is known to fit, first with room to spare and then with hardly any.
 compile quality_test hosts/c/catalog.c
 $out/quality_test 5 1 100 102 85

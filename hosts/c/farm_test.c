@@ -1,9 +1,10 @@
 // Plans a whole farm for four years running, with each year's plan as the next one's history, and
 // audits every foot of it. Two acres is about 200 beds of 100 feet.
 //
-// Usage: farm_test BEDS LOAD BEAM_WIDTH LEAST_MET MOST_SLIVERS
+// Usage: farm_test BEDS LOAD BEAM_WIDTH LEAST_MET MOST_SLIVERS [KEEP_WEEKS]
 // LOAD scales the demand, and 100 is about what the farm can grow. The test fails if a year meets
 // less than LEAST_MET percent of the demand's value, or has over MOST_SLIVERS percent of slivers.
+// With KEEP_WEEKS, six crops keep that long, and are wanted until the end of the year.
 #include <string.h>
 #include <time.h>
 
@@ -15,21 +16,27 @@ enum { YEARS = 4, BED_FEET = 100, MIN_FEET = 5 };
 
 static int64_t wanted[CROP_COUNT][WEEKS], picked[CROP_COUNT][WEEKS];
 
-// Wants an uneven amount of a crop in each week that an outdoor sowing could give it.
+static int keep_weeks[CROP_COUNT];
+
+// Wants an uneven amount of a crop in each week that an outdoor sowing could give it, and in every
+// later week too if it keeps.
 static beds_Demand make_demand(int crop, int beds, int load) {
   for (int sown = 0; sown < WEEKS; sown++) {
     beds_Sowing outdoors = {.crop = crop, .bed = TUNNEL_BED + 1, .week = sown};
     beds_GrowthOrNone growth = beds_Crops_growth(&outdoors);
     if (!growth.is_some) continue;
-    for (int64_t i = 0; i < growth.value.harvest_weeks; i++) {
-      int64_t week = sown + growth.value.weeks_to_harvest + i;
+    int64_t first = sown + growth.value.weeks_to_harvest;
+    int64_t end = keep_weeks[crop] > 0 ? WEEKS : first + growth.value.harvest_weeks;
+    for (int64_t week = first; week < end; week++) {
       int64_t percent = 80 + (week * 7 + crop * 13) % 41;
       int64_t feet = percent * beds * load / 10000 / (crops[crop].harvest_weeks > 1 ? 1 : 2);
       wanted[crop][week] = feet * crops[crop].ounces_per_foot * 2 / 3;
     }
   }
-  return (beds_Demand){
-      .crop = crop, .value = crops[crop].cents_per_ounce, .weekly = {wanted[crop], WEEKS, 0}};
+  return (beds_Demand){.crop = crop,
+                       .value = crops[crop].cents_per_ounce,
+                       .weekly = {wanted[crop], WEEKS, 0},
+                       .keep_weeks = keep_weeks[crop]};
 }
 
 // Follows one foot through the years, and adds what it gives this year to `picked`.
@@ -52,15 +59,43 @@ static void audit_foot(beds_PlantingList plantings, int foot) {
   }
 }
 
+// Keeps a crop's store a picking at a time, and returns all that's used.
+static int64_t keep_store(int crop, const int64_t pickings[WEEKS], beds_StoreWeek store[WEEKS]) {
+  int64_t lots[WEEKS], total = 0;
+  memcpy(lots, pickings, sizeof lots);
+  for (int week = 0; week < WEEKS; week++) {
+    beds_StoreWeek row = {.picked = pickings[week]};
+    int oldest = week - keep_weeks[crop];
+    for (int lot = oldest < 0 ? 0 : oldest; lot <= week; lot++) {
+      int64_t unmet = wanted[crop][week] - row.used, taken = lots[lot] < unmet ? lots[lot] : unmet;
+      lots[lot] -= taken;
+      row.used += taken;
+      if (lot == oldest) row.spoiled += lots[lot];
+      else row.left += lots[lot];
+    }
+    store[week] = row;
+    total += row.used;
+  }
+  return total;
+}
+
+// How much more of its crop would be used if the planting were longer by this many feet.
+static int64_t gain_from(const beds_Planting *planting, int64_t feet) {
+  beds_Sowing sowing = {.crop = planting->crop, .bed = planting->bed, .week = planting->sow_week};
+  int64_t changed[WEEKS];
+  memcpy(changed, picked[planting->crop], sizeof changed);
+  for (int64_t week = planting->harvest_week; week < planting->clear_week; week++) {
+    changed[week] += feet * beds_Crops_yield_per_foot(&sowing, week);
+  }
+
+  beds_StoreWeek store[WEEKS];
+  int64_t before = keep_store(planting->crop, picked[planting->crop], store);
+  return keep_store(planting->crop, changed, store) - before;
+}
+
 // Whether some week would be short, or shorter, without this planting.
 static bool feeds_a_week(const beds_Planting *planting) {
-  beds_Sowing sowing = {.crop = planting->crop, .bed = planting->bed, .week = planting->sow_week};
-  int64_t feet = planting->to_foot - planting->from_foot;
-  for (int64_t week = planting->harvest_week; week < planting->clear_week; week++) {
-    int64_t own = feet * beds_Crops_yield_per_foot(&sowing, week);
-    if (own > 0 && picked[planting->crop][week] - own < wanted[planting->crop][week]) return true;
-  }
-  return false;
+  return gain_from(planting, planting->from_foot - planting->to_foot) < 0;
 }
 
 // Whether something that's sown later on its ground would fail the rotation check without it.
@@ -82,12 +117,7 @@ static bool prepares_ground(beds_PlantingList plantings, const beds_Planting *pl
   return false;
 }
 
-static bool feeds_a_short_week(const beds_Planting *planting) {
-  for (int64_t week = planting->harvest_week; week < planting->clear_week; week++) {
-    if (picked[planting->crop][week] < wanted[planting->crop][week]) return true;
-  }
-  return false;
-}
+static bool feeds_a_short_week(const beds_Planting *planting) { return gain_from(planting, 1) > 0; }
 
 // Whether the planting could cover this foot as well.
 static bool could_cover(beds_PlantingList plantings, const beds_Planting *planting, int64_t foot) {
@@ -137,9 +167,13 @@ static double audit(const beds_Plan *plan) {
   double value = 0, lost = 0;
   size_t reported = 0;
   for (int crop = 0; crop < CROP_COUNT; crop++) {
+    beds_StoreWeek store[WEEKS];
+    keep_store(crop, picked[crop], store);
+    CHECK(!memcmp(plan->stores.data[crop].weeks.data, store, sizeof store));
+
     for (int week = 0; week < WEEKS; week++) {
       value += wanted[crop][week] * crops[crop].cents_per_ounce;
-      int64_t missing = wanted[crop][week] - picked[crop][week];
+      int64_t missing = wanted[crop][week] - store[week].used;
       if (missing <= 0) continue;
 
       CHECK(reported < plan->shortfalls.size);
@@ -188,7 +222,14 @@ static void turn_the_year(beds_PlantingList *history, const beds_Plan *plan) {
 }
 
 int main(int argc, char **argv) {
-  CHECK(argc == 6);
+  CHECK(argc == 6 || argc == 7);
+  if (argc == 7) {
+    int stored[] = {CABBAGE, CARROT, BEET, ONION, POTATO, SQUASH};
+    for (size_t i = 0; i < sizeof stored / sizeof *stored; i++) {
+      keep_weeks[stored[i]] = atoi(argv[6]);
+    }
+  }
+
   int beds = atoi(argv[1]), load = atoi(argv[2]);
   int64_t bed_feet[beds];
   for (int bed = 0; bed < beds; bed++) bed_feet[bed] = BED_FEET;
