@@ -5,16 +5,17 @@ import ./src/bed_map { BedMap, map_beds }
 import ./src/calendar { Job, has_jobs_of, is_due, is_in_working_order, list_jobs }
 import ./src/crops { BadAnswer, is_wrong }
 import ./src/layout { layout_of }
-import ./src/lengthen { cannot_be_lengthened }
+import ./src/lengthen { misses_no_length }
 import ./src/mapped { given_are_mapped_once, maps_are_sound }
 import ./src/needless { has_nothing_needless }
 import ./src/planting { Planting, is_in_sowing_order }
 import ./src/request { BadRequest, Request, has_fault, is_valid }
-import ./src/room { cannot_be_helped }
+import ./src/room { misses_no_chance }
 import ./src/rules
 import ./src/search { choose_plantings }
 import ./src/shortfalls {
   Shortfall, adds_up, find_shortfalls, is_by_demand_and_week, is_met_or_reported, is_real,
+  planned_pickings, reported,
 }
 import ./src/store_record { StoreRecord, record_stores }
 
@@ -111,6 +112,39 @@ export fn plan(request: Request) -> Plan fails Problem {
     }
   }
 
+  // **Stores.** Each demand's record is what the weekly steps give for the plan's pickings.
+  claim if succeeds {
+    result.stores.size == request.demands.size and every at, demand in request.demands {
+      result.stores[at].is_right(demand, planned_pickings(result.beds, demand))
+    }
+  }
+
+  // Nothing is used before it's picked, after its last good week, or twice.
+  claim if succeeds {
+    every at, demand in request.demands {
+      result.stores[at].uses_only_good_stock(demand, planned_pickings(result.beds, demand))
+    }
+  }
+
+  // The store balances every week.
+  claim if succeeds {
+    every at, demand in request.demands { result.stores[at].balances(demand) }
+  }
+
+  // No week is short while any of the crop is on hand, and a shortfall is demand minus what's used.
+  claim if succeeds {
+    every at, demand in request.demands { result.stores[at].holds_nothing_back(demand) }
+  }
+
+  claim if succeeds {
+    every at, demand in request.demands {
+      every week, wanted in demand.weekly {
+        reported(result.shortfalls, demand.crop, week)
+          == wanted - result.stores[at].weeks[week].used
+      }
+    }
+  }
+
   // **Calendar.** It has each job that the plantings call for in the season, once, and no other.
   claim if succeeds {
     every map in result.beds {
@@ -130,18 +164,10 @@ export fn plan(request: Request) -> Plan fails Problem {
   }
 
   // **No chance missed.** There's no room for one more planting that would help a short week.
-  claim if succeeds {
-    every shortfall in result.shortfalls {
-      cannot_be_helped(request, result.beds, shortfall.crop, shortfall.week)
-    }
-  }
+  claim if succeeds { misses_no_chance(request, result.beds) }
 
   // Nor is there room to help one by making a new planting longer.
-  claim if succeeds {
-    every shortfall in result.shortfalls {
-      cannot_be_lengthened(request, result.beds, shortfall.crop, shortfall.week)
-    }
-  }
+  claim if succeeds { misses_no_length(request, result.beds) }
 
   // **Nothing needless.** A week's demand or a following crop needs each new planting.
   claim if succeeds { has_nothing_needless(request.demands, result.beds) }

@@ -2,23 +2,25 @@
 
 part proofs/beam
 
-import ./crops { BadAnswer, Occupant, is_wrong, occupant_of }
+import ./crops { BadAnswer, Occupant, is_wrong, occupant_of, yields_of }
 import ./draft { Draft, growth_is_sound }
 import ./ground { Span }
-import ./layout { fits, planting_adds_harvest, short, with_planting }
+import ./layout { fits, pickings, planting_adds_pickings, short, with_planting }
 import ./loss {
-  all_settled, builds_on, gives_no_less, has_no_room, is_settled, loss, loss_in,
-  more_harvest_loses_no_more, shortage,
+  all_settled, builds_on, gives_no_less, has_no_room, helps_need, is_ruled_out, is_settled, loss,
+  loss_in, more_harvest_loses_no_more, shortage,
 }
 import ./needs { Need, are_distinct, are_real }
 import ./planting { Planting }
-import ./prospect { Prospect, find_prospect, first_helpful_week }
+import ./prospect {
+  Prospect, early_sowing_is_no_help, find_prospect, first_helpful_week, is_too_early_before,
+}
 import ./request { Request, is_valid }
-import ./shortfalls { picked }
 import ./shortlist { Score, Shortlist }
 import ./spots { Lengths, Spot, are_spots, find_spots }
+import ./stock { are_amounts, fresh_lacks_the_rest, helps, longer_lacks_no_more, plus }
 import ./supply { Supply }
-import ./timings { Choice, Timing }
+import ./timings { Choice, Timing, is_timed_as, timing_has_yields }
 
 // What the work of one more planting is worth, in foot-weeks for each foot of `min_feet`.
 const planting_cost = 2.0
@@ -273,14 +275,7 @@ fn Search.extend(edit self, parents: [Draft], need: Need) -> List<Draft> fails B
       }
     }
 
-    proof unfold is_good_step(
-      @request,
-      parents[move.parent].layout(),
-      was.reached,
-      need,
-      move.planting,
-      move.score.lost,
-    )
+    proof unfold is_good_step(@request, parents[move.parent].layout(), need, move.planting)
     var child = copy parents[move.parent]
     @last_version += 1
     child.add(move.planting, need.demand, @last_version)
@@ -296,6 +291,7 @@ fn Search.extend(edit self, parents: [Draft], need: Need) -> List<Draft> fails B
     proof if is_sane {
       step_keeps_entrant(
         @request,
+        @outlooks,
         was.start,
         was.reached,
         need,
@@ -319,8 +315,17 @@ fn Search.extend(edit self, parents: [Draft], need: Need) -> List<Draft> fails B
 
 // How much more of a demand's value the child meets, in the weeks that have been reached.
 fn Search.value_met(self, parent: Draft, child: Draft, demand: Size) -> i128 {
+  spec outlooks = @outlooks.get(demand) else []
+  spec before = parent.supplies.get(demand)?.unmet else []
+  spec after = child.supplies.get(demand)?.unmet else []
+
+  claim result == @request.demands[demand].value * units_met(outlooks, before, after, outlooks.size)
+
   var units: i128 = 0
   for week, outlook in @outlooks[demand] {
+    // This is what ties a draft's score to the value that it really loses.
+    invariant units == units_met(outlooks, before, after, week)
+
     if outlook.is_reached {
       units += parent.supplies[demand].unmet[week] - child.supplies[demand].unmet[week]
     }
@@ -337,22 +342,45 @@ fn is_closer(child: Draft, parent: Draft, need: Need) -> Bool {
 fn Search.find_moves(self, parents: [Draft], need: Need) -> Moves {
   spec is_sane = @may_extend(parents, need)
 
+  claim if is_sane {
+    @are_good(result.whole, parents, need) and @are_good(result.partial, parents, need)
+  }
+
+  claim if is_sane and result.is_empty() {
+    every choice in need.choices { @rules_out(choice.beds, parents, need, choice.timing) }
+  }
+
+  proof if is_sane {
+    prove every draft in parents { draft.is_sound(@request) } by {
+      unfold is_entrant(@request, @progress.start, @progress.reached, draft)
+    }
+  }
+
   width = @request.beam_width
   is_stored = parents[0].supplies[need.demand].store is not none
-  since = parents.map(draft => first_helpful_week(draft.supplies[need.demand], need.week)).min()
-    else panic("a step has a parent")
-
+  since = @first_helpful_to_any(parents, need)
   var moves = Moves { whole: Shortlist.new(width), partial: Shortlist.new(width) }, compared = 0
-  for choice in need.choices {
+  for at, choice in need.choices {
     invariant if is_sane {
       @are_good(moves.whole, parents, need) and @are_good(moves.partial, parents, need)
+    }
+
+    invariant if is_sane and moves.is_empty() {
+      every tried in need.choices[..at] { @rules_out(tried.beds, parents, need, tried.timing) }
     }
 
     if compared >= stored_choices and not moves.is_empty() { break }
 
     // It's slow to size a planting against a store, so these cheaper tests come first.
     if is_stored {
-      if not choice.timing.gives_between(since, need.week) { continue }
+      if not choice.timing.gives_between(since, need.week) {
+        proof if is_sane {
+          early_choice_is_no_help(@request, parents, need, choice, since)
+        }
+
+        continue
+      }
+
       parent = @find_parent_with_room(parents, need, choice) else continue
       if parent == 0 { compared += 1 }
     }
@@ -363,13 +391,54 @@ fn Search.find_moves(self, parents: [Draft], need: Need) -> Moves {
   moves
 }
 
+fn Search.first_helpful_to_any(self, parents: [Draft], need: Need) -> Int {
+  spec is_sane = is_valid(@request)
+    and need.is_for(@request)
+    and every draft in parents { draft.describes(@request) }
+
+  claim if is_sane {
+    every draft in parents { only_gains_from(draft, need, result) }
+  }
+
+  var first = need.week
+  for at, draft in parents {
+    invariant if is_sane {
+      every done in parents[..at] { only_gains_from(done, need, first) }
+    }
+
+    first = min(first, first_helpful_week(draft.supplies[need.demand], need.week))
+  }
+
+  first
+}
+
 fn Search.find_parent_with_room(self, parents: [Draft], need: Need, choice: Choice) -> Size? {
+  spec crop = @request.demands.get(need.demand)?.crop else 0
+  spec is_sane = @may_extend(parents, need)
+    and choice.is_for(@request, crop)
+    and every draft in parents { draft.is_sound(@request) }
+
+  claim if is_sane and result is none { @rules_out(choice.beds, parents, need, choice.timing) }
+
   Timing { sow_week, clear_week, .. } = choice.timing
   newcomer = Occupant { crop: @request.demands[need.demand].crop, sow_week, clear_week }
   for parent, draft in parents {
-    for bed in choice.beds {
+    invariant if is_sane {
+      every tried in parents[..parent] {
+        every bed in choice.beds { has_no_room(@request, tried.layout(), crop, bed, sow_week) }
+      }
+    }
+
+    for done, bed in choice.beds {
+      invariant if is_sane {
+        every full in choice.beds[..done] {
+          has_no_room(@request, draft.layout(), crop, full, sow_week)
+        }
+      }
+
       if parent > 0 and draft.versions[bed] == parents[parent - 1].versions[bed] { continue }
       if not draft.grounds[bed].openings(newcomer, @request.min_feet).is_empty() { return parent }
+      proof if is_sane { no_opening_is_no_room(@request, draft, choice, crop, bed) }
     }
   }
 
@@ -379,7 +448,7 @@ fn Search.find_parent_with_room(self, parents: [Draft], need: Need, choice: Choi
 fn Search.offer_moves(self, edit moves: Moves, parents: [Draft], need: Need, choice: Choice) {
   spec is_sane = @may_extend(parents, need)
     and choice.is_for(@request, @request.demands[need.demand].crop)
-    and choice.timing.gives_in(need.week)
+    and (@request.demands[need.demand].is_stored() or choice.timing.gives_in(need.week))
     and @are_good(old moves.whole, parents, need)
     and @are_good(old moves.partial, parents, need)
 
@@ -388,7 +457,7 @@ fn Search.offer_moves(self, edit moves: Moves, parents: [Draft], need: Need, cho
   }
 
   claim if is_sane and moves.is_empty() {
-    (old moves).is_empty() and @has_no_room_in(choice.beds, parents, need, choice.timing)
+    (old moves).is_empty() and @rules_out(choice.beds, parents, need, choice.timing)
   }
 
   proof if is_sane {
@@ -400,7 +469,7 @@ fn Search.offer_moves(self, edit moves: Moves, parents: [Draft], need: Need, cho
   crop = @request.demands[need.demand].crop
   Timing { sow_week, harvest_week, clear_week, .. } = choice.timing
   newcomer = Occupant { crop, sow_week, clear_week }
-  prospects = @find_prospects(parents, need, choice.timing)
+  prospects = @find_prospects(parents, need, choice)
   if prospects.all(prospect => prospect is none) { return }
 
   // It's slow to reckon a store, so that's done once for each parent and length.
@@ -414,7 +483,7 @@ fn Search.offer_moves(self, edit moves: Moves, parents: [Draft], need: Need, cho
     }
 
     invariant if is_sane and moves.is_empty() {
-      (old moves).is_empty() and @has_no_room_in(choice.beds[..done], parents, need, choice.timing)
+      (old moves).is_empty() and @rules_out(choice.beds[..done], parents, need, choice.timing)
     }
 
     known.clear()
@@ -425,9 +494,9 @@ fn Search.offer_moves(self, edit moves: Moves, parents: [Draft], need: Need, cho
 
       invariant if is_sane and moves.is_empty() {
         (old moves).is_empty()
-          and @has_no_room_in(choice.beds[..done], parents, need, choice.timing)
+          and @rules_out(choice.beds[..done], parents, need, choice.timing)
           and every tried in parents[..parent] {
-            has_no_room(@request, tried.layout(), crop, bed, sow_week)
+            is_ruled_out(@request, tried.layout(), need, choice.timing, bed)
           }
       }
 
@@ -460,7 +529,9 @@ fn Search.offer_moves(self, edit moves: Moves, parents: [Draft], need: Need, cho
           @are_good(moves.whole, parents, need) and @are_good(moves.partial, parents, need)
         }
 
-        invariant if is_sane and moves.is_empty() { was_empty and tried == 0 }
+        invariant if is_sane and moves.is_empty() {
+          was_empty and (tried == 0 or prospect.shortest != @request.min_feet)
+        }
 
         feet = spot.feet.length()
         if feet < prospect.shortest { continue }
@@ -485,10 +556,7 @@ fn Search.offer_moves(self, edit moves: Moves, parents: [Draft], need: Need, cho
         }
 
         proof if is_sane {
-          spot_is_good_step(
-            @request, @outlooks, @progress.start, @progress.reached, need, draft, choice, planting,
-            score.lost,
-          )
+          spot_is_good_step(@request, need, draft, choice, planting, prospect.shortest)
         }
 
         is_whole = feet >= prospect.lengths.one_week
@@ -500,16 +568,44 @@ fn Search.offer_moves(self, edit moves: Moves, parents: [Draft], need: Need, cho
 }
 
 // Parents often differ only in other crops or in where they sowed, and then share a prospect.
-fn Search.find_prospects(self, parents: [Draft], need: Need, timing: Timing) -> List<Prospect?> {
+fn Search.find_prospects(self, parents: [Draft], need: Need, choice: Choice) -> List<Prospect?> {
+  spec is_sane = every draft in parents { may_try(@request, draft, need, choice) }
+
+  claim result.size == parents.size
+  claim if is_sane {
+    every at, draft in parents {
+      is_prospect(result[at], @request, draft.layout(), need, choice.timing)
+    }
+  }
+
   var prospects = List<Prospect?>()
   for at, draft in parents {
+    invariant prospects.size == at
+    invariant if is_sane {
+      every done in 0..at {
+        is_prospect(prospects[done], @request, parents[done].layout(), need, choice.timing)
+      }
+    }
+
+    proof if is_sane { choice_gives_amounts(@request, draft, need, choice) }
     supply = draft.supplies[need.demand]
-    twin = parents[..at].find_where(each => each.supplies[need.demand] == supply)
+    twin = parents[..at].find_where(each => each.supplies[need.demand].stores_alike(supply))
+    proof if is_sane and twin is some(earlier) {
+      twins_share_prospects(
+        prospects[earlier],
+        @request,
+        parents[earlier],
+        draft,
+        need,
+        choice.timing,
+      )
+    }
+
     prospects.push(
       if twin is some(earlier) {
         prospects[earlier]
       } else {
-        find_prospect(supply, timing, need.week, @request.min_feet, @longest_bed)
+        find_prospect(supply, choice.timing, need.week, @request.min_feet, @longest_bed)
       }
     )
   }

@@ -129,6 +129,24 @@ pub fn Sowing.yield_per_foot(self, week: Int) -> Int fails BadAnswer {
   amount
 }
 
+// What the caller says that one foot of a planting gives in each week of the season.
+pub spec fn yields_of(planting: Planting, weeks: Size) -> [Int] {
+  opaque
+
+  claim result.size == weeks
+  claim every week in 0..weeks { result[week] == yield_of(planting, week) }
+
+  range_list(0, weeks).map(week => yield_of(planting, week))
+}
+
+pub spec fn yield_of(planting: Planting, week: Int) -> Int {
+  if not planting.harvest_week <= week < planting.clear_week { return 0 }
+  Crops.yield_per_foot(
+    Sowing { crop: planting.crop, bed: planting.bed, week: planting.sow_week },
+    week,
+  )
+}
+
 // How much a whole planting gives in a week.
 pub fn harvest_of(planting: Planting, week: Int) -> Int fails BadAnswer {
   claim if fails answer { blames(answer, planting, week) }

@@ -1,17 +1,16 @@
 // A partial plan.
 
-import ./crops { BadAnswer, blames, harvest_of, is_wrong }
+import ./crops { BadAnswer, blames, is_wrong }
 import ./ground { Ground }
 import ./layout {
-  belongs, fit_keeps_sound, fits, harvest, is_sound, layout_of, planting_adds_harvest, short,
+  belongs, fit_keeps_sound, fits, is_sound, layout_of, pickings, planting_adds_pickings,
   with_planting,
 }
 import ./needs { Need }
 import ./planting { Planting }
 import ./request { Request, is_valid }
-import ./shortfalls { picked }
 import ./shortlist { Score }
-import ./supply { Supply }
+import ./supply { Supply, growth_is_counted }
 
 // The drafts in a beam differ in only a few beds and crops, and share the rest.
 pub type Draft {
@@ -37,9 +36,7 @@ pub spec fn Draft.describes(self, request: Request) -> Bool {
       ground.bed == bed and ground.feet == request.bed_feet[bed]
     })
     and every at, demand in request.demands {
-      @supplies[at].unmet.size == request.weeks and every week in 0..request.weeks {
-        @supplies[at].unmet[week] == short(@layout(), demand, week)
-      }
+      @supplies[at].is_for(demand, pickings(@layout(), demand))
     }
 }
 
@@ -65,7 +62,13 @@ pub spec fn Draft.grows_to(self, after: Draft, planting: Planting, demand: Int?)
       after.grounds[bed].bed == ground.bed and after.grounds[bed].feet == ground.feet
     })
     and after.supplies.size == @supplies.size
-    and every at, supply in @supplies { at == demand or after.supplies[at].value == supply.value }
+    and every at, supply in @supplies {
+      if at == demand {
+        supply.grows_to(after.supplies[at], planting)
+      } else {
+        after.supplies[at].value == supply.value
+      }
+    }
 }
 
 // The draft that has only what's already planted, and any new plantings that are being kept.
@@ -83,6 +86,10 @@ pub fn Draft.new(request: Request, kept: [Planting] = []) -> Draft fails BadAnsw
     grounds: List.filled_by(beds, bed => Frozen.of(Ground.new(bed, request.bed_feet[bed]))),
     versions: List.filled(beds, 0),
     supplies: request.demands.map(demand => Frozen.of(Supply.new(demand))),
+  }
+
+  prove every demand in request.demands {
+    pickings(draft.layout(), demand) == demand.weekly.map(_ => 0)
   }
 
   plantings = request.plantings_with(kept)
@@ -156,16 +163,23 @@ proof fn growth_is_described(
   demand: Int?,
 ) {
   require is_valid(request), before.describes(request), before.grows_to(after, planting, demand)
-  require 0 <= planting.bed < request.bed_feet.size
+  require 0 <= planting.bed < request.bed_feet.size, planting.from_foot < planting.to_foot
   require every at, each in request.demands { (at == demand) == (each.crop == planting.crop) }
   claim after.describes(request)
 
-  prove every at in 0..request.demands.size {
-    every week in 0..request.weeks {
-      after.supplies[at].unmet[week] == short(after.layout(), request.demands[at], week)
-    }
+  prove every at, each in request.demands {
+    after.supplies[at].is_for(each, pickings(after.layout(), each))
   } by {
-    planting_adds_harvest(before.layout(), planting, request.demands[at].crop, week)
+    planting_adds_pickings(before.layout(), planting, each)
+    if at == demand {
+      growth_is_counted(
+        before.supplies[at],
+        after.supplies[at],
+        planting,
+        each,
+        pickings(before.layout(), each),
+      )
+    }
   }
 }
 

@@ -1,14 +1,15 @@
 // What the search keeps true, for proofs. A layout has each bed's plantings, in any order.
 
-import ./crops { BadAnswer, blames, is_wrong, occupant_of }
+import ./crops { BadAnswer, blames, is_wrong, occupant_of, yields_of }
 import ./history {
   accepts, history_grows, history_has_all_on_foot, history_of, is_tidy, newcomer_keeps_rotation,
   rotates,
 }
-import ./planting { Planting, are_apart, overlap }
+import ./planting { Planting, overlap }
 import ./request { Demand, Request, is_inside_a_bed, is_valid, is_well_dated }
 import ./rules { is_allowed, is_on }
 import ./shortfalls { picked }
+import ./stock { are_amounts, lacking, plus }
 
 pub spec fn layout_of(request: Request, added: [Planting]) -> [[Planting]] {
   claim result.size == request.bed_feet.size
@@ -77,14 +78,48 @@ pub spec fn harvest(layout: [[Planting]], crop: Int, week: Int) -> Int {
   layout.sum(plantings => plantings.sum(planting => picked(planting, crop, week)))
 }
 
+pub spec fn pickings(layout: [[Planting]], demand: Demand) -> [Int] {
+  opaque
+
+  claim result.size == demand.weekly.size
+  claim every week in 0..result.size { result[week] == harvest(layout, demand.crop, week) }
+
+  range_list(0, demand.weekly.size).map(week => harvest(layout, demand.crop, week))
+}
+
+pub spec fn picks_amounts(request: Request, layout: [[Planting]]) -> Bool {
+  every demand in request.demands { are_amounts(pickings(layout, demand)) }
+}
+
 pub spec fn short(layout: [[Planting]], demand: Demand, week: Int) -> Int {
-  max(0, (demand.weekly.get(week) else 0) - harvest(layout, demand.crop, week))
+  lacking(demand, pickings(layout, demand), week)
 }
 
 pub proof fn planting_adds_harvest(layout: [[Planting]], planting: Planting, crop: Int, week: Int) {
   require 0 <= planting.bed < layout.size
   claim harvest(with_planting(layout, planting), crop, week)
     == harvest(layout, crop, week) + picked(planting, crop, week)
+}
+
+pub proof fn planting_adds_pickings(layout: [[Planting]], planting: Planting, demand: Demand) {
+  require 0 <= planting.bed < layout.size
+  claim pickings(with_planting(layout, planting), demand)
+    == if planting.crop == demand.crop {
+      plus(
+        pickings(layout, demand),
+        yields_of(planting, demand.weekly.size),
+        planting.to_foot - planting.from_foot,
+      )
+    } else {
+      pickings(layout, demand)
+    }
+
+  prove every week in 0..demand.weekly.size {
+    harvest(with_planting(layout, planting), demand.crop, week)
+      == harvest(layout, demand.crop, week) + picked(planting, demand.crop, week)
+  } by {
+    planting_adds_harvest(layout, planting, demand.crop, week)
+  }
 }
 
 pub proof fn blame_is_fair(request: Request, answer: BadAnswer, planting: Planting, week: Int) {

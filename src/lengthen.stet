@@ -3,23 +3,26 @@
 part proofs/lengthen
 
 import ./bed_map { BedMap }
-import ./crops { BadAnswer, is_wrong, occupant_of, sowing_of }
+import ./crops { BadAnswer, is_wrong, occupant_of, yields_of }
 import ./draft { Draft }
 import ./history {
-  accepts, history_grows, history_has_all_on_foot, history_of, is_tidy, newcomer_keeps_rotation,
-  order_is_ignored, rotates, with_occupant,
+  accepts, history_has_all_on_foot, history_of, is_tidy, newcomer_keeps_rotation, order_is_ignored,
+  rotates, with_occupant,
 }
-import ./layout { are_new, belongs, harvest, is_sound, is_sound_bed, layout_of, short }
-import ./loss { loss, more_harvest_loses_less }
-import ./mapped { are_maps_of, maps_have_the_harvest }
+import ./layout {
+  are_new, belongs, harvest, is_sound, is_sound_bed, layout_of, pickings, picks_amounts, short,
+}
+import ./loss { loss, more_harvest_loses_less, shortage }
+import ./mapped { are_maps_of, maps_have_the_pickings }
 import ./needless { striking_takes_one_harvest }
 import ./needs { Need, are_the_needs }
 import ./planting { Planting, overlap }
 import ./request { Demand, Request, is_valid }
-import ./room { every_foot_accepts, may_join }
+import ./room { every_foot_accepts, help_is_offered, may_join, would_help }
 import ./rules { is_on }
-import ./shortfalls { picked, planned_harvest }
-import ./timings { would_give }
+import ./shortfalls { picked }
+import ./stock { are_amounts, are_lacking, helps, longer_lacks_no_more, one_foot_helps, plus }
+import ./supply { growth_is_counted }
 
 // `longer` is the same sowing, on the same feet and some more.
 spec fn is_lengthened(planting: Planting, longer: Planting) -> Bool {
@@ -27,6 +30,10 @@ spec fn is_lengthened(planting: Planting, longer: Planting) -> Bool {
     and longer.from_foot <= planting.from_foot
     and planting.to_foot <= longer.to_foot
     and longer != planting
+}
+
+spec fn extra_feet(planting: Planting, longer: Planting) -> Int {
+  (longer.to_foot - longer.from_foot) - (planting.to_foot - planting.from_foot)
 }
 
 // Any longer, and it would break rule 1, 2 or 5.
@@ -37,22 +44,18 @@ spec fn is_at_full_length(request: Request, bed: [Planting], planting: Planting)
   }
 }
 
-// No new planting that gives any of this crop in this week has room to be longer.
-pub spec fn cannot_be_lengthened(request: Request, beds: [BedMap], crop: Int, week: Int) -> Bool {
-  every map in beds {
-    every planting in map.plantings {
-      if planting.is_new and picked(planting, crop, week) > 0 {
-        is_at_full_length(request, map.plantings, planting)
-      }
-    }
-  }
-}
-
+// No new planting has room to be longer, if any more feet of it would make a week less short.
 pub spec fn misses_no_length(request: Request, beds: [BedMap]) -> Bool {
   every demand in request.demands {
-    every week, wanted in demand.weekly {
-      if wanted > max(0, planned_harvest(beds, demand.crop, week)) {
-        cannot_be_lengthened(request, beds, demand.crop, week)
+    every week in 0..request.weeks {
+      every map in beds {
+        every planting in map.plantings {
+          every feet: Int {
+            if planting.is_new and feet > 0 and would_help(beds, planting, feet, demand, week) {
+              is_at_full_length(request, map.plantings, planting)
+            }
+          }
+        }
       }
     }
   }
@@ -82,41 +85,47 @@ spec fn is_hemmed_in(request: Request, bed: [Planting], planting: Planting) -> B
     and not could_cover(request, bed, planting, planting.to_foot)
 }
 
-spec fn is_short(layout: [[Planting]], demand: Demand, week: Int) -> Bool {
-  (demand.weekly.get(week) else 0) > 0 and short(layout, demand, week) > 0
+spec fn more_would_help(
+  layout: [[Planting]],
+  planting: Planting,
+  feet: Int,
+  demand: Demand,
+) -> Bool {
+  opaque
+  yields = yields_of(planting, demand.weekly.size)
+  any week in 0..demand.weekly.size { helps(demand, pickings(layout, demand), yields, feet, week) }
 }
 
-// Each of these plantings that feeds a short week is hemmed in.
-spec fn are_hemmed_in(request: Request, layout: [[Planting]], plantings: [Planting]) -> Bool {
-  every planting in plantings {
-    every demand in request.demands {
-      every week in 0..request.weeks {
-        if is_short(layout, demand, week) and picked(planting, demand.crop, week) > 0 {
-          is_hemmed_in(request, layout.get(planting.bed) else [], planting)
-        }
-      }
+// Its yields are in range, and one more foot of it wouldn't help any week.
+spec fn is_long_enough(request: Request, layout: [[Planting]], planting: Planting) -> Bool {
+  every demand in request.demands {
+    if demand.crop == planting.crop {
+      are_amounts(yields_of(planting, demand.weekly.size))
+        and not more_would_help(layout, planting, 1, demand)
     }
   }
 }
 
-// `longer` gives more in some short week, and never less.
+// Each of these plantings that could help a short week is hemmed in.
+spec fn are_hemmed_in(request: Request, layout: [[Planting]], plantings: [Planting]) -> Bool {
+  every planting in plantings {
+    is_long_enough(request, layout, planting)
+      or is_hemmed_in(request, layout.get(planting.bed) else [], planting)
+  }
+}
+
+// `longer` makes some week less short, and never gives less.
 spec fn gains(
   request: Request,
   layout: [[Planting]],
   planting: Planting,
   longer: Planting,
 ) -> Bool {
-  (every demand in request.demands {
-    every week in 0..request.weeks {
-      picked(longer, demand.crop, week) >= picked(planting, demand.crop, week)
-    }
-  })
-    and any demand in request.demands {
-      any week in 0..request.weeks {
-        is_short(layout, demand, week)
-          and picked(longer, demand.crop, week) > picked(planting, demand.crop, week)
-      }
-    }
+  any demand in request.demands {
+    demand.crop == planting.crop
+      and are_amounts(yields_of(planting, demand.weekly.size))
+      and more_would_help(layout, planting, extra_feet(planting, longer), demand)
+  }
 }
 
 pub spec fn replaced(plantings: [Planting], planting: Planting, longer: Planting) -> [Planting] {
@@ -185,11 +194,7 @@ fn value_gained(request: Request, draft: Draft, planting: Planting, longer: Plan
 
   claim if succeeds and is_sane and result > 0 { gains(request, draft.layout(), planting, longer) }
   claim if succeeds and is_sane and result <= 0 {
-    every demand in request.demands {
-      every week in 0..request.weeks {
-        not is_short(draft.layout(), demand, week) or picked(planting, demand.crop, week) <= 0
-      }
-    }
+    is_long_enough(request, draft.layout(), planting)
   }
 
   claim if is_sane and fails answer { is_wrong(request, answer) }
@@ -204,7 +209,32 @@ fn value_gained(request: Request, draft: Draft, planting: Planting, longer: Plan
   var fuller = copy supply.value
   fuller.add(Planting { ..planting, from_foot: 0, to_foot: feet })
 
-  var units: i128 = 0
-  for week, unmet in supply.unmet { units += unmet - fuller.unmet[week] }
+  units = total_fall(supply.unmet, fuller.unmet)
+  proof if is_sane {
+    extra = Planting { ..planting, from_foot: 0, to_foot: feet }
+    growth_is_counted(supply, fuller, extra, demand, pickings(draft.layout(), demand))
+    prove yields_of(extra, demand.weekly.size) == yields_of(planting, demand.weekly.size)
+    fall_shows_help(draft.layout(), planting, feet, demand, supply.unmet, fuller.unmet)
+  }
+
   units * demand.value
+}
+
+fn total_fall(before: [Int], after: [Int]) -> i128 {
+  claim if after.size == before.size
+      and every week in 0..before.size { after[week] <= before[week] } {
+    (result > 0) == (after != before)
+  }
+
+  var units: i128 = 0
+  for week, unmet in before {
+    invariant if after.size == before.size
+        and every each in 0..before.size { after[each] <= before[each] } {
+      units >= 0 and (units == 0) == every done in 0..week { after[done] == before[done] }
+    }
+
+    units += unmet - after[week]
+  }
+
+  units
 }

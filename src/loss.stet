@@ -1,11 +1,11 @@
 // The value that a layout leaves unmet, for proofs. A draft's score is proved to equal it.
 
-import ./crops { sowing_of }
-import ./layout { fits, planting_adds_harvest, short, with_planting }
+import ./layout { fits, pickings, short }
 import ./needs { Need }
 import ./planting { Planting }
 import ./request { Request, is_valid }
-import ./shortfalls { picked }
+import ./stock { helps }
+import ./timings { Timing }
 
 pub spec fn shortage(request: Request, layout: [[Planting]], need: Need) -> Int {
   demand = request.demands.get(need.demand) else return 0
@@ -28,14 +28,36 @@ pub spec fn gives_no_less(request: Request, after: [[Planting]], before: [[Plant
   }
 }
 
-// The need is met, or none of its sowings fits anywhere.
+// The need is met, or no foot of its sowings that would help it fits anywhere. A planting that only
+// helps it by being longer first helps an earlier week, so that week's need isn't settled.
 pub spec fn is_settled(request: Request, layout: [[Planting]], need: Need) -> Bool {
-  demand = request.demands.get(need.demand) else return true
-  short(layout, demand, need.week) == 0 or every choice in need.choices {
-    every bed in choice.beds {
-      has_no_room(request, layout, demand.crop, bed, choice.timing.sow_week)
-    }
+  shortage(request, layout, need) == 0 or every choice in need.choices {
+    every bed in choice.beds { is_ruled_out(request, layout, need, choice.timing, bed) }
   }
+}
+
+pub spec fn is_ruled_out(
+  request: Request,
+  layout: [[Planting]],
+  need: Need,
+  timing: Timing,
+  bed: Int,
+) -> Bool {
+  demand = request.demands.get(need.demand) else return true
+  not helps_need(request, layout, need, timing, 1)
+    or has_no_room(request, layout, demand.crop, bed, timing.sow_week)
+}
+
+pub spec fn helps_need(
+  request: Request,
+  layout: [[Planting]],
+  need: Need,
+  timing: Timing,
+  feet: Int,
+) -> Bool {
+  opaque
+  demand = request.demands.get(need.demand) else return false
+  helps(demand, pickings(layout, demand), timing.by_week(demand.weekly.size), feet, need.week)
 }
 
 pub spec fn all_settled(request: Request, layout: [[Planting]], needs: [Need]) -> Bool {

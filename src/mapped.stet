@@ -2,11 +2,11 @@
 
 import ./bed_map { BedMap }
 import ./history { history_of, is_tidy, order_is_ignored, rotates, rules_agree }
-import ./layout { harvest, is_sound, is_sound_bed, new_ones_rotate }
-import ./planting { Planting, are_apart, is_in_sowing_order, lists_bed }
-import ./request { Request }
-import ./rules { keeps_rotation, rotates_from, shares_no_ground }
-import ./shortfalls { picked, planned_harvest }
+import ./layout { harvest, is_sound, is_sound_bed, new_ones_rotate, pickings }
+import ./planting { Planting, is_in_sowing_order, lists_bed }
+import ./request { Demand, Request }
+import ./rules { keeps_rotation, rotates_from }
+import ./shortfalls { picked, planned_harvest, planned_pickings }
 
 // Each map has its bed's plantings, in the order that they're sown.
 pub spec fn are_maps_of(maps: [BedMap], layout: [[Planting]]) -> Bool {
@@ -68,7 +68,7 @@ pub proof fn given_are_mapped_once(request: Request, added: [Planting], maps: [B
   }
 }
 
-pub proof fn harvests_agree(a: [[Planting]], b: [[Planting]], crop: Int, week: Int) {
+proof fn harvests_agree(a: [[Planting]], b: [[Planting]], crop: Int, week: Int) {
   require a.size == b.size, every bed in 0..a.size { is_permutation(a[bed], b[bed]) }
   claim harvest(a, crop, week) == harvest(b, crop, week)
 
@@ -78,9 +78,31 @@ pub proof fn harvests_agree(a: [[Planting]], b: [[Planting]], crop: Int, week: I
   }
 }
 
-pub proof fn maps_have_the_harvest(maps: [BedMap], layout: [[Planting]], crop: Int, week: Int) {
+proof fn maps_have_the_harvest(maps: [BedMap], layout: [[Planting]], crop: Int, week: Int) {
   require are_maps_of(maps, layout)
   claim planned_harvest(maps, crop, week) == harvest(layout, crop, week)
 
   harvests_agree(maps.map(map => map.plantings), layout, crop, week)
+}
+
+pub proof fn pickings_agree(a: [[Planting]], b: [[Planting]], demand: Demand) {
+  require a.size == b.size, every bed in 0..a.size { is_permutation(a[bed], b[bed]) }
+  claim pickings(a, demand) == pickings(b, demand)
+
+  prove every week in 0..demand.weekly.size {
+    pickings(a, demand)[week] == pickings(b, demand)[week]
+  } by {
+    harvests_agree(a, b, demand.crop, week)
+  }
+}
+
+pub proof fn maps_have_the_pickings(maps: [BedMap], layout: [[Planting]], demand: Demand) {
+  require are_maps_of(maps, layout)
+  claim planned_pickings(maps, demand) == pickings(layout, demand)
+
+  prove every week in 0..demand.weekly.size {
+    planned_pickings(maps, demand)[week] == pickings(layout, demand)[week]
+  } by {
+    maps_have_the_harvest(maps, layout, demand.crop, week)
+  }
 }

@@ -3,25 +3,36 @@
 part proofs/needless
 
 import ./bed_map { BedMap }
-import ./crops { BadAnswer, blames, harvest_of }
+import ./crops { BadAnswer, blames, harvest_of, yields_of }
 import ./history { is_tidy }
-import ./layout { harvest, short }
-import ./planting { Planting }
+import ./layout { pickings, short }
+import ./planting { Planting, have_length }
 import ./request { Demand }
 import ./rules { is_on, keeps_rotation, rotates_from, stretch_passes, suits_foot }
 import ./shortfalls {
-  blames_a_bed, blames_a_week, picked, planned_harvest, total_harvest, weekly_harvest,
+  blames_a_bed, blames_a_week, picked, planned_harvest, planned_pickings, planned_shortfall,
+  total_harvest, weekly_harvest,
 }
+import ./stock { are_amounts, can_be_stocked, fresh_lacks_the_rest, lacking, plus }
 import ./store { Store }
 
 // Striking this planting alone from the plan would make a shortfall appear or grow.
 spec fn feeds_a_week(demands: [Demand], beds: [BedMap], planting: Planting) -> Bool {
   any demand in demands {
-    any week, wanted in demand.weekly {
-      missing = wanted - planned_harvest(beds, demand.crop, week)
-      missing + picked(planting, demand.crop, week) > max(missing, 0)
-    }
+    demand.crop == planting.crop and feeds_demand(demand, beds, planting)
   }
+}
+
+spec fn feeds_demand(demand: Demand, beds: [BedMap], planting: Planting) -> Bool {
+  any week in 0..demand.weekly.size {
+    lacking(demand, pickings_without(beds, demand, planting), week)
+      > planned_shortfall(beds, demand, week)
+  }
+}
+
+spec fn pickings_without(beds: [BedMap], demand: Demand, planting: Planting) -> [Int] {
+  feet = planting.to_foot - planting.from_foot
+  plus(planned_pickings(beds, demand), yields_of(planting, demand.weekly.size), -feet)
 }
 
 // Something that's sown later on this planting's ground would fail the rotation check without it.
@@ -53,8 +64,8 @@ pub spec fn without(plantings: [Planting], struck: [Planting]) -> [Planting] {
 pub spec fn can_be_struck(struck: [Planting], demands: [Demand], beds: [BedMap]) -> Bool {
   left = beds.map(map => without(map.plantings, struck))
   (every plantings in left { keeps_rotation(plantings) }) and every demand in demands {
-    every week, wanted in demand.weekly {
-      short(left, demand, week) <= max(0, wanted - planned_harvest(beds, demand.crop, week))
+    every week in 0..demand.weekly.size {
+      short(left, demand, week) <= planned_shortfall(beds, demand, week)
     }
   }
 }
@@ -62,11 +73,12 @@ pub spec fn can_be_struck(struck: [Planting], demands: [Demand], beds: [BedMap])
 // Lists new plantings that can all be struck together. Once they're gone, one that only prepared
 // their ground may be needless too.
 pub fn find_needless(demands: [Demand], take beds: List<BedMap>) -> List<Planting> fails BadAnswer {
+  proved require every demand in demands { can_be_stocked(demand) }
   spec is_sane = every bed, map in old beds {
     is_tidy(map.plantings, bed) and keeps_rotation(map.plantings)
   }
 
-  claim if succeeds and result.is_empty() { has_nothing_needless(demands, old beds) }
+  claim if succeeds and is_sane and result.is_empty() { has_nothing_needless(demands, old beds) }
   claim if succeeds and is_sane { can_be_struck(result, demands, old beds) }
   claim if succeeds {
     every each in result { is_new_in(old beds, each) }
@@ -77,7 +89,7 @@ pub fn find_needless(demands: [Demand], take beds: List<BedMap>) -> List<Plantin
   added = largest_first(beds)
   var needless = List<Planting>(), left = beds
   for at, planting in added {
-    invariant if needless.is_empty() {
+    invariant if is_sane and needless.is_empty() {
       left == old beds and every each in added[..at] { would_be_missed(demands, old beds, each) }
     }
 
@@ -96,9 +108,8 @@ pub fn find_needless(demands: [Demand], take beds: List<BedMap>) -> List<Plantin
 
     invariant if is_sane {
       every demand in demands {
-        every week, wanted in demand.weekly {
-          wanted - planned_harvest(left, demand.crop, week)
-            <= max(0, wanted - planned_harvest(old beds, demand.crop, week))
+        every week in 0..demand.weekly.size {
+          planned_shortfall(left, demand, week) <= planned_shortfall(old beds, demand, week)
         }
       }
     }
@@ -107,7 +118,13 @@ pub fn find_needless(demands: [Demand], take beds: List<BedMap>) -> List<Plantin
     spec before = left
     left[planting.bed].plantings.retain(each => each != planting)
     proof if is_sane {
-      striking_keeps_rotation(before[planting.bed].plantings, planting)
+      if before[planting.bed].plantings.has(planting) {
+        prove is_among(before, planting)
+        striking_keeps_rotation(before[planting.bed].plantings, planting)
+      } else {
+        filter_all(before[planting.bed].plantings, each => each != planting)
+      }
+
       striking_keeps_supply(demands, before, left, planting)
       prove every bed in 0..left.size {
         left[bed].plantings == without((old beds)[bed].plantings, needless + [planting])
@@ -121,6 +138,10 @@ pub fn find_needless(demands: [Demand], take beds: List<BedMap>) -> List<Plantin
 
   prove if is_sane {
     (old beds).map(map => without(map.plantings, needless)) == left.map(map => map.plantings)
+  }
+
+  prove every demand in demands {
+    pickings(left.map(map => map.plantings), demand) == planned_pickings(left, demand)
   }
 
   needless
@@ -144,8 +165,15 @@ fn largest_first(beds: [BedMap]) -> List<Planting> {
   added.sorted_by(each => -(each.to_foot - each.from_foot) * (each.clear_week - each.sow_week))
 }
 
+spec fn is_among(beds: [BedMap], planting: Planting) -> Bool {
+  beds.all(map => have_length(map.plantings)) and any map in beds { map.plantings.has(planting) }
+}
+
 fn is_needed(demands: [Demand], beds: [BedMap], planting: Planting) -> Bool fails BadAnswer {
-  claim if succeeds { result == would_be_missed(demands, beds, planting) }
+  proved require every demand in demands { can_be_stocked(demand) }
+  claim if succeeds and is_among(beds, planting) {
+    result == would_be_missed(demands, beds, planting)
+  }
 
   claim if fails answer {
     any demand in demands {
@@ -165,14 +193,31 @@ fn is_needed(demands: [Demand], beds: [BedMap], planting: Planting) -> Bool fail
 
 // Whether some week would be short, or shorter, without this planting of the demand's crop.
 fn feeds(demand: Demand, beds: [BedMap], planting: Planting) -> Bool fails BadAnswer {
+  proved require can_be_stocked(demand), demand.crop == planting.crop
+  claim if succeeds and is_among(beds, planting) { result == feeds_demand(demand, beds, planting) }
+  claim if fails answer {
+    any week in 0..demand.weekly.size {
+      blames(answer, planting, week) or blames_a_bed(answer, beds, week)
+    }
+  }
+
+  spec rest = pickings_without(beds, demand, planting)
   if demand.is_stored() {
     var store = Store.new(demand, weekly_harvest(beds, demand))
     unmet = store.unmet()
     store.remove(planting)
-    return store.unmet() != unmet
+    prove if is_among(beds, planting) { are_amounts(rest) }
+    unmet_after = store.unmet()
+    return any week in 0..unmet.size { unmet_after[week] > unmet[week] }
   }
 
   for week, wanted in demand.weekly {
+    invariant every done in 0..week {
+      lacking(demand, rest, done) <= planned_shortfall(beds, demand, done)
+    }
+
+    proof fresh_lacks_the_rest(demand, planned_pickings(beds, demand), week)
+    proof fresh_lacks_the_rest(demand, rest, week)
     own = harvest_of(planting, week)
     if own > 0 and total_harvest(beds, demand.crop, week) - own < wanted { return true }
   }

@@ -2,7 +2,7 @@
 
 import ./crops { BadAnswer, Sowing, is_wrong }
 import ./request { Demand, Request, is_valid }
-import ./timings { Choice, Timing, list_choices, would_give }
+import ./timings { Choice, Timing, could_help, list_choices }
 
 pub data Need {
   // A position in the request's demands.
@@ -22,7 +22,8 @@ pub spec fn Need.is_for(self, request: Request) -> Bool {
     and 0 <= @week < request.weeks
     and @choices.size > 0
     and every choice in @choices {
-      choice.is_for(request, request.demands[@demand].crop) and choice.timing.gives_in(@week)
+      choice.is_for(request, request.demands[@demand].crop)
+        and (request.demands[@demand].is_stored() or choice.timing.gives_in(@week))
     }
 }
 
@@ -42,7 +43,7 @@ pub spec fn are_real(needs: [Need], request: Request) -> Bool {
   are_distinct(needs) and every need in needs { need.is_for(request) }
 }
 
-// Each need is real, and every sowing that would give something that's wanted is among them.
+// Each need is real, and every sowing that could help a week is among them.
 pub spec fn are_the_needs(needs: [Need], request: Request) -> Bool {
   are_real(needs, request)
     and every at, demand in request.demands { covers(needs, request, at, demand.weekly.size) }
@@ -52,7 +53,7 @@ spec fn covers(needs: [Need], request: Request, at: Int, weeks: Int) -> Bool {
   demand = request.demands.get(at) else return true
   every week in 0..weeks {
     every sowing: Sowing {
-      if would_give(request, demand, sowing, week) { offers(needs, at, week, sowing) }
+      if could_help(request, demand, sowing, week) { offers(needs, at, week, sowing) }
     }
   }
 }
@@ -76,6 +77,8 @@ pub fn Need.least(self, demand: Demand, measure: fn(Timing) -> Int) -> Int {
 // A need is judged by the sowings whose own pickings reach it, if it has any. The others seldom
 // turn out to help.
 fn nearest(choices: [Frozen<Choice>], demand: Demand, week: Int) -> List<Frozen<Choice>> {
+  claim result.is_empty() == choices.is_empty()
+
   reaching = choices.filter(choice => choice.timing.reaches(demand, week))
   if reaching.is_empty() { choices } else { reaching }
 }

@@ -2,6 +2,9 @@
 
 import ./request { max_number }
 import ./spots { Lengths }
+import ./stock {
+  amount_in, are_amounts, are_lacking, helps, longer_lacks_no_more, more_lacks_no_more, plus,
+}
 import ./store { Store }
 import ./supply { Supply }
 import ./timings { Timing }
@@ -12,6 +15,14 @@ pub data Prospect {
   lengths: Lengths,
 }
 
+spec fn is_helped(store: Store, timing: Timing, feet: Int, week: Int) -> Bool {
+  helps(store.demand, store.picked, timing.by_week(store.picked.size), feet, week)
+}
+
+spec fn is_reckoned(supply: Supply, store: Store) -> Bool {
+  are_amounts(store.picked) and are_lacking(supply.unmet, store.demand, store.picked)
+}
+
 // Returns none if no planting of up to `most_feet` would make the week less short.
 pub fn find_prospect(
   supply: Supply,
@@ -20,6 +31,21 @@ pub fn find_prospect(
   min_feet: Int,
   most_feet: Int,
 ) -> Prospect? {
+  claim if result is some(found) {
+    min(found.shortest, min(found.lengths.one_week, found.lengths.all_weeks)) >= min_feet
+  }
+
+  claim if supply.store is none { result?.shortest == min_feet }
+
+  // Its shortest planting helps, and no length is passed over if a single foot would help.
+  claim if supply.store is some(store)
+      and is_reckoned(supply, store)
+      and min_feet >= 1
+      and are_amounts(timing.by_week(store.picked.size)) {
+    (if result is some(found) { is_helped(store, timing, found.shortest, week) } else { true })
+      and (result?.shortest == min_feet or not is_helped(store, timing, 1, week))
+  }
+
   store = supply.store else return Prospect {
     shortest: min_feet,
     lengths: Lengths.new(timing, supply.unmet, week, min_feet),
@@ -27,6 +53,12 @@ pub fn find_prospect(
 
   // This length stands for all those that no bed could take.
   too_long = max(most_feet + 1, min_feet)
+  spec yields = timing.by_week(store.picked.size)
+  proof if min_feet >= 1 and are_amounts(yields) {
+    longer_lacks_no_more(store.demand, store.picked, yields, 1, min_feet, week)
+    longer_lacks_no_more(store.demand, store.picked, yields, 1, too_long, week)
+  }
+
   at_best = store.unmet_with(timing, too_long)
   if at_best[week] == supply.unmet[week] { return none }
 
@@ -41,8 +73,33 @@ pub fn find_prospect(
   Prospect { shortest, lengths: Lengths { one_week, all_weeks } }
 }
 
+// Not even a glut in every week before `first` would help `week`.
+pub spec fn is_too_early_before(store: Store, first: Int, week: Int) -> Bool {
+  first <= 0
+    or not helps(
+      store.demand,
+      store.picked,
+      glut_before(first, store.picked.size),
+      max_number,
+      week,
+    )
+}
+
+spec fn glut_before(first: Int, weeks: Size) -> [Int] {
+  claim result.size == weeks
+  claim every week in 0..weeks {
+    result[week] == if week < first { max_number } else { 0 }
+  }
+
+  range_list(0, weeks).map(week => if week < first { max_number } else { 0 })
+}
+
 // Nothing that's picked before the week that this returns can help `week`, even by sparing stock.
 pub fn first_helpful_week(supply: Supply, week: Int) -> Int {
+  claim if supply.store is some(store) and is_reckoned(supply, store) and week >= 0 {
+    is_too_early_before(store, result, week)
+  }
+
   store = supply.store else return week
   least_enough(
     0,
@@ -53,6 +110,8 @@ pub fn first_helpful_week(supply: Supply, week: Int) -> Int {
 
 // A sowing that gives all that a foot can, in every week up to this one.
 fn glut_until(last: Int) -> Timing {
+  claim every weeks: Size { result.by_week(weeks) == glut_before(last + 1, weeks) }
+
   Timing {
     sow_week: 0,
     harvest_week: 0,
@@ -62,16 +121,38 @@ fn glut_until(last: Int) -> Timing {
 }
 
 // Finds the smallest number from `least` to `most` that's enough, or else `most`.
-fn least_enough(least: Int, most: Int, is_enough: fn(Int) -> Bool) -> Int {
+fn least_enough(least: Int, most: Int, is_enough: pure fn(Int) -> Bool) -> Int {
+  claim if least <= most { least <= result <= most }
+  claim if least <= most { result == most or is_enough(result) }
+  claim if least <= most {
+    result == least or not (is_enough(least) or is_enough(result - 1))
+  }
+
   // It's usually one of the ends.
   if least == most or is_enough(least) { return least }
   if not is_enough(most - 1) { return most }
 
   var too_small = least, enough = most - 1
   while enough - too_small > 1 {
+    invariant if least <= most { least <= too_small < enough < most }
+    invariant is_enough(enough) and not is_enough(too_small)
+
     middle = (too_small + enough) / 2
     if is_enough(middle) { enough = middle } else { too_small = middle }
   }
 
   enough
+}
+
+pub proof fn early_sowing_is_no_help(store: Store, yields: [Int], first: Int, week: Int) {
+  require is_too_early_before(store, first, week), 0 <= week < store.picked.size
+  require every each in 0..week + 1 {
+    amount_in(yields, each) <= if each < first { max_number } else { 0 }
+  }
+
+  claim not helps(store.demand, store.picked, yields, 1, week)
+
+  glut = plus(store.picked, glut_before(first, store.picked.size), max_number)
+  more_lacks_no_more(store.demand, plus(store.picked, yields, 1), glut, week)
+  if first <= 0 { more_lacks_no_more(store.demand, glut, store.picked, week) }
 }

@@ -185,7 +185,17 @@ pub fn Request.plantings_with(self, added: [Planting]) -> List<Planting> {
   @planted.map(planting => Planting { ..planting, is_new: false }) + added
 }
 
+pub spec fn is_without_stores(fresh: Request, request: Request) -> Bool {
+  fresh == Request { ..request, demands: fresh.demands }
+    and fresh.demands.size == request.demands.size
+    and every at, demand in request.demands {
+      fresh.demands[at] == Demand { ..demand, keep_weeks: 0, opening_store: [] }
+    }
+}
+
 pub fn Request.without_stores(self) -> Request {
+  claim is_without_stores(result, self)
+
   demands = @demands.map(demand => Demand { ..demand, keep_weeks: 0, opening_store: [] })
   Request { ..self, demands }
 }
@@ -195,8 +205,14 @@ pub fn Demand.is_stored(self) -> Bool {
   @keep_weeks > 0 or @opening_store.any(lot => lot.amount > 0)
 }
 
-// Whether any of the crop is wanted while a picking from this week is still good.
+// Some of the crop is wanted while a picking from this week is still good.
+pub spec fn wants_picking(demand: Demand, week: Int) -> Bool {
+  any later, wanted in demand.weekly { wanted > 0 and week <= later <= week + demand.keep_weeks }
+}
+
 pub fn Demand.has_use_for(self, week: Int) -> Bool {
+  claim result == wants_picking(self, week)
+
   any later in week..min(week + @keep_weeks + 1, @weekly.size) { @weekly[later] > 0 }
 }
 

@@ -3,20 +3,18 @@
 part proofs/room
 
 import ./bed_map { BedMap }
-import ./crops { occupant_of, sowing_of }
-import ./history {
-  accepts, history_grows, history_has_all_on_foot, history_of, is_free, is_tidy, order_is_ignored,
-  rotates,
-}
-import ./layout { fits, is_sound, short }
-import ./loss { all_settled, has_no_room, is_settled }
-import ./mapped { are_maps_of, maps_have_the_harvest, rotations_agree }
+import ./crops { occupant_of, sowing_of, yields_of }
+import ./history { accepts, history_has_all_on_foot, history_of, is_tidy, order_is_ignored }
+import ./layout { fits, is_sound, pickings, picks_amounts }
+import ./loss { all_settled, helps_need, is_ruled_out, is_settled }
+import ./mapped { are_maps_of, maps_have_the_pickings, rotations_agree }
 import ./needs { Need, are_the_needs }
-import ./planting { Planting, are_apart, is_in_sowing_order, overlap }
-import ./request { Demand, Request, is_valid }
+import ./planting { Planting, is_in_sowing_order, overlap }
+import ./request { Demand, Request, is_valid, wants_picking }
 import ./rules { is_allowed, keeps_rotation, occupies, shares_no_ground }
-import ./shortfalls { picked, planned_harvest }
-import ./timings { would_give }
+import ./shortfalls { planned_pickings }
+import ./stock { amount_in, are_amounts, help_needs_a_wanted_picking, helps, one_foot_helps }
+import ./timings { could_help, timing_has_yields, would_give }
 
 // `together` is a bed's plantings and this new one, and it obeys rules 1, 2, 5 and 6.
 pub spec fn may_join(
@@ -38,18 +36,25 @@ spec fn has_room(request: Request, beds: [BedMap], extra: Planting, together: [P
   beds.get(extra.bed) is some(map) and may_join(request, map.plantings, extra, together)
 }
 
-// No planting that there's room for would give any of this crop in this week.
-pub spec fn cannot_be_helped(request: Request, beds: [BedMap], crop: Int, week: Int) -> Bool {
-  every extra: Planting, together: List<Planting> {
-    not (picked(extra, crop, week) > 0 and has_room(request, beds, extra, together))
-  }
+// This many more feet of the planting's sowing would make a week of the plan less short.
+pub spec fn would_help(
+  beds: [BedMap],
+  planting: Planting,
+  feet: Int,
+  demand: Demand,
+  week: Int,
+) -> Bool {
+  yields = yields_of(planting, demand.weekly.size)
+  planting.crop == demand.crop and helps(demand, planned_pickings(beds, demand), yields, feet, week)
 }
 
+// No planting that there's room for would make any week less short.
 pub spec fn misses_no_chance(request: Request, beds: [BedMap]) -> Bool {
   every demand in request.demands {
-    every week, wanted in demand.weekly {
-      if wanted > max(0, planned_harvest(beds, demand.crop, week)) {
-        cannot_be_helped(request, beds, demand.crop, week)
+    every week in 0..request.weeks {
+      every extra: Planting, together: List<Planting> {
+        not (would_help(beds, extra, extra.to_foot - extra.from_foot, demand, week)
+          and has_room(request, beds, extra, together))
       }
     }
   }

@@ -7,21 +7,19 @@ import ./beam { sweep }
 import ./bed_map { BedMap, map_beds }
 import ./crops { BadAnswer, is_wrong }
 import ./draft { Draft, starts_as_given }
-import ./layout { are_new, is_sound, is_sound_bed, layout_of, request_is_sound, short }
+import ./layout { are_new, belongs, is_sound, is_sound_bed, layout_of, request_is_sound, short }
 import ./lengthen {
   find_lengthening, lengthening_is_progress, maps_miss_no_length, misses_no_length,
 }
-import ./loss {
-  all_settled, builds_on, loss, loss_in, loss_is_zero_only_if_met, more_harvest_loses_less,
-}
+import ./loss { all_settled, builds_on, loss, loss_is_zero_only_if_met, more_harvest_loses_less }
 import ./mapped {
-  any_order_is_sound, are_maps_of, harvests_agree, maps_are_sound, maps_have_the_harvest,
+  any_order_is_sound, are_maps_of, maps_are_sound, maps_have_the_pickings, pickings_agree,
   rotations_agree,
 }
 import ./needless { can_be_struck, find_needless, has_nothing_needless, is_new_in, without }
-import ./needs { Need, are_real, list_needs }
+import ./needs { Need, are_real, are_the_needs, list_needs }
 import ./planting { Planting, is_in_sowing_order }
-import ./request { Request, is_valid }
+import ./request { Request, is_valid, is_without_stores }
 import ./room { misses_no_chance, settled_misses_no_chance }
 import ./rules { keeps_rotation }
 
@@ -36,6 +34,10 @@ type Order =
 // Where a round of the search ended: the value that it loses, and how many plantings it has.
 data Standing { lost: i128, plantings: Int }
 
+spec fn are_sound(request: Request, added: [Planting]) -> Bool {
+  are_new(request, added) and is_sound(request, layout_of(request, added))
+}
+
 // A stored crop can take a whole bed at its first need, and crowd out a crop that smaller plantings
 // would have left room for. So that a store never makes a plan worse, this also tries starting from
 // the plan that has none.
@@ -45,10 +47,7 @@ pub fn choose_plantings(request: Request) -> List<Planting> fails BadAnswer {
     has_nothing_needless(request.demands, map_beds(request, result))
   }
 
-  claim if succeeds {
-    are_new(request, result) and is_sound(request, layout_of(request, result))
-  }
-
+  claim if succeeds { are_sound(request, result) }
   claim if succeeds { misses_no_chance(request, map_beds(request, result)) }
   claim if succeeds { misses_no_length(request, map_beds(request, result)) }
   claim if fails answer { is_wrong(request, answer) }
@@ -57,15 +56,20 @@ pub fn choose_plantings(request: Request) -> List<Planting> fails BadAnswer {
   claim is_progress never returned false
 
   needs = list_needs(request)
+  proof request_is_sound(request)
   added = search_from(request, needs, [])
   if not request.demands.any(demand => demand.is_stored()) { return added }
 
   fresh = request.without_stores()
+  proof stores_change_no_rule(request, fresh)
   lost = Draft.new(request, added).value_lost(request, needs)
   only_stored = needs.filter(need => not need.could_be_fresh())
   if lost <= Draft.new(fresh).value_lost(fresh, only_stored) { return added }
 
-  other = search_from(request, needs, search_from(fresh, list_needs(fresh), []))
+  proof request_is_sound(fresh)
+  fresh_plan = search_from(fresh, list_needs(fresh), [])
+  proof fresh_plan_is_sound(request, fresh, fresh_plan)
+  other = search_from(request, needs, fresh_plan)
   if Draft.new(request, other).value_lost(request, needs) < lost { other } else { added }
 }
 
@@ -76,44 +80,48 @@ pub fn choose_plantings(request: Request) -> List<Planting> fails BadAnswer {
 fn search_from(request: Request, needs: [Need], first: [Planting]) -> List<Planting>
     fails BadAnswer {
   proved require is_valid(request)
-  claim if succeeds {
+  spec is_sane = are_the_needs(needs, request) and are_sound(request, first)
+
+  claim if succeeds and is_sane {
     has_nothing_needless(request.demands, map_beds(request, result))
   }
 
-  claim if succeeds {
-    are_new(request, result) and is_sound(request, layout_of(request, result))
-  }
+  claim if succeeds and is_sane { are_sound(request, result) }
+  claim if succeeds and is_sane { misses_no_chance(request, map_beds(request, result)) }
+  claim if succeeds and is_sane { misses_no_length(request, map_beds(request, result)) }
+  claim if is_sane and fails answer { is_wrong(request, answer) }
 
-  claim if succeeds { misses_no_chance(request, map_beds(request, result)) }
-  claim if succeeds { misses_no_length(request, map_beds(request, result)) }
-  claim if fails answer { is_wrong(request, answer) }
-
-  claim beam.is_closer never returned false
-  claim is_progress never returned false
+  claim if is_sane { beam.is_closer never returned false }
+  claim if is_sane { is_progress never returned false }
 
   var kept = copy first, last_round: Standing? = none
-  proof request_is_sound(request)
   loop {
     spec start = layout_of(request, kept)
 
-    decreases (loss(request, start, needs), count_plantings(start))
-    invariant are_new(request, kept) and is_sound(request, start)
-    invariant if last_round is some(last) {
+    decreases (
+      if last_round is none { 1 } else { 0 },
+      (last_round?.lost else 0) - i128.min_value(),
+      (last_round?.plantings else 0) - Int.min_value(),
+    )
+    invariant if is_sane { are_sound(request, kept) }
+    invariant if is_sane and last_round is some(last) {
       loss(request, start, needs) < last.lost
         or (loss(request, start, needs) == last.lost and count_plantings(start) < last.plantings)
     }
 
-    proof kept_start_as_given(request, kept)
+    proof if is_sane { kept_start_as_given(request, kept) }
     best = best_draft(request, needs, Draft.new(request, kept))
     added = best.new_plantings()
     maps = map_beds(request, added)
     spec mapped = maps
-    proof new_ones_give_layout(request, best.layout())
-    proof maps_are_sound(request, maps, layout_of(request, added))
-    proof settled_misses_no_chance(request, needs, best.layout(), maps)
+    proof if is_sane {
+      new_ones_give_layout(request, best.layout())
+      maps_are_sound(request, maps, layout_of(request, added))
+      settled_misses_no_chance(request, needs, best.layout(), maps)
+    }
 
     standing = Standing { lost: best.score.lost, plantings: maps.sum(map => map.plantings.size) }
-    proof maps_have_the_count(maps, best.layout())
+    proof if is_sane { maps_have_the_count(maps, best.layout()) }
     if last_round is some(last) and not is_progress(last, standing) {
       panic("a round of the search gained nothing, so the caller changed an answer")
     }
@@ -122,12 +130,16 @@ fn search_from(request: Request, needs: [Need], first: [Planting]) -> List<Plant
     needless = find_needless(request.demands, maps)
     if not needless.is_empty() {
       kept = added.filter(planting => not needless.has(planting))
-      proof striking_is_progress(request, needs, added, mapped, needless)
+      proof if is_sane {
+        striking_is_progress(request, needs, added, mapped, needless)
+      }
     } else if find_lengthening(request, best, added) is some(found) {
       kept = added.filter(planting => planting != found.planting) + [found.longer]
-      proof lengthening_is_progress(request, needs, added, found.planting, found.longer)
+      proof if is_sane {
+        lengthening_is_progress(request, needs, added, found.planting, found.longer)
+      }
     } else {
-      proof maps_miss_no_length(request, added, mapped)
+      proof if is_sane { maps_miss_no_length(request, added, mapped) }
       return added
     }
   }

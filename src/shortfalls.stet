@@ -4,7 +4,7 @@ import ./bed_map { BedMap }
 import ./crops { BadAnswer, Crops, Sowing, blames, harvest_of }
 import ./planting { Planting, have_length }
 import ./request { Demand }
-import ./stock { lacking }
+import ./stock { are_amounts, lacking }
 import ./store_record { StoreRecord }
 
 pub data Shortfall {
@@ -28,6 +28,11 @@ pub spec fn planned_harvest(beds: [BedMap], crop: Int, week: Int) -> Int {
 
 // What the plan picks of a demand's crop in each week.
 pub spec fn planned_pickings(beds: [BedMap], demand: Demand) -> [Int] {
+  opaque
+
+  claim result.size == demand.weekly.size
+  claim every week in 0..result.size { result[week] == planned_harvest(beds, demand.crop, week) }
+
   range_list(0, demand.weekly.size).map(week => planned_harvest(beds, demand.crop, week))
 }
 
@@ -93,6 +98,14 @@ pub spec fn blames_a_week(answer: BadAnswer, demands: [Demand], beds: [BedMap]) 
   }
 }
 
+pub spec fn show_what_is_used(stores: [StoreRecord], demands: [Demand], beds: [BedMap]) -> Bool {
+  stores.size == demands.size and every at, demand in demands {
+    stores[at].weeks.size == demand.weekly.size and every week, wanted in demand.weekly {
+      wanted - stores[at].weeks[week].used == planned_shortfall(beds, demand, week)
+    }
+  }
+}
+
 // `stores` are the records of `beds`.
 pub fn find_shortfalls(
   demands: [Demand],
@@ -100,11 +113,7 @@ pub fn find_shortfalls(
   beds: ProofOnly<List<BedMap>>,
 ) -> List<Shortfall> {
   proved require demands.all_distinct(demand => demand.crop)
-  spec is_sane = stores.size == demands.size and every at, demand in demands {
-    stores[at].weeks.size == demand.weekly.size and every week, wanted in demand.weekly {
-      wanted - stores[at].weeks[week].used == planned_shortfall(beds, demand, week)
-    }
-  }
+  spec is_sane = show_what_is_used(stores, demands, beds)
 
   claim if is_sane {
     every shortfall in result { is_real(shortfall, demands, beds) }
@@ -165,6 +174,21 @@ pub fn find_shortfalls(
 }
 
 pub fn weekly_harvest(beds: [BedMap], demand: Demand) -> List<i128> fails BadAnswer {
+  claim if succeeds { result == planned_pickings(beds, demand) }
+  claim if succeeds and beds.all(map => have_length(map.plantings)) {
+    are_amounts(result) and every week in 0..demand.weekly.size {
+      every map in beds {
+        every planting in map.plantings {
+          picked(planting, demand.crop, week) <= planned_harvest(beds, demand.crop, week)
+        }
+      }
+    }
+  }
+
+  claim if fails answer {
+    any week in 0..demand.weekly.size { blames_a_bed(answer, beds, week) }
+  }
+
   var amounts = List<i128>()
   for week in 0..demand.weekly.size { amounts.push(total_harvest(beds, demand.crop, week)) }
   amounts
@@ -172,7 +196,11 @@ pub fn weekly_harvest(beds: [BedMap], demand: Demand) -> List<i128> fails BadAns
 
 pub fn total_harvest(beds: [BedMap], crop: Int, week: Int) -> i128 fails BadAnswer {
   claim if succeeds { result == planned_harvest(beds, crop, week) }
-  claim if succeeds and beds.all(map => have_length(map.plantings)) { result >= 0 }
+  claim if succeeds and beds.all(map => have_length(map.plantings)) {
+    result >= 0 and every map in beds {
+      every planting in map.plantings { picked(planting, crop, week) <= result }
+    }
+  }
 
   claim if fails answer { blames_a_bed(answer, beds, week) }
 
@@ -187,7 +215,9 @@ fn bed_harvest(plantings: [Planting], crop: Int, week: Int) -> i128 fails BadAns
     result == plantings.sum(planting => picked(planting, crop, week))
   }
 
-  claim if succeeds and have_length(plantings) { result >= 0 }
+  claim if succeeds and have_length(plantings) {
+    result >= 0 and every planting in plantings { picked(planting, crop, week) <= result }
+  }
 
   claim if fails answer {
     any planting in plantings { blames(answer, planting, week) }

@@ -1,6 +1,8 @@
 // How a crop's stock changes from week to week, for proofs. `picked` has each week's pickings.
 
-import ./request { Demand, are_in_range, max_number }
+part proofs/stock
+
+import ./request { Demand, are_in_range, max_number, wants_picking }
 
 // The demand's numbers are as a valid request has them.
 pub spec fn can_be_stocked(demand: Demand) -> Bool {
@@ -9,7 +11,22 @@ pub spec fn can_be_stocked(demand: Demand) -> Bool {
     and every amount in demand.weekly { amount >= 0 }
 }
 
-pub spec fn amount_in(amounts: [Int], week: Int) -> Int { max(0, amounts.get(week) else 0) }
+pub spec fn amount_in(amounts: [Int], week: Int) -> Int { amounts.get(week) else 0 }
+
+pub spec fn are_amounts(amounts: [Int]) -> Bool {
+  every amount in amounts { amount >= 0 }
+}
+
+// All that's picked in the season from `first` up to but not including `end`.
+pub spec fn picked_between(picked: [Int], first: Int, end: Int) -> Int {
+  claim if are_amounts(picked) { result >= 0 }
+
+  if end <= first or end <= 0 {
+    0
+  } else {
+    picked_between(picked, first, end - 1) + amount_in(picked, end - 1)
+  }
+}
 
 // How much of the opening store has `until` or a later week as its last good one.
 pub spec fn opening_stock(demand: Demand, until: Int) -> Int {
@@ -34,6 +51,36 @@ pub spec fn on_hand(demand: Demand, picked: [Int], week: Int) -> Int {
   stock(demand, picked, week, week) + amount_in(picked, week)
 }
 
+pub spec fn used_in(demand: Demand, picked: [Int], week: Int) -> Int {
+  min(amount_in(demand.weekly, week), on_hand(demand, picked, week))
+}
+
 pub spec fn lacking(demand: Demand, picked: [Int], week: Int) -> Int {
+  opaque
+
+  claim result >= 0
+
   max(0, amount_in(demand.weekly, week) - on_hand(demand, picked, week))
+}
+
+pub spec fn are_lacking(unmet: [Int], demand: Demand, picked: [Int]) -> Bool {
+  unmet.size == demand.weekly.size
+    and every week in 0..unmet.size { unmet[week] == lacking(demand, picked, week) }
+}
+
+// The pickings with this many more feet, or fewer, of a sowing that gives `yields` a foot.
+pub spec fn plus(picked: [Int], yields: [Int], feet: Int) -> [Int] {
+  opaque
+
+  claim result.size == picked.size
+  claim every week in 0..picked.size {
+    result[week] == picked[week] + feet * amount_in(yields, week)
+  }
+
+  range_list(0, picked.size).map(week => amount_in(picked, week) + feet * amount_in(yields, week))
+}
+
+// Those feet would make the week less short, whether directly or by sparing other stock.
+pub spec fn helps(demand: Demand, picked: [Int], yields: [Int], feet: Int, week: Int) -> Bool {
+  lacking(demand, plus(picked, yields, feet), week) < lacking(demand, picked, week)
 }

@@ -1,7 +1,11 @@
 // The ways to time a crop, asked of the caller once before the search.
 
-import ./crops { BadAnswer, Crops, Sowing, is_growth_in_range, is_open, is_picked_in, is_wrong }
-import ./request { Demand, Request, is_valid, max_number }
+import ./crops {
+  BadAnswer, Crops, Sowing, is_growth_in_range, is_open, is_picked_in, is_wrong, yields_of,
+}
+import ./planting { Planting }
+import ./request { Demand, Request, max_number, wants_picking }
+import ./stock { are_amounts }
 
 pub data Timing {
   sow_week: Int,
@@ -18,6 +22,16 @@ pub fn Timing.yield_in(self, week: Int) -> Int { @yields.get(week - @harvest_wee
 
 pub spec fn Timing.gives_in(self, week: Int) -> Bool {
   0 <= week - @harvest_week < @yields.size and @yields[week - @harvest_week] > 0
+}
+
+// What a foot gives in each week of the season.
+pub spec fn Timing.by_week(self, weeks: Size) -> [Int] {
+  opaque
+
+  claim result.size == weeks
+  claim every week in 0..weeks { result[week] == (@yields.get(week - @harvest_week) else 0) }
+
+  range_list(0, weeks).map(week => @yields.get(week - @harvest_week) else 0)
 }
 
 // A timing, and the beds where the crop grows that way. Most beds are alike, so grouping them lets
@@ -39,6 +53,17 @@ pub spec fn Timing.is_as_told(self, crop: Int, bed: Int, weeks: Int) -> Bool {
     }
 }
 
+pub spec fn is_timed_as(planting: Planting, timing: Timing) -> Bool {
+  planting.sow_week == timing.sow_week
+    and planting.harvest_week == timing.harvest_week
+    and planting.clear_week == timing.clear_week
+}
+
+pub proof fn timing_has_yields(timing: Timing, planting: Planting, weeks: Size) {
+  require is_timed_as(planting, timing), timing.is_as_told(planting.crop, planting.bed, weeks)
+  claim timing.by_week(weeks) == yields_of(planting, weeks) and are_amounts(timing.by_week(weeks))
+}
+
 pub spec fn Choice.is_for(self, request: Request, crop: Int) -> Bool {
   request.this_week <= @timing.sow_week < request.weeks and @beds.size > 0 and every bed in @beds {
     bed < request.bed_feet.size and @timing.is_as_told(crop, bed, request.weeks)
@@ -49,16 +74,23 @@ pub spec fn Choice.has(self, sowing: Sowing) -> Bool {
   @timing.sow_week == sowing.week and any bed in @beds { bed == sowing.bed }
 }
 
-// The sowing can still be made, and would give some of this demand's crop in a week when it's
-// wanted.
+// The sowing can still be made, and would give some of this demand's crop in this week, which is
+// wanted before it spoils.
 pub spec fn would_give(request: Request, demand: Demand, sowing: Sowing, week: Int) -> Bool {
   sowing.crop == demand.crop
     and 0 <= sowing.bed < request.bed_feet.size
     and request.this_week <= sowing.week
     and 0 <= week < demand.weekly.size
-    and demand.weekly[week] > 0
+    and wants_picking(demand, week)
     and is_picked_in(sowing, week)
     and Crops.yield_per_foot(sowing, week) > 0
+}
+
+// The sowing would give something in a week that wants it, or else something earlier for the store.
+pub spec fn could_help(request: Request, demand: Demand, sowing: Sowing, week: Int) -> Bool {
+  (demand.weekly.get(week) else 0) > 0 and any picking in 0..week + 1 {
+    (demand.is_stored() or picking == week) and would_give(request, demand, sowing, picking)
+  }
 }
 
 spec fn is_useful(request: Request, demand: Demand, sowing: Sowing) -> Bool {
@@ -123,9 +155,8 @@ spec fn lists(beds_by_timing: Map<Timing, List<Size>>, sowing: Sowing) -> Bool {
 
 // The number of weeks in which it gives something that's wanted.
 pub fn Timing.count_useful_weeks(self, demand: Demand) -> Int {
-  claim (result > 0) == any at, amount in @yields {
-    amount > 0 and (demand.weekly.get(@harvest_week + at) else 0) > 0
-  }
+  claim (result > 0)
+    == any at, amount in @yields { amount > 0 and wants_picking(demand, @harvest_week + at) }
 
   var count = 0
   for at, amount in @yields {
@@ -157,6 +188,10 @@ pub fn Timing.reaches(self, demand: Demand, week: Int) -> Bool {
 }
 
 pub fn Timing.gives_between(self, first: Int, last: Int) -> Bool {
+  claim if @yields.size <= @clear_week - @harvest_week {
+    result == any week in first..last + 1 { @gives_in(week) }
+  }
+
   any week in max(first, @harvest_week)..min(last + 1, @clear_week) { @yield_in(week) > 0 }
 }
 

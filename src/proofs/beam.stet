@@ -80,18 +80,9 @@ spec fn Search.are_entered(self, best: Shortlist<Draft>) -> Bool {
   }
 }
 
-spec fn Search.has_no_room_in(
-  self,
-  beds: [Size],
-  parents: [Draft],
-  need: Need,
-  timing: Timing,
-) -> Bool {
-  demand = @request.demands.get(need.demand) else return true
+spec fn Search.rules_out(self, beds: [Size], parents: [Draft], need: Need, timing: Timing) -> Bool {
   every bed in beds {
-    every parent in parents {
-      has_no_room(@request, parent.layout(), demand.crop, bed, timing.sow_week)
-    }
+    every parent in parents { is_ruled_out(@request, parent.layout(), need, timing, bed) }
   }
 }
 
@@ -108,20 +99,26 @@ spec fn Search.may_extend(self, parents: [Draft], need: Need) -> Bool {
   }
 }
 
-// The planting fits this layout and helps the need, and `lost` is the loss with it.
+// The planting fits this layout and helps the need.
 spec fn is_good_step(
   request: Request,
   layout: [[Planting]],
-  reached: [Need],
   need: Need,
   planting: Planting,
-  lost: Int,
 ) -> Bool {
   opaque
+  demand = request.demands.get(need.demand) else return false
+  yields = yields_of(planting, demand.weekly.size)
   fits(request, layout, planting)
-    and planting.crop == request.demands.get(need.demand)?.crop
-    and picked(planting, planting.crop, need.week) > 0
-    and lost == loss(request, with_planting(layout, planting), reached)
+    and planting.crop == demand.crop
+    and are_amounts(yields)
+    and helps(
+      demand,
+      pickings(layout, demand),
+      yields,
+      planting.to_foot - planting.from_foot,
+      need.week,
+    )
 }
 
 spec fn Search.are_good(self, moves: Shortlist<Move>, parents: [Draft], need: Need) -> Bool {
@@ -130,14 +127,7 @@ spec fn Search.are_good(self, moves: Shortlist<Move>, parents: [Draft], need: Ne
 
 spec fn Search.is_good(self, move: Move, parents: [Draft], need: Need) -> Bool {
   move.parent < parents.size
-    and is_good_step(
-      @request,
-      parents[move.parent].layout(),
-      @progress.reached,
-      need,
-      move.planting,
-      move.score.lost,
-    )
+    and is_good_step(@request, parents[move.parent].layout(), need, move.planting)
 }
 
 spec fn unmet_in(draft: Draft, need: Need) -> Int {
@@ -145,125 +135,86 @@ spec fn unmet_in(draft: Draft, need: Need) -> Int {
   supply.unmet.get(need.week) else 0
 }
 
-// What `feet` of a timing give toward the weeks that have been reached, in its first `count` weeks.
-spec fn units_met(outlooks: [Outlook], unmet: [Int], timing: Timing, feet: Int, count: Int) -> Int {
+// How much less is unmet in those of the first `count` weeks that have been reached.
+spec fn units_met(outlooks: [Outlook], before: [Int], after: [Int], count: Int) -> Int {
   if count <= 0 { return 0 }
-  week = timing.harvest_week + count - 1
-  is_reached = outlooks.get(week) is some(outlook) and outlook.is_reached
-  units_met(outlooks, unmet, timing, feet, count - 1)
-    + if is_reached { useful_in(unmet, timing, feet, week) } else { 0 }
+  is_reached = outlooks.get(count - 1) is some(outlook) and outlook.is_reached
+  units_met(outlooks, before, after, count - 1)
+    + if is_reached { fall_in(before, after, count - 1) } else { 0 }
 }
 
-spec fn useful_in(unmet: [Int], timing: Timing, feet: Int, week: Int) -> Int {
-  min((timing.yields.get(week - timing.harvest_week) else 0) * feet, unmet.get(week) else 0)
+spec fn fall_in(before: [Int], after: [Int], week: Int) -> Int {
+  (before.get(week) else 0) - (after.get(week) else 0)
 }
 
-spec fn met_in(
-  need: Need,
-  demand: Int,
-  unmet: [Int],
-  timing: Timing,
-  feet: Int,
-  count: Int,
-) -> Int {
-  is_picked = need.demand == demand and 0 <= need.week - timing.harvest_week < count
-  if is_picked { useful_in(unmet, timing, feet, need.week) } else { 0 }
+spec fn met_in(need: Need, demand: Int, before: [Int], after: [Int], count: Int) -> Int {
+  if need.demand == demand and 0 <= need.week < count {
+    fall_in(before, after, need.week)
+  } else {
+    0
+  }
 }
 
 proof fn units_are_of_needs(
   outlooks: [Outlook],
   reached: [Need],
   demand: Int,
-  unmet: [Int],
-  timing: Timing,
-  feet: Int,
+  before: [Int],
+  after: [Int],
   count: Int,
 ) {
-  require are_distinct(reached), count >= 0
-  require count == 0 or (0 <= timing.harvest_week and timing.harvest_week + count <= outlooks.size)
+  require are_distinct(reached), 0 <= count <= outlooks.size
   require every week, outlook in outlooks {
     outlook.is_reached == any need in reached { need.demand == demand and need.week == week }
   }
 
-  claim units_met(outlooks, unmet, timing, feet, count)
-    == reached.sum(need => met_in(need, demand, unmet, timing, feet, count))
+  claim units_met(outlooks, before, after, count)
+    == reached.sum(need => met_in(need, demand, before, after, count))
 
   if count > 0 {
-    units_are_of_needs(outlooks, reached, demand, unmet, timing, feet, count - 1)
+    units_are_of_needs(outlooks, reached, demand, before, after, count - 1)
   }
-}
-
-spec fn is_timed_as(planting: Planting, timing: Timing) -> Bool {
-  planting.sow_week == timing.sow_week
-    and planting.harvest_week == timing.harvest_week
-    and planting.clear_week == timing.clear_week
-}
-
-proof fn one_need_gains(
-  request: Request,
-  draft: Draft,
-  demand: Int,
-  timing: Timing,
-  planting: Planting,
-  need: Need,
-) {
-  require is_valid(request), draft.describes(request), 0 <= demand < request.demands.size
-  require planting.crop == request.demands[demand].crop, 0 <= planting.bed < request.bed_feet.size
-  require planting.from_foot < planting.to_foot
-  require is_timed_as(planting, timing),
-    timing.is_as_told(planting.crop, planting.bed, request.weeks)
-  require need.demand < request.demands.size, 0 <= need.week < request.weeks
-
-  spec feet = planting.to_foot - planting.from_foot
-  claim loss_in(request, draft.layout(), need)
-      - loss_in(request, with_planting(draft.layout(), planting), need)
-    == request.demands[demand].value
-      * met_in(need, demand, draft.supplies[demand].unmet, timing, feet, timing.yields.size)
-
-  wanted = request.demands[need.demand]
-  prove short(draft.layout(), wanted, need.week)
-      - short(with_planting(draft.layout(), planting), wanted, need.week)
-    == met_in(need, demand, draft.supplies[demand].unmet, timing, feet, timing.yields.size)
 }
 
 proof fn score_is_loss(
   request: Request,
   outlooks: [[Outlook]],
   reached: [Need],
-  draft: Draft,
+  parent: Draft,
+  child: Draft,
   demand: Int,
-  timing: Timing,
-  planting: Planting,
 ) {
-  require is_valid(request), draft.describes(request), 0 <= demand < request.demands.size
-  require planting.crop == request.demands[demand].crop, 0 <= planting.bed < request.bed_feet.size
-  require planting.from_foot < planting.to_foot, planting.sow_week >= 0
-  require is_timed_as(planting, timing),
-    timing.is_as_told(planting.crop, planting.bed, request.weeks)
+  require is_valid(request),
+    parent.describes(request),
+    child.describes(request),
+    0 <= demand < request.demands.size
+  require every at in 0..request.demands.size {
+    at == demand or child.supplies[at].unmet == parent.supplies[at].unmet
+  }
+
   require marks(outlooks, request, reached), are_distinct(reached), are_in_season(reached, request)
 
-  spec feet = planting.to_foot - planting.from_foot
-  claim loss(request, draft.layout(), reached)
-      - loss(request, with_planting(draft.layout(), planting), reached)
-    == request.demands[demand].value
-      * units_met(outlooks[demand], draft.supplies[demand].unmet, timing, feet, timing.yields.size)
+  spec before = parent.supplies[demand].unmet
+  spec after = child.supplies[demand].unmet
+  spec value = request.demands[demand].value
 
-  (before, after) = (draft.layout(), with_planting(draft.layout(), planting))
-  (unmet, value, count) =
-    (draft.supplies[demand].unmet, request.demands[demand].value, timing.yields.size)
-  units_are_of_needs(outlooks[demand], reached, demand, unmet, timing, feet, count)
+  claim loss(request, parent.layout(), reached) - loss(request, child.layout(), reached)
+    == value * units_met(outlooks[demand], before, after, request.weeks)
+
+  units_are_of_needs(outlooks[demand], reached, demand, before, after, request.weeks)
   prove every need in reached {
-    loss_in(request, before, need) - loss_in(request, after, need)
-      == value * met_in(need, demand, unmet, timing, feet, count)
+    loss_in(request, parent.layout(), need) - loss_in(request, child.layout(), need)
+      == value * met_in(need, demand, before, after, request.weeks)
   } by {
-    one_need_gains(request, draft, demand, timing, planting, need)
+    prove shortage(request, parent.layout(), need) == parent.supplies[need.demand].unmet[need.week]
+    prove shortage(request, child.layout(), need) == child.supplies[need.demand].unmet[need.week]
   }
 
   sum_scaled(
     reached,
     value,
-    need => met_in(need, demand, unmet, timing, feet, count),
-    need => loss_in(request, before, need) - loss_in(request, after, need),
+    need => met_in(need, demand, before, after, request.weeks),
+    need => loss_in(request, parent.layout(), need) - loss_in(request, child.layout(), need),
   )
 }
 
@@ -289,6 +240,7 @@ proof fn opening_fits(request: Request, draft: Draft, choice: Choice, planting: 
 
 proof fn step_keeps_entrant(
   request: Request,
+  outlooks: [[Outlook]],
   start: [[Planting]],
   reached: [Need],
   need: Need,
@@ -301,21 +253,23 @@ proof fn step_keeps_entrant(
     reached.size > 0,
     identical(reached[reached.size - 1], need)
   require is_entrant(request, start, reached, parent), shortage(request, parent.layout(), need) > 0
-  require is_good_step(request, parent.layout(), reached, need, planting, child.score.lost)
+  require is_good_step(request, parent.layout(), need, planting)
   require parent.grows_to(child, planting, need.demand)
+  require marks(outlooks, request, reached), are_distinct(reached)
+  require parent.score.lost - child.score.lost
+    == request.demands[need.demand].value * units_met(
+      outlooks[need.demand],
+      parent.supplies.get(need.demand)?.unmet else [],
+      child.supplies.get(need.demand)?.unmet else [],
+      request.weeks,
+    )
   claim is_entrant(request, start, reached, child)
   claim child.score.lost < loss(request, start, reached)
   claim shortage(request, child.layout(), need) < shortage(request, parent.layout(), need)
 
   growth_is_sound(request, parent, child, planting, need.demand)
-  prove every at in 0..request.demands.size {
-    every week in 0..request.weeks {
-      child.supplies[at].unmet[week] <= parent.supplies[at].unmet[week]
-    }
-  }
-
-  prove gives_no_less(request, child.layout(), parent.layout())
-  prove child.supplies[need.demand].unmet[need.week] < parent.supplies[need.demand].unmet[need.week]
+  score_is_loss(request, outlooks, reached, parent, child, need.demand)
+  step_gives_more(request, parent.layout(), need, planting)
   earlier = reached[..reached.size - 1]
   prove every each in earlier {
     loss_in(request, child.layout(), each) <= loss_in(request, parent.layout(), each)
@@ -378,45 +332,160 @@ proof fn no_opening_is_no_room(
   }
 }
 
+proof fn step_gives_more(request: Request, layout: [[Planting]], need: Need, planting: Planting) {
+  require is_valid(request), is_good_step(request, layout, need, planting)
+
+  spec after = with_planting(layout, planting)
+
+  claim gives_no_less(request, after, layout)
+  claim shortage(request, after, need) < shortage(request, layout, need)
+
+  unfold is_good_step(request, layout, need, planting)
+  planting_adds_pickings(layout, planting, request.demands[need.demand])
+  prove every demand in request.demands {
+    every week in 0..request.weeks { short(after, demand, week) <= short(layout, demand, week) }
+  } by {
+    (yields, feet) =
+      (yields_of(planting, demand.weekly.size), planting.to_foot - planting.from_foot)
+    planting_adds_pickings(layout, planting, demand)
+    longer_lacks_no_more(demand, pickings(layout, demand), yields, feet, feet, week)
+  }
+}
+
 proof fn spot_is_good_step(
   request: Request,
-  outlooks: [[Outlook]],
-  start: [[Planting]],
-  reached: [Need],
   need: Need,
   draft: Draft,
   choice: Choice,
   planting: Planting,
-  lost: Int,
+  shortest: Int,
 ) {
-  require is_valid(request),
-    marks(outlooks, request, reached),
-    are_distinct(reached),
-    are_in_season(reached, request)
-  require is_entrant(request, start, reached, draft),
-    draft.describes(request),
-    need.demand < request.demands.size
+  require may_try(request, draft, need, choice), any bed in choice.beds { bed == planting.bed }
   require planting.crop == request.demands[need.demand].crop,
     planting.is_new,
     is_timed_as(planting, choice.timing)
-  require choice.is_for(request, planting.crop),
-    choice.timing.gives_in(need.week),
-    any bed in choice.beds { bed == planting.bed }
   require draft.grounds[planting.bed].is_opening(
     Span { from: planting.from_foot, to: planting.to_foot },
     occupant_of(planting),
     request.min_feet,
   )
-  require lost
-    == draft.score.lost
-      - request.demands[need.demand].value * units_met(
-        outlooks[need.demand],
-        draft.supplies[need.demand].unmet,
-        choice.timing,
-        planting.to_foot - planting.from_foot,
-        choice.timing.yields.size,
-      )
-  claim is_good_step(request, draft.layout(), reached, need, planting, lost)
 
-  score_is_loss(request, outlooks, reached, draft, need.demand, choice.timing, planting)
+  spec feet = planting.to_foot - planting.from_foot
+
+  require 0 <= shortest <= feet, helps_need(request, draft.layout(), need, choice.timing, shortest)
+
+  claim is_good_step(request, draft.layout(), need, planting)
+
+  demand = request.demands[need.demand]
+  opening_fits(request, draft, choice, planting)
+  timing_has_yields(choice.timing, planting, demand.weekly.size)
+  longer_lacks_no_more(
+    demand,
+    pickings(draft.layout(), demand),
+    choice.timing.by_week(demand.weekly.size),
+    shortest,
+    feet,
+    need.week,
+  )
+}
+
+// The draft is short of the need, and this is one of the need's choices.
+spec fn may_try(request: Request, draft: Draft, need: Need, choice: Choice) -> Bool {
+  demand = request.demands.get(need.demand) else return false
+  is_valid(request)
+    and draft.describes(request)
+    and 0 <= need.week < request.weeks
+    and shortage(request, draft.layout(), need) > 0
+    and choice.is_for(request, demand.crop)
+    and (demand.is_stored() or choice.timing.gives_in(need.week))
+}
+
+// Its shortest planting helps, and no length is passed over if a single foot would help.
+spec fn is_prospect(
+  prospect: Prospect?,
+  request: Request,
+  layout: [[Planting]],
+  need: Need,
+  timing: Timing,
+) -> Bool {
+  found = prospect else return not helps_need(request, layout, need, timing, 1)
+  min(found.shortest, min(found.lengths.one_week, found.lengths.all_weeks)) >= request.min_feet
+    and helps_need(request, layout, need, timing, found.shortest)
+    and (found.shortest == request.min_feet or not helps_need(request, layout, need, timing, 1))
+}
+
+proof fn choice_gives_amounts(request: Request, draft: Draft, need: Need, choice: Choice) {
+  require may_try(request, draft, need, choice)
+
+  spec demand = request.demands[need.demand]
+  spec yields = choice.timing.by_week(demand.weekly.size)
+
+  claim are_amounts(yields)
+  claim demand.is_stored()
+    or helps_need(request, draft.layout(), need, choice.timing, request.min_feet)
+
+  prove choice.timing.is_as_told(demand.crop, choice.beds[0], request.weeks)
+  if not demand.is_stored() {
+    picked = pickings(draft.layout(), demand)
+    fresh_lacks_the_rest(demand, picked, need.week)
+    fresh_lacks_the_rest(demand, plus(picked, yields, request.min_feet), need.week)
+  }
+}
+
+proof fn twins_share_prospects(
+  prospect: Prospect?,
+  request: Request,
+  twin: Draft,
+  draft: Draft,
+  need: Need,
+  timing: Timing,
+) {
+  require twin.describes(request), draft.describes(request), need.demand < request.demands.size
+  require twin.supplies[need.demand].stores_alike(draft.supplies[need.demand])
+  require is_prospect(prospect, request, twin.layout(), need, timing)
+  claim is_prospect(prospect, request, draft.layout(), need, timing)
+
+  demand = request.demands[need.demand]
+  prove pickings(twin.layout(), demand) == pickings(draft.layout(), demand)
+}
+
+// Nothing that's picked before `since` can help this draft's need through the store.
+spec fn only_gains_from(draft: Draft, need: Need, since: Int) -> Bool {
+  supply = draft.supplies.get(need.demand) else return true
+  store = supply.store else return true
+  any first: Int {
+    first >= since and is_too_early_before(store, first, need.week)
+  }
+}
+
+proof fn early_choice_is_no_help(
+  request: Request,
+  parents: [Draft],
+  need: Need,
+  choice: Choice,
+  since: Int,
+) {
+  require is_valid(request), need.is_for(request), request.demands[need.demand].is_stored()
+  require choice.is_for(request, request.demands[need.demand].crop)
+  require every draft in parents {
+    draft.describes(request) and only_gains_from(draft, need, since)
+  }
+
+  require every week in since..need.week + 1 { not choice.timing.gives_in(week) }
+  claim every draft in parents {
+    not helps_need(request, draft.layout(), need, choice.timing, 1)
+  } by {
+    demand = request.demands[need.demand]
+    yields = choice.timing.by_week(demand.weekly.size)
+    prove choice.timing.is_as_told(demand.crop, choice.beds[0], request.weeks)
+    if draft.supplies[need.demand].store is some(store) {
+      prove every first: Int {
+        if first >= since and is_too_early_before(store, first, need.week) {
+          not helps(store.demand, store.picked, yields, 1, need.week)
+        }
+      } by {
+        early_sowing_is_no_help(store, yields, first, need.week)
+      }
+    }
+  }
 }

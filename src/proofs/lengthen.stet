@@ -108,6 +108,70 @@ proof fn lengthening_adds_harvest(
   striking_takes_one_harvest(bed, planting.bed, planting, crop, week)
 }
 
+proof fn fall_shows_help(
+  layout: [[Planting]],
+  planting: Planting,
+  feet: Int,
+  demand: Demand,
+  before: [Int],
+  after: [Int],
+) {
+  spec supplied = pickings(layout, demand)
+  spec yields = yields_of(planting, demand.weekly.size)
+
+  require are_amounts(yields), feet > 0
+  require are_lacking(before, demand, supplied),
+    are_lacking(after, demand, plus(supplied, yields, feet))
+
+  claim every week in 0..before.size { after[week] <= before[week] }
+  claim if after != before { more_would_help(layout, planting, feet, demand) }
+  claim if after == before { not more_would_help(layout, planting, 1, demand) }
+
+  prove every week in 0..before.size {
+    if after[week] == before[week] {
+      not helps(demand, supplied, yields, 1, week)
+    } else {
+      helps(demand, supplied, yields, feet, week)
+    }
+  } by {
+    longer_lacks_no_more(demand, supplied, yields, 1, feet, week)
+  }
+}
+
+proof fn lengthening_adds_pickings(
+  layout: [[Planting]],
+  planting: Planting,
+  longer: Planting,
+  demand: Demand,
+) {
+  require 0 <= planting.bed < layout.size, is_lengthened(planting, longer)
+
+  spec bed = layout[planting.bed]
+  spec after = layout.with_item_at(planting.bed, replaced(bed, planting, longer))
+
+  require is_tidy(bed, planting.bed), bed.has(planting)
+
+  claim pickings(after, demand)
+    == if planting.crop == demand.crop {
+      plus(
+        pickings(layout, demand),
+        yields_of(planting, demand.weekly.size),
+        extra_feet(planting, longer),
+      )
+    } else {
+      pickings(layout, demand)
+    }
+
+  prove every week in 0..demand.weekly.size {
+    harvest(after, demand.crop, week)
+      == harvest(layout, demand.crop, week)
+        + picked(longer, demand.crop, week)
+        - picked(planting, demand.crop, week)
+  } by {
+    lengthening_adds_harvest(layout, planting, longer, demand.crop, week)
+  }
+}
+
 pub proof fn lengthening_is_progress(
   request: Request,
   needs: [Need],
@@ -121,35 +185,48 @@ pub proof fn lengthening_is_progress(
   require is_valid(request), are_the_needs(needs, request), is_sound(request, before)
   require are_new(request, added), added.has(planting)
   require may_lengthen(request, before[planting.bed], planting, longer)
-  require gains(request, before, planting, longer)
+  require gains(request, before, planting, longer), picks_amounts(request, before)
 
   claim are_new(request, replaced(added, planting, longer)) and is_sound(request, after)
   claim 0 <= loss(request, after, needs) < loss(request, before, needs)
 
   lengthening_in_layout(request, added, planting, longer)
   lengthening_keeps_bed_sound(request, before[planting.bed], planting, longer)
+  feet = extra_feet(planting, longer)
+  prove after == before.with_item_at(planting.bed, replaced(before[planting.bed], planting, longer))
   prove every demand in request.demands {
-    every week in 0..request.weeks {
-      harvest(after, demand.crop, week)
-        == harvest(before, demand.crop, week)
-          + picked(longer, demand.crop, week)
-          - picked(planting, demand.crop, week)
-    }
+    every week in 0..request.weeks { short(after, demand, week) <= short(before, demand, week) }
   } by {
-    lengthening_adds_harvest(before, planting, longer, demand.crop, week)
+    lengthening_adds_pickings(before, planting, longer, demand)
+    longer_lacks_no_more(
+      demand,
+      pickings(before, demand),
+      yields_of(planting, demand.weekly.size),
+      feet,
+      feet,
+      week,
+    )
   }
 
-  // A week that gains is one of the needs, since this sowing gives something in it.
+  // A week that gains is one of the needs, since this sowing helps it.
   prove every at, demand in request.demands {
     every week in 0..request.weeks {
-      if short(before, demand, week) > 0
-          and demand.weekly[week] > 0
-          and picked(longer, demand.crop, week) > picked(planting, demand.crop, week) {
-        any need in needs { need.demand == at and need.week == week }
+      if demand.crop == planting.crop
+          and helps(
+            demand,
+            pickings(before, demand),
+            yields_of(planting, demand.weekly.size),
+            feet,
+            week,
+          ) {
+        any need in needs {
+          shortage(request, after, need) < shortage(request, before, need)
+        }
       }
     }
   } by {
-    prove would_give(request, demand, sowing_of(planting), week)
+    lengthening_adds_pickings(before, planting, longer, demand)
+    help_is_offered(request, needs, at, pickings(before, demand), planting, feet, week)
   }
 
   more_harvest_loses_less(request, needs, after, before)
@@ -205,21 +282,31 @@ pub proof fn maps_miss_no_length(request: Request, added: [Planting], maps: [Bed
   claim misses_no_length(request, maps)
 
   prove every demand in request.demands {
-    every week, wanted in demand.weekly {
+    every week in 0..request.weeks {
       every bed, map in maps {
         every planting in map.plantings {
-          if wanted > max(0, planned_harvest(maps, demand.crop, week))
-              and planting.is_new
-              and picked(planting, demand.crop, week) > 0 {
-            is_at_full_length(request, map.plantings, planting)
+          every feet: Int {
+            if planting.is_new and feet > 0 and would_help(maps, planting, feet, demand, week) {
+              is_at_full_length(request, map.plantings, planting)
+            }
           }
         }
       }
     }
   } by {
-    maps_have_the_harvest(maps, layout, demand.crop, week)
+    maps_have_the_pickings(maps, layout, demand)
     prove layout[bed].has(planting) and added.has(planting)
-    prove is_short(layout, demand, week)
+    if is_long_enough(request, layout, planting) {
+      unfold more_would_help(layout, planting, 1, demand)
+      one_foot_helps(
+        demand,
+        pickings(layout, demand),
+        yields_of(planting, demand.weekly.size),
+        feet,
+        week,
+      )
+    }
+
     mapped_is_full_length(request, layout[bed], map.plantings, planting)
   }
 }

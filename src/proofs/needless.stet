@@ -62,19 +62,49 @@ proof fn striking_keeps_supply(
 ) {
   require 0 <= struck.bed < before.size, after.size == before.size
   require is_tidy(before[struck.bed].plantings, struck.bed),
-    not feeds_a_week(demands, before, struck)
+    not (before[struck.bed].plantings.has(struck) and feeds_a_week(demands, before, struck))
   require after[struck.bed].plantings == before[struck.bed].plantings.filter(each => each != struck)
   require every bed in 0..before.size {
     bed == struck.bed or after[bed].plantings == before[bed].plantings
   }
 
   claim every demand in demands {
-    every week, wanted in demand.weekly {
-      wanted - planned_harvest(after, demand.crop, week)
-        <= max(0, wanted - planned_harvest(before, demand.crop, week))
+    every week in 0..demand.weekly.size {
+      planned_shortfall(after, demand, week) <= planned_shortfall(before, demand, week)
     }
   } by {
-    striking_takes_one_harvest(before[struck.bed].plantings, struck.bed, struck, demand.crop, week)
+    striking_takes_its_pickings(before, after, struck, demand)
+  }
+}
+
+proof fn striking_takes_its_pickings(
+  before: [BedMap],
+  after: [BedMap],
+  struck: Planting,
+  demand: Demand,
+) {
+  require 0 <= struck.bed < before.size, after.size == before.size
+
+  spec bed = before[struck.bed].plantings
+
+  require is_tidy(bed, struck.bed),
+    after[struck.bed].plantings == bed.filter(each => each != struck)
+  require every other in 0..before.size {
+    other == struck.bed or after[other].plantings == before[other].plantings
+  }
+
+  claim planned_pickings(after, demand)
+    == if bed.has(struck) and struck.crop == demand.crop {
+      pickings_without(before, demand, struck)
+    } else {
+      planned_pickings(before, demand)
+    }
+
+  prove every week in 0..demand.weekly.size {
+    planned_harvest(before, demand.crop, week) - planned_harvest(after, demand.crop, week)
+      == if bed.has(struck) { picked(struck, demand.crop, week) } else { 0 }
+  } by {
+    striking_takes_one_harvest(bed, struck.bed, struck, demand.crop, week)
     one_bed_differs(before, after, struck.bed, demand.crop, week)
   }
 }

@@ -40,6 +40,89 @@ pub proof fn every_foot_accepts(plantings: [Planting], extra: Planting, together
   }
 }
 
+// A sowing that would help a week is one of the choices of that week's need.
+pub proof fn help_is_offered(
+  request: Request,
+  needs: [Need],
+  at: Int,
+  picked: [Int],
+  planting: Planting,
+  feet: Int,
+  week: Int,
+) {
+  require is_valid(request), are_the_needs(needs, request), 0 <= at < request.demands.size
+
+  spec demand = request.demands[at]
+  spec yields = yields_of(planting, demand.weekly.size)
+
+  require are_amounts(picked), picked.size == request.weeks, feet > 0, 0 <= week < request.weeks
+  require planting.crop == demand.crop,
+    is_allowed(request, planting),
+    planting.sow_week <= planting.harvest_week
+  require helps(demand, picked, yields, feet, week)
+
+  claim are_amounts(yields)
+  claim any need in needs {
+    need.demand == at and need.week == week and any choice in need.choices {
+      choice.has(sowing_of(planting)) and choice.timing.by_week(demand.weekly.size) == yields
+    }
+  }
+
+  help_needs_a_wanted_picking(demand, picked, yields, feet, week)
+  prove every picking in 0..week + 1 {
+    if amount_in(yields, picking) > 0 and wants_picking(demand, picking) {
+      would_give(request, demand, sowing_of(planting), picking)
+    }
+  }
+
+  prove could_help(request, demand, sowing_of(planting), week)
+  prove every need in needs {
+    every choice in need.choices {
+      if need.demand == at and choice.has(sowing_of(planting)) {
+        choice.timing.by_week(demand.weekly.size) == yields and are_amounts(yields)
+      }
+    }
+  } by {
+    timing_has_yields(choice.timing, planting, demand.weekly.size)
+  }
+}
+
+proof fn no_foot_helps(
+  request: Request,
+  needs: [Need],
+  layout: [[Planting]],
+  at: Int,
+  week: Int,
+  extra: Planting,
+) {
+  require is_valid(request), are_the_needs(needs, request), all_settled(request, layout, needs)
+  require picks_amounts(request, layout), 0 <= at < request.demands.size, 0 <= week < request.weeks
+
+  spec demand = request.demands[at]
+  spec yields = yields_of(extra, demand.weekly.size)
+
+  require extra.crop == demand.crop, fits(request, layout, extra)
+
+  claim not helps(demand, pickings(layout, demand), yields, 1, week)
+
+  if helps(demand, pickings(layout, demand), yields, 1, week) {
+    help_is_offered(request, needs, at, pickings(layout, demand), extra, 1, week)
+    prove every need in needs {
+      every choice in need.choices {
+        if need.demand == at
+            and need.week == week
+            and choice.has(sowing_of(extra))
+            and choice.timing.by_week(demand.weekly.size) == yields {
+          not is_settled(request, layout, need)
+        }
+      }
+    } by {
+      unfold helps_need(request, layout, need, choice.timing, 1)
+      prove not is_ruled_out(request, layout, need, choice.timing, extra.bed)
+    }
+  }
+}
+
 proof fn one_chance_is_not_missed(
   request: Request,
   needs: [Need],
@@ -51,27 +134,29 @@ proof fn one_chance_is_not_missed(
   together: [Planting],
 ) {
   require is_valid(request), are_the_needs(needs, request), is_sound(request, layout)
-  require all_settled(request, layout, needs), are_maps_of(beds, layout)
+  require all_settled(request, layout, needs),
+    are_maps_of(beds, layout),
+    picks_amounts(request, layout)
   require 0 <= at < request.demands.size, 0 <= week < request.weeks
 
   spec demand = request.demands[at]
+  spec feet = extra.to_foot - extra.from_foot
 
-  require demand.weekly[week] > max(0, planned_harvest(beds, demand.crop, week))
-  require picked(extra, demand.crop, week) > 0
+  require would_help(beds, extra, feet, demand, week)
 
   claim not has_room(request, beds, extra, together)
 
   if has_room(request, beds, extra, together) {
-    maps_have_the_harvest(beds, layout, demand.crop, week)
-    prove would_give(request, demand, sowing_of(extra), week)
-    prove any need in needs {
-      need.demand == at
-        and need.week == week
-        and any choice in need.choices { choice.has(sowing_of(extra)) }
-    }
-
+    (picked, yields) = (pickings(layout, demand), yields_of(extra, demand.weekly.size))
+    maps_have_the_pickings(beds, layout, demand)
+    help_is_offered(request, needs, at, picked, extra, feet, week)
     every_foot_accepts(layout[extra.bed], extra, together)
     prove fits(request, layout, extra)
+    prove every first in 0..week + 1 { not helps(demand, picked, yields, 1, first) } by {
+      no_foot_helps(request, needs, layout, at, first, extra)
+    }
+
+    one_foot_helps(demand, picked, yields, feet, week)
   }
 }
 
@@ -82,14 +167,15 @@ pub proof fn settled_misses_no_chance(
   beds: [BedMap],
 ) {
   require is_valid(request), are_the_needs(needs, request), is_sound(request, layout)
-  require all_settled(request, layout, needs), are_maps_of(beds, layout)
+  require all_settled(request, layout, needs),
+    are_maps_of(beds, layout),
+    picks_amounts(request, layout)
   claim misses_no_chance(request, beds)
 
   prove every at, demand in request.demands {
-    every week, wanted in demand.weekly {
+    every week in 0..request.weeks {
       every extra: Planting, together: List<Planting> {
-        if wanted > max(0, planned_harvest(beds, demand.crop, week))
-            and picked(extra, demand.crop, week) > 0 {
+        if would_help(beds, extra, extra.to_foot - extra.from_foot, demand, week) {
           not has_room(request, beds, extra, together)
         }
       }

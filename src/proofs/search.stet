@@ -191,12 +191,31 @@ proof fn striking_is_progress(
   prove every demand in request.demands {
     every week in 0..request.weeks { short(after, demand, week) <= short(before, demand, week) }
   } by {
-    harvests_agree(after, left, demand.crop, week)
-    maps_have_the_harvest(maps, before, demand.crop, week)
+    pickings_agree(after, left, demand)
+    maps_have_the_pickings(maps, before, demand)
   }
 
   more_harvest_loses_less(request, needs, after, before)
   prove is_new_in(maps, struck[0])
   prove any plantings in before { plantings.has(struck[0]) }
   striking_leaves_fewer(before, after, struck)
+}
+
+// Stores have no bearing on which requests, answers and plantings are valid.
+proof fn stores_change_no_rule(request: Request, fresh: Request) {
+  require is_valid(request), is_without_stores(fresh, request)
+  claim is_valid(fresh)
+  claim every answer: BadAnswer {
+    if is_wrong(fresh, answer) { is_wrong(request, answer) }
+  }
+
+  claim every planting: Planting { belongs(fresh, planting) == belongs(request, planting) }
+}
+
+proof fn fresh_plan_is_sound(request: Request, fresh: Request, added: [Planting]) {
+  require is_valid(request), is_without_stores(fresh, request), are_sound(fresh, added)
+  claim are_sound(request, added)
+
+  stores_change_no_rule(request, fresh)
+  prove layout_of(fresh, added) == layout_of(request, added)
 }
