@@ -84,3 +84,29 @@ pub spec fn plus(picked: [Int], yields: [Int], feet: Int) -> [Int] {
 pub spec fn helps(demand: Demand, picked: [Int], yields: [Int], feet: Int, week: Int) -> Bool {
   lacking(demand, plus(picked, yields, feet), week) < lacking(demand, picked, week)
 }
+
+// How much of what's in store as `week` begins has just this last good week.
+spec fn stored_lot(demand: Demand, picked: [Int], week: Int, until: Int) -> Int {
+  stock(demand, picked, week, until) - stock(demand, picked, week, until + 1)
+}
+
+// The same, once the week's pickings have joined it.
+spec fn lot_on_hand(demand: Demand, picked: [Int], week: Int, until: Int) -> Int {
+  fresh = if until == week + demand.keep_weeks { amount_in(picked, week) } else { 0 }
+  stored_lot(demand, picked, week, until) + fresh
+}
+
+// `stock` is defined by totals, and this checks it against the weekly steps a lot at a time. Each
+// lot gives what it can of the demand that the lots with earlier last good weeks leave.
+pub proof fn earliest_lots_go_first(demand: Demand, picked: [Int], week: Int, until: Int) {
+  require can_be_stocked(demand), are_amounts(picked), 0 <= week < until
+
+  spec earlier = range_list(week, until).sum(each => lot_on_hand(demand, picked, week, each))
+  spec lot = lot_on_hand(demand, picked, week, until)
+  spec taken = min(lot, max(0, amount_in(demand.weekly, week) - earlier))
+
+  claim stored_lot(demand, picked, week + 1, until) == lot - taken
+
+  lots_add_up(demand, picked, week, until)
+  stock_falls(demand, picked, week, until, until + 1)
+}

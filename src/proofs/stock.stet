@@ -256,3 +256,14 @@ pub proof fn next_stock_by_totals(demand: Demand, picked: [Int], week: Int) {
   stock_falls(demand, picked, week, week, week)
   pickings_add_up(picked, week - demand.keep_weeks, week + 1 - demand.keep_weeks, week + 1)
 }
+
+proof fn lots_add_up(demand: Demand, picked: [Int], week: Int, until: Int) {
+  require demand.keep_weeks >= 0, 0 <= week <= until
+
+  spec fresh = if week + demand.keep_weeks < until { amount_in(picked, week) } else { 0 }
+
+  claim range_list(week, until).sum(each => lot_on_hand(demand, picked, week, each))
+    == stock(demand, picked, week, week) - stock(demand, picked, week, until) + fresh
+
+  if until > week { lots_add_up(demand, picked, week, until - 1) }
+}
