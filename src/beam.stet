@@ -351,22 +351,16 @@ fn Search.find_moves(self, parents: [Draft], need: Need) -> Moves {
   }
 
   proof if is_sane {
-    prove every draft in parents { draft.is_sound(@request) } by {
-      unfold is_entrant(@request, @progress.start, @progress.reached, draft)
-    }
+    prove every draft in parents { draft.is_sound(@request) }
   }
 
   width = @request.beam_width
   is_stored = parents[0].supplies[need.demand].store is not none
   since = @first_helpful_to_any(parents, need)
   var moves = Moves { whole: Shortlist.new(width), partial: Shortlist.new(width) }, compared = 0
-  for at, choice in need.choices {
+  for choice in need.choices {
     invariant if is_sane {
       @are_good(moves.whole, parents, need) and @are_good(moves.partial, parents, need)
-    }
-
-    invariant if is_sane and moves.is_empty() {
-      every tried in need.choices[..at] { @rules_out(tried.beds, parents, need, tried.timing) }
     }
 
     if compared >= stored_choices and not moves.is_empty() { break }
@@ -580,7 +574,6 @@ fn Search.find_prospects(self, parents: [Draft], need: Need, choice: Choice) -> 
 
   var prospects = List<Prospect?>()
   for at, draft in parents {
-    invariant prospects.size == at
     invariant if is_sane {
       every done in 0..at {
         is_prospect(prospects[done], @request, parents[done].layout(), need, choice.timing)

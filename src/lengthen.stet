@@ -213,7 +213,6 @@ fn value_gained(request: Request, draft: Draft, planting: Planting, longer: Plan
   proof if is_sane {
     extra = Planting { ..planting, from_foot: 0, to_foot: feet }
     growth_is_counted(supply, fuller, extra, demand, pickings(draft.layout(), demand))
-    prove yields_of(extra, demand.weekly.size) == yields_of(planting, demand.weekly.size)
     fall_shows_help(draft.layout(), planting, feet, demand, supply.unmet, fuller.unmet)
   }
 

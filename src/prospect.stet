@@ -134,7 +134,6 @@ fn least_enough(least: Int, most: Int, is_enough: pure fn(Int) -> Bool) -> Int {
 
   var too_small = least, enough = most - 1
   while enough - too_small > 1 {
-    invariant if least <= most { least <= too_small < enough < most }
     invariant is_enough(enough) and not is_enough(too_small)
 
     middle = (too_small + enough) / 2
@@ -154,5 +153,4 @@ pub proof fn early_sowing_is_no_help(store: Store, yields: [Int], first: Int, we
 
   glut = plus(store.picked, glut_before(first, store.picked.size), max_number)
   more_lacks_no_more(store.demand, plus(store.picked, yields, 1), glut, week)
-  if first <= 0 { more_lacks_no_more(store.demand, glut, store.picked, week) }
 }

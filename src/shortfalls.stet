@@ -134,19 +134,7 @@ pub fn find_shortfalls(
 
   var shortfalls = List<Shortfall>()
   for at, demand in demands {
-    invariant is_by_demand_and_week(shortfalls, demands)
-    invariant every each in shortfalls {
-      any done in 0..at { demands[done].crop == each.crop }
-    }
-
-    invariant every done in demands[..at] {
-      every week in 0..done.weekly.size {
-        if is_sane { adds_up(shortfalls, done, beds, week) }
-      }
-    }
-
     for week, wanted in demand.weekly {
-      invariant is_by_demand_and_week(shortfalls, demands)
       invariant every each in shortfalls {
         (each.crop == demand.crop and each.week < week)
           or any done in 0..at { demands[done].crop == each.crop }
@@ -162,7 +150,6 @@ pub fn find_shortfalls(
         if is_sane { adds_up(shortfalls, demand, beds, earlier) }
       }
 
-      prove reported(shortfalls, demand.crop, week) == 0
       amount = wanted - stores[at].weeks[week].used
       if amount > 0 {
         shortfalls.push(Shortfall { crop: demand.crop, week, amount })

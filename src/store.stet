@@ -89,7 +89,6 @@ pub fn Store.unmet_with(self, timing: Timing, feet: Int) -> List<Int> {
 
   var picked = copy @picked
   for at, amount in timing.yields { picked[timing.harvest_week + at] += amount * feet }
-  prove picked == plus(@picked, yields, feet)
   @unmet_for(picked)
 }
 
@@ -117,7 +116,6 @@ pub fn Store.levels(self, picked: [i128]) -> List<i128> {
   var level = @opening[0], lowest = @opening[0], recent: i128 = 0
   var levels = List.filled(@opening.size, level)
   for week, wanted in @demand.weekly {
-    invariant levels.size == @opening.size
     invariant if are_amounts(picked) {
       level == stock(demand, picked, week, week)
         and lowest == lowest_stock(demand, picked, week)
@@ -141,22 +139,17 @@ pub fn Store.levels(self, picked: [i128]) -> List<i128> {
 fn opening_by_week(demand: Demand) -> List<i128> {
   claim is_opening_of(result, demand)
 
-  (lots, weeks) = (demand.opening_store[..], demand.weekly.size)
+  weeks = demand.weekly.size
   var amounts = List.filled(weeks + 1, i128(0))
-  for at, lot in lots {
-    invariant amounts.size == weeks + 1
-    invariant every week in 0..weeks + 1 { amounts[week] == ending_in(lots[..at], week, weeks) }
+  for lot in demand.opening_store { amounts[min(lot.last_good_week, weeks)] += lot.amount }
 
-    amounts[min(lot.last_good_week, weeks)] += lot.amount
-  }
-
-  proof lots_end_once(demand, weeks)
   for week in reverse 0..weeks {
-    invariant amounts.size == weeks + 1
-    invariant every each in 0..week { amounts[each] == ending_in(lots, each, weeks) }
+    invariant every each in 0..week {
+      amounts[each] == ending_in(demand.opening_store, each, weeks)
+    }
+
     invariant every each in week..weeks + 1 { amounts[each] == opening_stock(demand, each) }
 
-    proof lots_end_once(demand, week)
     amounts[week] += amounts[week + 1]
   }
 
@@ -166,14 +159,4 @@ fn opening_by_week(demand: Demand) -> List<i128> {
 // How much has this last good week, where `weeks` stands for every week after the season.
 spec fn ending_in(lots: [Lot], week: Int, weeks: Int) -> Int {
   lots.sum(lot => if min(lot.last_good_week, weeks) == week { lot.amount } else { 0 })
-}
-
-proof fn lots_end_once(demand: Demand, week: Int) {
-  spec weeks = demand.weekly.size
-
-  require week <= weeks
-
-  claim opening_stock(demand, week)
-    == ending_in(demand.opening_store, week, weeks)
-      + if week < weeks { opening_stock(demand, week + 1) } else { 0 }
 }

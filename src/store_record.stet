@@ -129,14 +129,7 @@ pub fn record_stores(demands: [Demand], beds: [BedMap]) -> List<StoreRecord> fai
   claim if fails answer { blames_a_week(answer, demands, beds) }
 
   var records = List<StoreRecord>()
-  for at, demand in demands {
-    invariant records.size == at
-    invariant if is_sane {
-      every done in 0..at {
-        records[done].is_sound(demands[done], planned_pickings(beds, demands[done]))
-      }
-    }
-
+  for demand in demands {
     picked = weekly_harvest(beds, demand)
     record = record_store(demand, picked)
     proof if is_sane {
@@ -193,7 +186,6 @@ fn closing_store(demand: Demand, picked: [i128], levels: [i128]) -> List<Lot> {
   lowest = levels.min() else panic("a store has an opening level")
   left = longest_lasting(longest_lasting(opening, lowest) + pickings, levels[picked.size])
   proof if is_sane {
-    prove lowest == lowest_stock(demand, picked, picked.size)
     prove every week in 0..levels.size { levels[week] >= 0 } by {
       stock_falls(demand, picked, week, week, week)
     }
@@ -202,7 +194,6 @@ fn closing_store(demand: Demand, picked: [i128], levels: [i128]) -> List<Lot> {
       lasting(left, until.number)
         == stock(demand, picked, picked.size, max(until.number, picked.size))
     } by {
-      opening_lasts(opening, demand.opening_store, until.number)
       pickings_last(fresh, picked, demand.keep_weeks, until.number)
       closing_by_totals(demand, picked, until.number)
     }

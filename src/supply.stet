@@ -58,7 +58,6 @@ pub fn Supply.new(demand: Demand) -> Supply {
   }
 
   store = Store.new(demand, List.filled(demand.weekly.size, i128(0)))
-  prove store.picked == nothing
   Supply { unmet: store.unmet(), store }
 }
 
@@ -122,12 +121,9 @@ pub proof fn growth_is_counted(
 
   claim are_amounts(yields) and after.is_for(demand, more)
 
-  unfold before.grows_to(after, planting)
-  prove are_amounts(more)
   if not demand.is_stored() {
     prove every week in 0..picked.size { after.unmet[week] == lacking(demand, more, week) } by {
       fresh_lacks_the_rest(demand, picked, week)
-      fresh_lacks_the_rest(demand, more, week)
     }
   }
 }

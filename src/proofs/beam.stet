@@ -202,13 +202,6 @@ proof fn score_is_loss(
     == value * units_met(outlooks[demand], before, after, request.weeks)
 
   units_are_of_needs(outlooks[demand], reached, demand, before, after, request.weeks)
-  prove every need in reached {
-    loss_in(request, parent.layout(), need) - loss_in(request, child.layout(), need)
-      == value * met_in(need, demand, before, after, request.weeks)
-  } by {
-    prove shortage(request, parent.layout(), need) == parent.supplies[need.demand].unmet[need.week]
-    prove shortage(request, child.layout(), need) == child.supplies[need.demand].unmet[need.week]
-  }
 
   sum_scaled(
     reached,
@@ -340,7 +333,6 @@ proof fn step_gives_more(request: Request, layout: [[Planting]], need: Need, pla
   claim gives_no_less(request, after, layout)
   claim shortage(request, after, need) < shortage(request, layout, need)
 
-  unfold is_good_step(request, layout, need, planting)
   planting_adds_pickings(layout, planting, request.demands[need.demand])
   prove every demand in request.demands {
     every week in 0..request.weeks { short(after, demand, week) <= short(layout, demand, week) }
@@ -377,8 +369,6 @@ proof fn spot_is_good_step(
   claim is_good_step(request, draft.layout(), need, planting)
 
   demand = request.demands[need.demand]
-  opening_fits(request, draft, choice, planting)
-  timing_has_yields(choice.timing, planting, demand.weekly.size)
   longer_lacks_no_more(
     demand,
     pickings(draft.layout(), demand),
@@ -428,7 +418,6 @@ proof fn choice_gives_amounts(request: Request, draft: Draft, need: Need, choice
   if not demand.is_stored() {
     picked = pickings(draft.layout(), demand)
     fresh_lacks_the_rest(demand, picked, need.week)
-    fresh_lacks_the_rest(demand, plus(picked, yields, request.min_feet), need.week)
   }
 }
 
@@ -444,9 +433,6 @@ proof fn twins_share_prospects(
   require twin.supplies[need.demand].stores_alike(draft.supplies[need.demand])
   require is_prospect(prospect, request, twin.layout(), need, timing)
   claim is_prospect(prospect, request, draft.layout(), need, timing)
-
-  demand = request.demands[need.demand]
-  prove pickings(twin.layout(), demand) == pickings(draft.layout(), demand)
 }
 
 // Nothing that's picked before `since` can help this draft's need through the store.

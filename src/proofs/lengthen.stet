@@ -20,7 +20,6 @@ proof fn lengthened_history(bed: [Planting], planting: Planting, longer: Plantin
 
   others = bed.filter(each => each != planting)
   if is_on(planting, foot) {
-    prove every each in others { not overlap(each, planting) }
     order_is_ignored(others + [planting], bed, planting.bed, foot)
   } else {
     history_ignores(bed, planting, foot)
@@ -193,7 +192,6 @@ pub proof fn lengthening_is_progress(
   lengthening_in_layout(request, added, planting, longer)
   lengthening_keeps_bed_sound(request, before[planting.bed], planting, longer)
   feet = extra_feet(planting, longer)
-  prove after == before.with_item_at(planting.bed, replaced(before[planting.bed], planting, longer))
   prove every demand in request.demands {
     every week in 0..request.weeks { short(after, demand, week) <= short(before, demand, week) }
   } by {
@@ -297,7 +295,6 @@ pub proof fn maps_miss_no_length(request: Request, added: [Planting], maps: [Bed
     maps_have_the_pickings(maps, layout, demand)
     prove layout[bed].has(planting) and added.has(planting)
     if is_long_enough(request, layout, planting) {
-      unfold more_would_help(layout, planting, 1, demand)
       one_foot_helps(
         demand,
         pickings(layout, demand),

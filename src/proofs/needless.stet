@@ -105,25 +105,5 @@ proof fn striking_takes_its_pickings(
       == if bed.has(struck) { picked(struck, demand.crop, week) } else { 0 }
   } by {
     striking_takes_one_harvest(bed, struck.bed, struck, demand.crop, week)
-    one_bed_differs(before, after, struck.bed, demand.crop, week)
-  }
-}
-
-proof fn one_bed_differs(before: [BedMap], after: [BedMap], changed: Int, crop: Int, week: Int) {
-  require after.size == before.size
-  require every bed in 0..before.size {
-    bed == changed or after[bed].plantings == before[bed].plantings
-  }
-
-  claim planned_harvest(after, crop, week) - planned_harvest(before, crop, week)
-    == if 0 <= changed < before.size {
-      after[changed].plantings.sum(each => picked(each, crop, week))
-        - before[changed].plantings.sum(each => picked(each, crop, week))
-    } else {
-      0
-    }
-
-  if before.size > 0 {
-    one_bed_differs(before[..before.size - 1], after[..after.size - 1], changed, crop, week)
   }
 }

@@ -69,11 +69,6 @@ pub proof fn help_is_offered(
   }
 
   help_needs_a_wanted_picking(demand, picked, yields, feet, week)
-  prove every picking in 0..week + 1 {
-    if amount_in(yields, picking) > 0 and wants_picking(demand, picking) {
-      would_give(request, demand, sowing_of(planting), picking)
-    }
-  }
 
   prove could_help(request, demand, sowing_of(planting), week)
   prove every need in needs {
@@ -107,19 +102,6 @@ proof fn no_foot_helps(
 
   if helps(demand, pickings(layout, demand), yields, 1, week) {
     help_is_offered(request, needs, at, pickings(layout, demand), extra, 1, week)
-    prove every need in needs {
-      every choice in need.choices {
-        if need.demand == at
-            and need.week == week
-            and choice.has(sowing_of(extra))
-            and choice.timing.by_week(demand.weekly.size) == yields {
-          not is_settled(request, layout, need)
-        }
-      }
-    } by {
-      unfold helps_need(request, layout, need, choice.timing, 1)
-      prove not is_ruled_out(request, layout, need, choice.timing, extra.bed)
-    }
   }
 }
 

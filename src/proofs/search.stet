@@ -180,7 +180,6 @@ proof fn striking_is_progress(
   claim 0 <= count_plantings(after) < count_plantings(before)
 
   left = maps.map(map => without(map.plantings, struck))
-  maps_are_sound(request, maps, before)
   striking_in_layout(request, added, struck)
   prove every bed in 0..after.size {
     is_sound_bed(request, after[bed], bed) and is_permutation(after[bed], left[bed])
@@ -217,5 +216,4 @@ proof fn fresh_plan_is_sound(request: Request, fresh: Request, added: [Planting]
   claim are_sound(request, added)
 
   stores_change_no_rule(request, fresh)
-  prove layout_of(fresh, added) == layout_of(request, added)
 }

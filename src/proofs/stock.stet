@@ -11,11 +11,7 @@ pub proof fn stock_falls(demand: Demand, picked: [Int], week: Int, sooner: Int, 
   require can_be_stocked(demand), are_amounts(picked), sooner <= later
   claim 0 <= stock(demand, picked, week, later) <= stock(demand, picked, week, sooner)
 
-  if week > 0 {
-    stock_falls(demand, picked, week - 1, sooner, later)
-  } else {
-    opening_stock_falls(demand, sooner, later)
-  }
+  if week > 0 { stock_falls(demand, picked, week - 1, sooner, later) }
 }
 
 proof fn fresh_has_no_stock(demand: Demand, picked: [Int], week: Int, until: Int) {
@@ -110,6 +106,8 @@ pub proof fn one_foot_helps(demand: Demand, picked: [Int], yields: [Int], feet: 
     (little, much) = (plus(picked, yields, 1), plus(picked, yields, feet))
     a_little_goes_as_far(demand, picked, little, much, week, week)
     more_stocks_no_less(demand, picked, little, week, week)
+
+    // No earlier week took what the one foot gives, so it gets to this one.
     prove helps(demand, picked, yields, 1, week)
   }
 }
@@ -135,9 +133,7 @@ proof fn unwanted_spares_nothing(
   if week > 0 {
     last = week - 1
     unwanted_spares_nothing(demand, picked, more, last, until)
-    prove if last + demand.keep_weeks >= until { wants_picking(demand, last) }
     if amount_in(demand.weekly, last) > 0 {
-      prove wants_picking(demand, last)
       unwanted_spares_nothing(demand, picked, more, last, last)
     } else {
       stock_falls(demand, picked, last, last, until)
@@ -163,16 +159,12 @@ pub proof fn help_needs_a_wanted_picking(
 
   more = plus(picked, yields, feet)
   stock_falls(demand, picked, week, week, week)
-  prove wants_picking(demand, week)
   if not demand.is_stored() {
-    fresh_lacks_the_rest(demand, picked, week)
     fresh_lacks_the_rest(demand, more, week)
-    prove amount_in(yields, week) > 0
   } else if every each in 0..week {
     amount_in(yields, each) <= 0 or not wants_picking(demand, each)
   } {
     unwanted_spares_nothing(demand, picked, more, week, week)
-    prove amount_in(yields, week) > 0
   }
 }
 
@@ -231,11 +223,9 @@ pub proof fn stock_by_totals(demand: Demand, picked: [Int], week: Int, until: In
       + min(opening_stock(demand, until), lowest_stock(demand, picked, week)),
   )
 
-  stock_falls(demand, picked, week, week, until)
   if week > 0 {
     stock_by_totals(demand, picked, week - 1, until)
     stock_by_totals(demand, picked, week - 1, week)
-    stock_falls(demand, picked, week - 1, week - 1, until)
   }
 }
 
@@ -254,7 +244,6 @@ pub proof fn next_stock_by_totals(demand: Demand, picked: [Int], week: Int) {
 
   stock_by_totals(demand, picked, week, week + 1)
   stock_falls(demand, picked, week, week, week)
-  pickings_add_up(picked, week - demand.keep_weeks, week + 1 - demand.keep_weeks, week + 1)
 }
 
 proof fn lots_add_up(demand: Demand, picked: [Int], week: Int, until: Int) {

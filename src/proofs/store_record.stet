@@ -22,20 +22,6 @@ proof fn all_last(batches: [Batch], until: Int) {
   claim lasting(batches, until) == batches.sum(batch => batch.amount)
 }
 
-proof fn opening_lasts(opening: [Batch], lots: [Lot], until: Int) {
-  require opening.size == lots.size,
-    every at, lot in lots {
-      opening[at].amount == lot.amount and opening[at].last_good_week == lot.last_good_week
-    }
-
-  claim lasting(opening, until)
-    == lots.sum(lot => if lot.last_good_week >= until { lot.amount } else { 0 })
-
-  if lots.size > 0 {
-    opening_lasts(opening[..lots.size - 1], lots[..lots.size - 1], until)
-  }
-}
-
 proof fn pickings_last(pickings: [Batch], picked: [Int], keep_weeks: Int, until: Int) {
   require every week, batch in pickings {
     batch.amount == amount_in(picked, week) and batch.last_good_week == week + keep_weeks
@@ -72,25 +58,14 @@ proof fn closing_by_totals(demand: Demand, picked: [Int], until: Int) {
   )
 
   stock_by_totals(demand, picked, weeks, max(until, weeks))
-  if until < weeks {
-    opening_stock_falls(demand, until, weeks)
-    pickings_add_up(picked, until - demand.keep_weeks, weeks - demand.keep_weeks, weeks)
-  }
 }
 
 proof fn right_record_balances(record: StoreRecord, demand: Demand, picked: [Int]) {
   require can_be_stocked(demand), are_amounts(picked), record.is_right(demand, picked)
   claim record.balances(demand)
 
-  sum_same(
-    demand.opening_store,
-    lot => lot.amount,
-    lot => if lot.last_good_week >= 0 { lot.amount } else { 0 },
-  )
-  prove opening_stock(demand, 0) == demand.opening_store.sum(lot => lot.amount)
   prove every week, row in record.weeks { row.balances(record.stored_before(week, demand)) } by {
     stock_falls(demand, picked, week, week, week + 1)
-    prove week == 0 or is_shown_as(stock(demand, picked, week, week), record.weeks[week - 1].left)
   }
 }
 
@@ -113,16 +88,6 @@ proof fn right_record_is_sound(record: StoreRecord, demand: Demand, picked: [Int
         <= opening_stock(demand, first) + picked_between(picked, first - demand.keep_weeks, end)
     }
   } by {
-    uses_add_up(record.weeks, demand, picked, first, end)
     only_good_stock_is_used(demand, picked, first, end)
   }
-}
-
-proof fn uses_add_up(weeks: [StoreWeek], demand: Demand, picked: [Int], first: Int, end: Int) {
-  require 0 <= first <= end <= weeks.size
-  require every week, row in weeks { row.used == used_in(demand, picked, week) }
-  claim weeks[first..end].sum(week => week.used)
-    == range_list(first, end).sum(week => used_in(demand, picked, week))
-
-  if end > first { uses_add_up(weeks, demand, picked, first, end - 1) }
 }
