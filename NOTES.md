@@ -24,6 +24,8 @@ None.
 - Keeping times and opening stores never leave more value short, in all, than the same request has without them. One crop or week may still be shorter.
 - Pickings before week 0 never enter the store.
 - A keeping time, and an opening lot's amount and last good week, are each from 0 to 2,147,483,647.
+- The closing store's last good weeks are counted from this season's start, and may be beyond 2,147,483,647.
+- A crop that keeps 0 weeks may still have an opening store, whose lots last until their own last good weeks.
 - Every demand gets a store record. A figure in it that's too large for 64 bits is given as the largest that fits, and the shortfalls are still exact.
 - An existing planting that breaks the rotation stays. If it's booked for a later week, nothing new goes ahead of it on the same ground unless it then passes the check there.
 - A needed planting may be longer than demand calls for, even if a short week could use its surplus feet. One that only a later crop needs stays whole, even if that crop follows just one foot of it, and whether that crop is new or booked.
