@@ -1,7 +1,7 @@
 # Notes
 
 ## Open questions
-None.
+1. Should what's already planted or booked join a row too? Today only new plantings join. Two pieces of a row in `planted` come back as two, and so does one with a new planting beside it, of the same crop and week. Joining them would take the grower's own planting out of the plan, against rule 3. The pieces may also differ in their picking and clearing weeks, and in `is_new`, and one planting can't say both. The alternative is to have rule 3 keep only their feet and weeks, and to join those whose dates all agree.
 
 ## Rules that must always hold
 1. No two plantings occupy the same foot of bed in the same week.
@@ -16,6 +16,8 @@ None.
 10. A valid request with valid answers gets a plan, and a refusal names a real fault.
 11. Nothing is used before it's picked, after its last good week, or twice. A picking's last good week is its own week plus the weeks that its crop keeps.
 12. The store balances every week: what was on hand plus what's picked equals what's used, spoiled and left.
+13. The plan never cuts an unbroken row of one sowing into several plantings. New stretches of one crop that are sown in the same week, and touch in one bed, are one planting, whatever grew there before.
+14. Joining changes nothing about what grows on any foot in any week, or how much is picked.
 
 ## Other rules
 - Value decides what goes short. The caller gives each crop a value per unit, and of the plans that the search tries, the one that loses the least value wins. So a cheap crop may get no ground at all.
@@ -30,6 +32,8 @@ None.
 - An existing planting that breaks the rotation stays. If it's booked for a later week, nothing new goes ahead of it on the same ground unless it then passes the check there.
 - A needed planting may be longer than demand calls for, even if a short week could use its surplus feet. One that only a later crop needs stays whole, even if that crop follows just one foot of it, and whether that crop is new or booked.
 - If either of two plantings could be struck, but not both, the one with more foot-weeks goes.
+- Rows are joined after the search ends. So what it strikes or lengthens, and compares by size, may be just one piece of a row.
+- What's already planted or booked is listed as it was given, and is never joined to anything.
 - Bare slivers are avoided, not forbidden. A planting may be made longer than demand needs to take one in, and one may be left if that meets more demand or wastes less ground.
 - If two new plantings could each help a short week with the same leftover sliver, it goes to the one that gains more value. What's already planted or booked is never lengthened.
 - The search doesn't try a length that only nearly meets a week, unless it fills an opening.
