@@ -21,6 +21,7 @@ import ./needs { Need, are_real, are_the_needs, list_needs }
 import ./planting { Planting, is_in_sowing_order }
 import ./request { Request, is_valid, is_without_stores }
 import ./room { misses_no_chance, settled_misses_no_chance }
+import ./rows { join_rows }
 import ./rules { keeps_rotation }
 
 type Order =
@@ -38,9 +39,7 @@ spec fn are_sound(request: Request, added: [Planting]) -> Bool {
   are_new(request, added) and is_sound(request, layout_of(request, added))
 }
 
-// A stored crop can take a whole bed at its first need, and crowd out a crop that smaller plantings
-// would have left room for. So that a store never makes a plan worse, this also tries starting from
-// the plan that has none.
+// Rows are joined last, since the search can strike one piece of a row only while it's separate.
 pub fn choose_plantings(request: Request) -> List<Planting> fails BadAnswer {
   proved require is_valid(request)
   claim if succeeds {
@@ -56,6 +55,15 @@ pub fn choose_plantings(request: Request) -> List<Planting> fails BadAnswer {
   claim is_progress never returned false
 
   needs = list_needs(request)
+  join_rows(choose_pieces(request, needs))
+}
+
+// A stored crop can take a whole bed at its first need, and crowd out a crop that smaller plantings
+// would have left room for. So that a store never makes a plan worse, this also tries starting from
+// the plan that has none.
+fn choose_pieces(request: Request, needs: [Need]) -> List<Planting> fails BadAnswer {
+  proved require is_valid(request)
+
   proof request_is_sound(request)
   added = search_from(request, needs, [])
   if not request.demands.any(demand => demand.is_stored()) { return added }

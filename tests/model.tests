@@ -299,6 +299,15 @@ fn audit_need(request: Request, plantings: [Planting]) {
   }
 }
 
+// The foot just past a new planting doesn't have a new one of the same crop and week.
+fn audit_rows(plantings: [Planting]) {
+  added = plantings.filter(each => each.is_new)
+  for row in added {
+    beside = on_foot(added, row.bed, row.to_foot)
+    expect not beside.any(each => each.crop == row.crop and each.sow_week == row.sow_week)
+  }
+}
+
 fn audit(request: Request) {
   made = plan(request)
   plantings = made.beds.flat_map(map => map.plantings)
@@ -308,6 +317,7 @@ fn audit(request: Request) {
   audit_calendar(request, made, plantings)
   audit_shortfalls(request, made, plantings)
   audit_need(request, plantings)
+  audit_rows(plantings)
 }
 
 test "every plan passes the audit" (seed: u32, variation: u32) {

@@ -73,6 +73,17 @@ test "lettuce gets the ground that early tomatoes don't need" {
   expect made.shortfalls.is_empty()
 }
 
+test "the lettuce is one row in each bed" {
+  var request = tomato_garden()
+  request.demands.push(Demand { crop: lettuce, weekly: [0, 0, 0, 0, 0, 50, 0, 0] })
+  made = plan(request)
+
+  pickings = made.calendar.filter(job => job.action == :harvest and job.planting.crop == lettuce)
+  expect made.sown(lettuce, 2).map(each => (each.bed, each.from_foot, each.to_foot))
+    == [(0, 10, 30), (2, 0, 30)]
+  expect pickings.map(job => job.amount) == [20, 30] and made.shortfalls.is_empty()
+}
+
 test "early tomatoes that are already planted stay, though no week needs them" {
   growing = planted(tomato, (0, 10), (0, 2, 7), bed: 1)
   made = plan(Request { ..tomato_garden(), planted: [growing] })

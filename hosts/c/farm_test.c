@@ -153,6 +153,17 @@ static void audit_need(beds_PlantingList plantings) {
   }
 }
 
+// No new planting begins where another of the same crop and week ends.
+static void audit_rows(beds_PlantingList plantings) {
+  for (size_t i = 0; i < plantings.size; i++) {
+    for (size_t j = 0; j < plantings.size; j++) {
+      const beds_Planting *a = &plantings.data[i], *b = &plantings.data[j];
+      if (!a->is_new || !b->is_new || a->to_foot != b->from_foot) continue;
+      CHECK(a->crop != b->crop || a->sow_week != b->sow_week);
+    }
+  }
+}
+
 // Returns the percentage of the demand's value that the plan meets.
 static double audit(const beds_Plan *plan) {
   memset(picked, 0, sizeof picked);
@@ -162,6 +173,7 @@ static double audit(const beds_Plan *plan) {
   for (size_t bed = 0; bed < plan->beds.size; bed++) {
     audit_need(plan->beds.data[bed].plantings);
     audit_lengths(plan->beds.data[bed].plantings);
+    audit_rows(plan->beds.data[bed].plantings);
   }
 
   double value = 0, lost = 0;
