@@ -1,15 +1,16 @@
 // A partial plan.
 
-import ./crops { BadAnswer, blames, is_wrong }
+import ./crops { BadAnswer, blames, is_wrong, yields_of }
 import ./ground { Ground }
 import ./layout {
   belongs, fit_keeps_sound, fits, is_sound, layout_of, pickings, planting_adds_pickings,
-  with_planting,
+  with_planting, stored_yields_are_amounts,
 }
 import ./needs { Need }
 import ./planting { Planting }
 import ./request { Request, is_valid }
 import ./shortlist { Score }
+import ./stock { are_amounts }
 import ./supply { Supply, growth_is_counted }
 
 // The drafts in a beam differ in only a few beds and crops, and share the rest.
@@ -79,6 +80,7 @@ pub fn Draft.new(request: Request, kept: [Planting] = []) -> Draft fails BadAnsw
     result.describes(request) and result.layout() == layout_of(request, kept)
   }
 
+  claim if succeeds and is_sane { stored_yields_are_amounts(request.demands, kept) }
   claim if is_sane and fails answer { is_wrong(request, answer) }
 
   beds = request.bed_feet.size
@@ -99,6 +101,8 @@ pub fn Draft.new(request: Request, kept: [Planting] = []) -> Draft fails BadAnsw
         draft.layout()[bed] == plantings[..at].filter(each => each.bed == bed)
       }
     }
+
+    invariant if is_sane { stored_yields_are_amounts(request.demands, plantings[..at]) }
 
     demand = request.demands.find_where(each => each.crop == planting.crop)
     spec before = draft
@@ -165,10 +169,11 @@ proof fn growth_is_described(
   require is_valid(request), before.describes(request), before.grows_to(after, planting, demand)
   require 0 <= planting.bed < request.bed_feet.size, planting.from_foot < planting.to_foot
   require every at, each in request.demands { (at == demand) == (each.crop == planting.crop) }
-  claim after.describes(request)
+  claim after.describes(request) and stored_yields_are_amounts(request.demands, [planting])
 
   prove every at, each in request.demands {
     after.supplies[at].is_for(each, pickings(after.layout(), each))
+      and (at != demand or are_amounts(yields_of(planting, each.weekly.size)))
   } by {
     planting_adds_pickings(before.layout(), planting, each)
     if at == demand {

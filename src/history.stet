@@ -117,6 +117,24 @@ pub proof fn order_is_ignored(a: [Planting], b: [Planting], bed: Int, foot: Int)
   require every each in a { b.has(each) }, every each in b { a.has(each) }
   claim history_of(a, foot) == history_of(b, foot)
 
+  occupants_give_history(a, b, bed, foot)
+}
+
+// `a` puts every occupant on this foot that `b` does.
+spec fn has_occupants_of(a: [Planting], b: [Planting], foot: Int) -> Bool {
+  every each in b {
+    not is_on(each, foot) or any other in a {
+      is_on(other, foot) and occupant_of(other) == occupant_of(each)
+    }
+  }
+}
+
+// Nor does it matter how far those plantings run on either side of the foot.
+pub proof fn occupants_give_history(a: [Planting], b: [Planting], bed: Int, foot: Int) {
+  require is_tidy(a, bed), is_tidy(b, bed)
+  require has_occupants_of(a, b, foot), has_occupants_of(b, a, foot)
+  claim history_of(a, foot) == history_of(b, foot)
+
   history_is_succession(a, bed, foot)
   history_is_succession(b, bed, foot)
   history_has_all_on_foot(a, foot)

@@ -91,6 +91,17 @@ pub spec fn picks_amounts(request: Request, layout: [[Planting]]) -> Bool {
   every demand in request.demands { are_amounts(pickings(layout, demand)) }
 }
 
+// No new planting of a stored crop has a negative yield.
+pub spec fn stored_yields_are_amounts(demands: [Demand], plantings: [Planting]) -> Bool {
+  every demand in demands {
+    every each in plantings {
+      if each.is_new and each.crop == demand.crop and demand.is_stored() {
+        are_amounts(yields_of(each, demand.weekly.size))
+      }
+    }
+  }
+}
+
 pub spec fn short(layout: [[Planting]], demand: Demand, week: Int) -> Int {
   lacking(demand, pickings(layout, demand), week)
 }

@@ -80,7 +80,7 @@ spec fn may_lengthen(
     }
 }
 
-spec fn is_hemmed_in(request: Request, bed: [Planting], planting: Planting) -> Bool {
+pub spec fn is_hemmed_in(request: Request, bed: [Planting], planting: Planting) -> Bool {
   not could_cover(request, bed, planting, planting.from_foot - 1)
     and not could_cover(request, bed, planting, planting.to_foot)
 }
@@ -97,7 +97,7 @@ spec fn more_would_help(
 }
 
 // Its yields are in range, and one more foot of it wouldn't help any week.
-spec fn is_long_enough(request: Request, layout: [[Planting]], planting: Planting) -> Bool {
+pub spec fn is_long_enough(request: Request, layout: [[Planting]], planting: Planting) -> Bool {
   every demand in request.demands {
     if demand.crop == planting.crop {
       are_amounts(yields_of(planting, demand.weekly.size))
@@ -107,7 +107,7 @@ spec fn is_long_enough(request: Request, layout: [[Planting]], planting: Plantin
 }
 
 // Each of these plantings that could help a short week is hemmed in.
-spec fn are_hemmed_in(request: Request, layout: [[Planting]], plantings: [Planting]) -> Bool {
+pub spec fn are_hemmed_in(request: Request, layout: [[Planting]], plantings: [Planting]) -> Bool {
   every planting in plantings {
     is_long_enough(request, layout, planting)
       or is_hemmed_in(request, layout.get(planting.bed) else [], planting)

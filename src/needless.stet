@@ -23,7 +23,7 @@ spec fn feeds_a_week(demands: [Demand], beds: [BedMap], planting: Planting) -> B
   }
 }
 
-spec fn feeds_demand(demand: Demand, beds: [BedMap], planting: Planting) -> Bool {
+pub spec fn feeds_demand(demand: Demand, beds: [BedMap], planting: Planting) -> Bool {
   any week in 0..demand.weekly.size {
     lacking(demand, pickings_without(beds, demand, planting), week)
       > planned_shortfall(beds, demand, week)
@@ -36,14 +36,14 @@ spec fn pickings_without(beds: [BedMap], demand: Demand, planting: Planting) -> 
 }
 
 // Something that's sown later on this planting's ground would fail the rotation check without it.
-spec fn prepares_ground(bed: [Planting], planting: Planting) -> Bool {
+pub spec fn prepares_ground(bed: [Planting], planting: Planting) -> Bool {
   others = bed.filter(each => each != planting)
   any foot in planting.from_foot..planting.to_foot {
     not rotates_from(others, foot, planting.sow_week)
   }
 }
 
-spec fn would_be_missed(demands: [Demand], beds: [BedMap], planting: Planting) -> Bool {
+pub spec fn would_be_missed(demands: [Demand], beds: [BedMap], planting: Planting) -> Bool {
   feeds_a_week(demands, beds, planting)
     or (beds.get(planting.bed) is some(map) and prepares_ground(map.plantings, planting))
 }

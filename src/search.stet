@@ -7,9 +7,16 @@ import ./beam { sweep }
 import ./bed_map { BedMap, map_beds }
 import ./crops { BadAnswer, is_wrong }
 import ./draft { Draft, starts_as_given }
-import ./layout { are_new, belongs, is_sound, is_sound_bed, layout_of, request_is_sound, short }
+import ./joining {
+  joining_keeps_hemmed_in, joining_keeps_needed, joining_keeps_settled, joining_keeps_sound,
+  sound_pieces_are_apart,
+}
+import ./layout {
+  are_new, belongs, is_sound, is_sound_bed, layout_of, picks_amounts, request_is_sound, short,
+  stored_yields_are_amounts,
+}
 import ./lengthen {
-  find_lengthening, lengthening_is_progress, maps_miss_no_length, misses_no_length,
+  are_hemmed_in, find_lengthening, lengthening_is_progress, maps_miss_no_length, misses_no_length,
 }
 import ./loss { all_settled, builds_on, loss, loss_is_zero_only_if_met, more_harvest_loses_less }
 import ./mapped {
@@ -18,10 +25,10 @@ import ./mapped {
 }
 import ./needless { can_be_struck, find_needless, has_nothing_needless, is_new_in, without }
 import ./needs { Need, are_real, are_the_needs, list_needs }
-import ./planting { Planting, is_in_sowing_order }
+import ./planting { Planting, are_apart, is_in_sowing_order }
 import ./request { Request, is_valid, is_without_stores }
 import ./room { misses_no_chance, settled_misses_no_chance }
-import ./rows { join_rows }
+import ./rows { are_made_of, give_the_same, join_rows }
 import ./rules { keeps_rotation }
 
 type Order =
@@ -37,6 +44,20 @@ data Standing { lost: i128, plantings: Int }
 
 spec fn are_sound(request: Request, added: [Planting]) -> Bool {
   are_new(request, added) and is_sound(request, layout_of(request, added))
+}
+
+spec fn are_needed(request: Request, added: [Planting]) -> Bool {
+  any maps: List<BedMap> {
+    are_maps_of(maps, layout_of(request, added)) and has_nothing_needless(request.demands, maps)
+  }
+}
+
+// No short week could be helped by adding a planting to these, or by lengthening one of them.
+spec fn leave_no_room(request: Request, needs: [Need], added: [Planting]) -> Bool {
+  layout = layout_of(request, added)
+  picks_amounts(request, layout)
+    and all_settled(request, layout, needs)
+    and are_hemmed_in(request, layout, added)
 }
 
 // Rows are joined last, since the search can strike one piece of a row only while it's separate.
@@ -55,7 +76,11 @@ pub fn choose_plantings(request: Request) -> List<Planting> fails BadAnswer {
   claim is_progress never returned false
 
   needs = list_needs(request)
-  join_rows(choose_pieces(request, needs))
+  pieces = choose_pieces(request, needs)
+  rows = join_rows(pieces)
+  proof sound_pieces_are_apart(request, pieces)
+  proof rows_obey_the_rules(request, needs, rows, pieces)
+  rows
 }
 
 // A stored crop can take a whole bed at its first need, and crowd out a crop that smaller plantings
@@ -63,6 +88,16 @@ pub fn choose_plantings(request: Request) -> List<Planting> fails BadAnswer {
 // the plan that has none.
 fn choose_pieces(request: Request, needs: [Need]) -> List<Planting> fails BadAnswer {
   proved require is_valid(request)
+  spec is_sane = are_the_needs(needs, request)
+
+  claim if succeeds and is_sane { are_needed(request, result) }
+  claim if succeeds and is_sane { are_sound(request, result) }
+  claim if succeeds and is_sane { leave_no_room(request, needs, result) }
+  claim if succeeds and is_sane { stored_yields_are_amounts(request.demands, result) }
+  claim if is_sane and fails answer { is_wrong(request, answer) }
+
+  claim if is_sane { beam.is_closer never returned false }
+  claim if is_sane { is_progress never returned false }
 
   proof request_is_sound(request)
   added = search_from(request, needs, [])
@@ -90,13 +125,9 @@ fn search_from(request: Request, needs: [Need], first: [Planting]) -> List<Plant
   proved require is_valid(request)
   spec is_sane = are_the_needs(needs, request) and are_sound(request, first)
 
-  claim if succeeds and is_sane {
-    has_nothing_needless(request.demands, map_beds(request, result))
-  }
-
+  claim if succeeds and is_sane { are_needed(request, result) }
   claim if succeeds and is_sane { are_sound(request, result) }
-  claim if succeeds and is_sane { misses_no_chance(request, map_beds(request, result)) }
-  claim if succeeds and is_sane { misses_no_length(request, map_beds(request, result)) }
+  claim if succeeds and is_sane { leave_no_room(request, needs, result) }
   claim if is_sane and fails answer { is_wrong(request, answer) }
 
   claim if is_sane { beam.is_closer never returned false }
@@ -125,7 +156,6 @@ fn search_from(request: Request, needs: [Need], first: [Planting]) -> List<Plant
     proof if is_sane {
       new_ones_give_layout(request, best.layout())
       maps_are_sound(request, maps, layout_of(request, added))
-      settled_misses_no_chance(request, needs, best.layout(), maps)
     }
 
     standing = Standing { lost: best.score.lost, plantings: maps.sum(map => map.plantings.size) }
@@ -147,7 +177,6 @@ fn search_from(request: Request, needs: [Need], first: [Planting]) -> List<Plant
         lengthening_is_progress(request, needs, added, found.planting, found.longer)
       }
     } else {
-      proof if is_sane { maps_miss_no_length(request, added, mapped) }
       return added
     }
   }

@@ -217,3 +217,41 @@ proof fn fresh_plan_is_sound(request: Request, fresh: Request, added: [Planting]
 
   stores_change_no_rule(request, fresh)
 }
+
+proof fn rows_obey_the_rules(
+  request: Request,
+  needs: [Need],
+  rows: [Planting],
+  pieces: [Planting],
+) {
+  spec before = layout_of(request, pieces)
+  spec after = layout_of(request, rows)
+
+  require is_valid(request), are_the_needs(needs, request), are_sound(request, pieces)
+  require leave_no_room(request, needs, pieces), are_needed(request, pieces)
+  require stored_yields_are_amounts(request.demands, pieces)
+  require are_made_of(rows, pieces), give_the_same(rows, pieces), are_apart(rows)
+
+  claim are_sound(request, rows)
+  claim every maps: List<BedMap> {
+    if are_maps_of(maps, after) {
+      has_nothing_needless(request.demands, maps)
+        and misses_no_chance(request, maps)
+        and misses_no_length(request, maps)
+    }
+  } by {
+    settled_misses_no_chance(request, needs, after, maps)
+    maps_miss_no_length(request, rows, maps)
+    prove every piece_maps: List<BedMap> {
+      if are_maps_of(piece_maps, before) and has_nothing_needless(request.demands, piece_maps) {
+        has_nothing_needless(request.demands, maps)
+      }
+    } by {
+      joining_keeps_needed(request, rows, pieces, maps, piece_maps)
+    }
+  }
+
+  joining_keeps_sound(request, rows, pieces)
+  joining_keeps_settled(request, needs, after, before)
+  joining_keeps_hemmed_in(request, rows, pieces, after, before)
+}
