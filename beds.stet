@@ -4,6 +4,7 @@ import ./src/beam
 import ./src/bed_map { BedMap, map_beds }
 import ./src/calendar { Job, has_jobs_of, is_due, is_in_working_order, list_jobs }
 import ./src/crops { BadAnswer, is_wrong }
+import ./src/joining { maps_cut_no_row }
 import ./src/layout { layout_of }
 import ./src/lengthen { misses_no_length }
 import ./src/mapped { given_are_mapped_once, maps_are_sound }
@@ -172,6 +173,11 @@ export fn plan(request: Request) -> Plan fails Problem {
   // **Nothing needless.** A week's demand or a following crop needs each new planting.
   claim if succeeds { has_nothing_needless(request.demands, result.beds) }
 
+  // **One row, one planting.** An unbroken row of one new sowing is never cut into pieces.
+  claim if succeeds {
+    every map in result.beds { rules.cuts_no_row(map.plantings) }
+  }
+
   // **Refusals.** A request is refused just if it's invalid, and for a fault that it really has.
   claim (fails :request(_)) == not is_valid(request)
   claim if fails :request(fault) { has_fault(request, fault) }
@@ -202,6 +208,7 @@ export fn plan(request: Request) -> Plan fails Problem {
   beds = map_beds(request, added)
   proof given_are_mapped_once(request, added, beds)
   proof maps_are_sound(request, beds, layout_of(request, added))
+  proof maps_cut_no_row(request, added, beds)
   if not beds.all(map => rules.has_no_collision(map.plantings)) {
     panic("two plantings collide, so the search has a bug")
   }

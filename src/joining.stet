@@ -12,10 +12,10 @@ import ./loss { all_settled, has_no_room, helps_need }
 import ./mapped { are_maps_of, maps_are_sound, maps_have_the_pickings }
 import ./needless { feeds_demand, has_nothing_needless, prepares_ground, would_be_missed }
 import ./needs { Need }
-import ./planting { Planting, are_apart, have_length, is_in_sowing_order, overlap }
+import ./planting { Planting, are_apart, have_length, is_in_sowing_order, lists_bed, overlap }
 import ./request { Demand, Request, is_valid }
-import ./rows { are_made_of, give_the_same, has_piece_on, is_piece_of, total_picked }
-import ./rules { is_on, rotates_from }
+import ./rows { are_made_of, are_whole, give_the_same, has_piece_on, is_piece_of, total_picked }
+import ./rules { cuts_no_row, is_on, rotates_from }
 import ./shortfalls { picked, planned_pickings }
 import ./stock {
   are_amounts, can_be_stocked, fresh_lacks_the_rest, lacking, more_lacks_no_more, plus,
@@ -416,4 +416,11 @@ pub proof fn joining_keeps_needed(
     prove row.bed == bed
     row_would_be_missed(request.demands, after, before, row)
   }
+}
+
+// The caller gives a sowing just one set of dates, so all of its new plantings are alike.
+pub proof fn maps_cut_no_row(request: Request, rows: [Planting], maps: [BedMap]) {
+  require are_new(request, rows), are_whole(rows)
+  require every bed, map in maps { lists_bed(map.plantings, request.given() + rows, bed) }
+  claim every map in maps { cuts_no_row(map.plantings) }
 }

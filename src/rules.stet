@@ -63,6 +63,17 @@ pub spec fn is_allowed(request: Request, planting: Planting) -> Bool {
     and clear_week == harvest_week + growth.harvest_weeks
 }
 
+// No new planting begins where another of the same crop and week ends.
+pub spec fn cuts_no_row(bed: [Planting]) -> Bool {
+  every a in bed {
+    every b in bed {
+      if a.is_new and b.is_new and a.crop == b.crop and a.sow_week == b.sow_week {
+        a.to_foot != b.from_foot
+      }
+    }
+  }
+}
+
 pub fn may_be_added(request: Request, planting: Planting) -> Bool {
   claim result == (planting.is_new and is_allowed(request, planting))
 

@@ -28,7 +28,7 @@ import ./needs { Need, are_real, are_the_needs, list_needs }
 import ./planting { Planting, are_apart, is_in_sowing_order }
 import ./request { Request, is_valid, is_without_stores }
 import ./room { misses_no_chance, settled_misses_no_chance }
-import ./rows { are_made_of, give_the_same, join_rows }
+import ./rows { are_made_of, are_whole, give_the_same, grow_the_same, join_rows }
 import ./rules { keeps_rotation }
 
 type Order =
@@ -70,7 +70,15 @@ pub fn choose_plantings(request: Request) -> List<Planting> fails BadAnswer {
   claim if succeeds { are_sound(request, result) }
   claim if succeeds { misses_no_chance(request, map_beds(request, result)) }
   claim if succeeds { misses_no_length(request, map_beds(request, result)) }
+  claim if succeeds { are_whole(result) }
   claim if fails answer { is_wrong(request, answer) }
+
+  // Joining changes nothing about what grows on any foot in any week, or how much is picked.
+  claim if succeeds {
+    every choose_pieces returned chosen {
+      grow_the_same(result, chosen) and give_the_same(result, chosen)
+    }
+  }
 
   claim beam.is_closer never returned false
   claim is_progress never returned false
