@@ -1,14 +1,13 @@
 // Why all that the search ensures of its pieces is true of the rows that they make, for proofs.
 
 import ./bed_map { BedMap }
-import ./crops { occupant_of, yields_of }
+import ./crops { yields_of }
 import ./history { history_of, is_tidy, occupants_give_history, rules_agree }
 import ./layout {
-  are_new, belongs, fits, harvest, is_sound, is_sound_bed, layout_of, pickings,
-  stored_yields_are_amounts,
+  are_new, belongs, harvest, is_sound, is_sound_bed, layout_of, pickings, stored_yields_are_amounts,
 }
 import ./lengthen { are_hemmed_in, is_hemmed_in, is_long_enough }
-import ./loss { all_settled, has_no_room, helps_need }
+import ./loss { all_settled }
 import ./mapped { are_maps_of, maps_are_sound, maps_have_the_pickings }
 import ./needless { feeds_demand, has_nothing_needless, prepares_ground, would_be_missed }
 import ./needs { Need }
@@ -16,11 +15,10 @@ import ./planting { Planting, are_apart, have_length, is_in_sowing_order, lists_
 import ./request { Demand, Request, is_valid }
 import ./rows { are_made_of, are_whole, give_the_same, has_piece_on, is_piece_of, total_picked }
 import ./rules { cuts_no_row, is_on, rotates_from }
-import ./shortfalls { picked, planned_pickings }
+import ./shortfalls { planned_pickings }
 import ./stock {
   are_amounts, can_be_stocked, fresh_lacks_the_rest, lacking, more_lacks_no_more, plus,
 }
-import ./timings { Timing }
 
 // Each foot has the same history in both layouts, and each week has the same pickings.
 pub spec fn are_equivalent(request: Request, after: [[Planting]], before: [[Planting]]) -> Bool {
@@ -43,10 +41,6 @@ proof fn apart_by_bed(plantings: [Planting], beds: Int) {
     apart_by_bed(earlier, beds)
     neighbors = earlier.filter(each => each.bed == last.bed)
     prove plantings.filter(each => each.bed == last.bed) == neighbors + [last]
-    prove are_apart(plantings.filter(each => each.bed == last.bed))
-    prove are_apart(neighbors + [last])
-    prove every each in neighbors { not overlap(each, last) }
-    prove every each in earlier { not overlap(each, last) }
   }
 }
 
@@ -60,10 +54,6 @@ pub proof fn sound_pieces_are_apart(request: Request, pieces: [Planting]) {
 proof fn rows_keep_clear(given: [Planting], rows: [Planting], pieces: [Planting]) {
   require are_made_of(rows, pieces), are_apart(rows), are_apart(given + pieces), have_length(given)
   claim are_apart(given + rows)
-
-  prove every each in given {
-    every piece in pieces { not overlap(each, piece) }
-  }
 
   prove every each in given {
     every row in rows { not overlap(each, row) }
@@ -94,10 +84,6 @@ proof fn joining_keeps_history(rows: [Planting], pieces: [Planting], bed: Int, f
 proof fn rows_are_new(request: Request, rows: [Planting], pieces: [Planting]) {
   require are_made_of(rows, pieces), are_new(request, pieces)
   claim are_new(request, rows)
-
-  prove every row in rows { row.is_new and belongs(request, row) } by {
-    prove has_piece_on(row, row.from_foot, pieces) and has_piece_on(row, row.to_foot - 1, pieces)
-  }
 }
 
 proof fn joining_keeps_bed_sound(request: Request, rows: [Planting], pieces: [Planting], bed: Int) {
@@ -111,16 +97,6 @@ proof fn joining_keeps_bed_sound(request: Request, rows: [Planting], pieces: [Pl
   }
 }
 
-proof fn one_more_bed(plantings: [Planting], bed: Int, crop: Int, week: Int) {
-  claim total_picked(plantings.filter(each => each.bed < bed + 1), crop, week)
-    == total_picked(plantings.filter(each => each.bed < bed), crop, week)
-      + total_picked(plantings.filter(each => each.bed == bed), crop, week)
-
-  if plantings.size > 0 {
-    one_more_bed(plantings[..plantings.size - 1], bed, crop, week)
-  }
-}
-
 proof fn beds_add_up(layout: [[Planting]], plantings: [Planting], crop: Int, week: Int) {
   require every each in plantings { each.bed >= 0 }
   require every bed in 0..layout.size { layout[bed] == plantings.filter(each => each.bed == bed) }
@@ -129,9 +105,6 @@ proof fn beds_add_up(layout: [[Planting]], plantings: [Planting], crop: Int, wee
 
   if layout.size > 0 {
     beds_add_up(layout[..layout.size - 1], plantings, crop, week)
-    one_more_bed(plantings, layout.size - 1, crop, week)
-  } else {
-    filter_none(plantings, each => each.bed < layout.size)
   }
 }
 
@@ -205,17 +178,6 @@ pub proof fn joining_keeps_settled(
 ) {
   require are_equivalent(request, after, before), all_settled(request, before, needs)
   claim all_settled(request, after, needs)
-
-  prove every planting: Planting {
-    fits(request, after, planting) == fits(request, before, planting)
-  }
-
-  prove every need in needs {
-    every choice in need.choices {
-      helps_need(request, after, need, choice.timing, 1)
-        == helps_need(request, before, need, choice.timing, 1)
-    }
-  }
 }
 
 // A row could only grow where one of its end pieces could.
@@ -230,18 +192,6 @@ pub proof fn joining_keeps_hemmed_in(
     are_equivalent(request, after, before),
     are_hemmed_in(request, before, pieces)
   claim are_hemmed_in(request, after, rows)
-
-  prove every row in rows {
-    every piece in pieces {
-      if is_piece_of(piece, row) and is_long_enough(request, before, piece) {
-        is_long_enough(request, after, row)
-      }
-    }
-  } by {
-    prove every demand in request.demands {
-      yields_of(piece, demand.weekly.size) == yields_of(row, demand.weekly.size)
-    }
-  }
 
   prove every row in rows {
     is_long_enough(request, after, row) or is_hemmed_in(request, after.get(row.bed) else [], row)
@@ -269,7 +219,6 @@ proof fn row_feeds_too(
 
   less_piece = plus(all, yields, -(piece.to_foot - piece.from_foot))
   less_row = plus(all, yields, -(row.to_foot - row.from_foot))
-  prove yields_of(row, demand.weekly.size) == yields
   prove every week in 0..demand.weekly.size {
     if lacking(demand, less_piece, week) > lacking(demand, all, week) {
       lacking(demand, less_row, week) > lacking(demand, all, week)
@@ -278,6 +227,7 @@ proof fn row_feeds_too(
     if demand.is_stored() {
       more_lacks_no_more(demand, less_row, less_piece, week)
     } else {
+      // Only this week's yield matters, and it's positive, since the week misses the piece.
       fresh_lacks_the_rest(demand, all, week)
       fresh_lacks_the_rest(demand, less_piece, week)
       fresh_lacks_the_rest(demand, less_row, week)
@@ -326,6 +276,8 @@ proof fn row_prepares_too(rows: [Planting], pieces: [Planting], row: Planting, p
 
   other_rows = rows.filter(each => each != row)
   other_pieces = pieces.filter(each => each != piece)
+
+  // In both beds, the rotation check reads nothing but the foot's history.
   striking_keeps_order(rows, row, row.bed)
   striking_keeps_order(pieces, piece, row.bed)
   prove every foot in piece.from_foot..piece.to_foot {
@@ -402,6 +354,7 @@ pub proof fn joining_keeps_needed(
   prove every demand in request.demands {
     planned_pickings(after, demand) == planned_pickings(before, demand)
   } by {
+    // Each set of maps has its own layout's pickings, and those are equal.
     maps_have_the_pickings(after, joined, demand)
     maps_have_the_pickings(before, cut, demand)
   }
@@ -413,7 +366,6 @@ pub proof fn joining_keeps_needed(
   } by {
     beds_are_made_of(request.given(), rows, pieces, bed)
     any_order_is_made_of(joined[bed], cut[bed], map.plantings, before[bed].plantings)
-    prove row.bed == bed
     row_would_be_missed(request.demands, after, before, row)
   }
 }

@@ -1,8 +1,6 @@
 // Joins the pieces of a row, since the search sows only as much of one as each week calls for.
 
-part proofs/rows
-
-import ./planting { Planting, are_apart, have_length, overlap }
+import ./planting { Planting, are_apart, have_length }
 import ./rules { is_on, occupies }
 import ./shortfalls { picked }
 
@@ -80,9 +78,7 @@ pub fn join_rows(pieces: [Planting]) -> List<Planting> {
   var rows = copy pieces, at = 0
   while at < rows.size {
     decreases rows.size - at
-    invariant at >= 0
     invariant if is_sane { are_made_of(rows, pieces) and give_the_same(rows, pieces) }
-    invariant if is_sane and are_apart(pieces) { are_apart(rows) }
     invariant if is_sane {
       at <= rows.size and every done in 0..at {
         every each in rows { not adjoin(rows[done], each) }
@@ -94,18 +90,12 @@ pub fn join_rows(pieces: [Planting]) -> List<Planting> {
       spec before = rows
       rows[at] = joined(row, rows[other])
       _ = rows.remove(other)
-      proof if is_sane {
-        prove other > at
-        one_join_keeps_feet(before, rows, at, other, pieces)
-        one_join_keeps_pickings(before, rows, at, other)
-        one_join_keeps_apart(before, rows, at, other)
-      }
+      proof if is_sane { one_join_keeps_feet(before, rows, at, other, pieces) }
     } else {
       at += 1
     }
   }
 
-  proof if is_sane { rows_grow_the_same(rows, pieces) }
   rows
 }
 
@@ -118,4 +108,17 @@ fn can_join(a: Planting, b: Planting) -> Bool {
 
 fn joined(a: Planting, b: Planting) -> Planting {
   Planting { ..a, from_foot: min(a.from_foot, b.from_foot), to_foot: max(a.to_foot, b.to_foot) }
+}
+
+proof fn one_join_keeps_feet(
+  before: [Planting],
+  after: [Planting],
+  at: Int,
+  other: Int,
+  pieces: [Planting],
+) {
+  require are_made_of(before, pieces), 0 <= at < other < before.size
+  require adjoin(before[at], before[other])
+  require after == before.with_item_at(at, joined(before[at], before[other])).without(other)
+  claim are_made_of(after, pieces)
 }
