@@ -13,7 +13,8 @@ pub data Stretch {
 }
 
 pub data BedMap {
-  // All of the bed's plantings, old and new, in the order that they're sown.
+  // All of the bed's plantings, old and new, in the order that they're sown. An unbroken row of
+  // one new sowing is one planting.
   plantings: List<Planting>,
 
   // For each week of the season, the stretches from one end of the bed to the other.
