@@ -1,9 +1,10 @@
 // Plans a farm whose beds were sown in short rows for the last two years, and again as if each had
 // been one row. Comparing the two times makes the limit much the same on any machine.
 //
-// Usage: short_rows_test KEEP_WEEKS LEAST_MET
+// Usage: short_rows_test [KEEP_WEEKS LEAST_MET]
 // On two acres of 5-foot rows, six crops keep for half a year, and the rest for KEEP_WEEKS. The test
-// also fails if less than LEAST_MET percent of the demand's value is met.
+// also fails if less than LEAST_MET percent of the demand's value is met. Without arguments, it
+// draws smaller farms at random.
 #include <time.h>
 
 #include "beds.h"
@@ -93,11 +94,9 @@ static Outcome plan(Farm farm) {
   return (Outcome){.seconds = seconds, .percent_met = 100 * met / value};
 }
 
-static Outcome plan_in_good_time(Farm farm) {
-  Outcome outcome = plan(farm);
+static double seconds_after_whole_beds(Farm farm) {
   farm.row_feet = BED_FEET;
-  CHECK(outcome.seconds <= MOST_TIMES_SLOWER * plan(farm).seconds);
-  return outcome;
+  return plan(farm).seconds;
 }
 
 static void two_acres(int keep_weeks, double least_met) {
@@ -105,10 +104,36 @@ static void two_acres(int keep_weeks, double least_met) {
   for (int crop = 0; crop < CROP_COUNT; crop++) farm.keep_weeks[crop] = keep_weeks;
   int stored[] = {CABBAGE, CARROT, BEET, ONION, POTATO, SQUASH};
   for (size_t i = 0; i < sizeof stored / sizeof *stored; i++) farm.keep_weeks[stored[i]] = WEEKS / 2;
-  CHECK(plan_in_good_time(farm).percent_met >= least_met);
+
+  Outcome outcome = plan(farm);
+  CHECK(outcome.percent_met >= least_met);
+  CHECK(outcome.seconds <= MOST_TIMES_SLOWER * seconds_after_whole_beds(farm));
+}
+
+static int below(int limit) {
+  static uint64_t state = 1;
+  state = state * 6364136223846793005u + 1442695040888963407u;
+  return (state >> 33) % limit;
+}
+
+// They run from farms with room to spare to crowded ones, and from no crop keeping to all of them.
+static void drawn_farms(void) {
+  double seconds = 0, whole_bed_seconds = 0;
+  for (int percent_kept = 0; percent_kept <= 100; percent_kept += 25) {
+    Farm farm = {.beds = 50 + below(30)};
+    farm.row_feet = 3 + below(6);
+    farm.feet_a_week = farm.beds * (50 + below(200)) / 100;
+    for (int crop = 0; crop < CROP_COUNT; crop++) {
+      if (below(100) < percent_kept) farm.keep_weeks[crop] = 1 << below(6);
+    }
+    seconds += plan(farm).seconds;
+    whole_bed_seconds += seconds_after_whole_beds(farm);
+  }
+  CHECK(seconds <= MOST_TIMES_SLOWER * whole_bed_seconds);
 }
 
 int main(int argc, char **argv) {
-  CHECK(argc == 3);
-  two_acres(atoi(argv[1]), atof(argv[2]));
+  CHECK(argc == 1 || argc == 3);
+  if (argc == 1) drawn_farms();
+  else two_acres(atoi(argv[1]), atof(argv[2]));
 }
