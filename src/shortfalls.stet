@@ -176,9 +176,51 @@ pub fn weekly_harvest(beds: [BedMap], demand: Demand) -> List<i128> fails BadAns
     any week in 0..demand.weekly.size { blames_a_bed(answer, beds, week) }
   }
 
-  var amounts = List<i128>()
-  for week in 0..demand.weekly.size { amounts.push(total_harvest(beds, demand.crop, week)) }
+  var amounts = List.filled(demand.weekly.size, i128(0))
+  for at, map in beds {
+    invariant amounts.size == demand.weekly.size
+      and every week, amount in amounts { amount == planned_harvest(beds[..at], demand.crop, week) }
+
+    invariant if beds.all(each => have_length(each.plantings)) {
+      every week, amount in amounts {
+        amount >= 0 and every done in beds[..at] {
+          every planting in done.plantings { picked(planting, demand.crop, week) <= amount }
+        }
+      }
+    }
+
+    add_harvest(edit amounts, map.plantings, demand.crop)
+  }
+
   amounts
+}
+
+// Adds what these plantings give of a crop to each week's amount.
+fn add_harvest(edit amounts: [i128], plantings: [Planting], crop: Int) fails BadAnswer {
+  claim if succeeds { has_added(amounts, old amounts, plantings, crop) }
+  claim if fails answer {
+    any week in 0..amounts.size {
+      any planting in plantings { blames(answer, planting, week) }
+    }
+  }
+
+  for at, planting in plantings {
+    invariant has_added(amounts, old amounts, plantings[..at], crop)
+
+    if planting.crop != crop { continue }
+    for week in max(planting.harvest_week, 0)..min(planting.clear_week, amounts.size) {
+      amounts[week] += harvest_of(planting, week)
+    }
+  }
+}
+
+spec fn has_added(after: [Int], before: [Int], plantings: [Planting], crop: Int) -> Bool {
+  after.size == before.size and every week in 0..after.size {
+    added = after[week] - before[week]
+    added == plantings.sum(planting => picked(planting, crop, week))
+      and (not have_length(plantings)
+        or (added >= 0 and every planting in plantings { picked(planting, crop, week) <= added }))
+  }
 }
 
 pub fn total_harvest(beds: [BedMap], crop: Int, week: Int) -> i128 fails BadAnswer {
