@@ -197,10 +197,13 @@ fn Search.meet(edit self, need: Need, take beam: List<Draft>) -> List<Draft> fai
 
       invariant if is_sane and at > 0 { best.reaches(drafts[0].score.lost) }
 
-      best.offer(draft.score, draft)
+      // Offering a draft copies it.
+      if best.has_room_for(draft.score) { best.offer(draft.score, draft) }
     }
 
-    parents = drafts.filter(draft => @is_worth_extending(draft, need, best))
+    spec leader = drafts[0]
+    var parents = drafts
+    parents.retain(draft => @is_worth_extending(draft, need, best))
     prove if is_sane { @may_extend(parents, need) } by {
       prove every parent in parents { shortage(@request, parent.layout(), need) > 0 } by {
         unfold is_entrant(@request, was.start, reached, parent)
@@ -208,7 +211,7 @@ fn Search.meet(edit self, need: Need, take beam: List<Draft>) -> List<Draft> fai
     }
 
     // Until something beats it, the start gets a chance to be extended.
-    proof unfold is_entrant(@request, was.start, reached, drafts[0])
+    proof unfold is_entrant(@request, was.start, reached, leader)
     prove if is_sane {
       best.reaches(par - 1)
         or (best.reaches(par)
@@ -466,7 +469,8 @@ fn Search.offer_moves(self, edit moves: Moves, parents: [Draft], need: Need, cho
   prospects = @find_prospects(parents, need, choice)
   if prospects.all(prospect => prospect is none) { return }
 
-  // It's slow to reckon a store, so that's done once for each parent and length.
+  // It's slow to reckon a store, so that's done once for each store and length.
+  twins = List.filled_by(parents.size, at => find_twin(parents, at, need) else at)
   var gains = Map<(Int, Int), Gain>()
 
   // Most parents have the same version of a bed, so its spots are found once for all of them.
@@ -533,7 +537,10 @@ fn Search.offer_moves(self, edit moves: Moves, parents: [Draft], need: Need, cho
         gain = if supply.store is none {
           @gain(supply, need, choice.timing, feet)
         } else {
-          gains.get_or_insert_by((parent, feet), () => @gain(supply, need, choice.timing, feet))
+          gains.get_or_insert_by(
+            (twins[parent], feet),
+            () => @gain(supply, need, choice.timing, feet),
+          )
         }
 
         score = draft.score.plus(@score_change(need, spot, gain))
@@ -582,7 +589,7 @@ fn Search.find_prospects(self, parents: [Draft], need: Need, choice: Choice) -> 
 
     proof if is_sane { choice_gives_amounts(@request, draft, need, choice) }
     supply = draft.supplies[need.demand]
-    twin = parents[..at].find_where(each => each.supplies[need.demand].stores_alike(supply))
+    twin = find_twin(parents, at, need)
     proof if is_sane and twin is some(earlier) {
       twins_share_prospects(
         prospects[earlier],
@@ -604,6 +611,12 @@ fn Search.find_prospects(self, parents: [Draft], need: Need, choice: Choice) -> 
   }
 
   prospects
+}
+
+// The first of the earlier parents whose store has the same pickings as this one's.
+fn find_twin(parents: [Draft], at: Int, need: Need) -> Size? {
+  supply = parents[at].supplies[need.demand]
+  parents[..at].find_where(each => each.supplies[need.demand].stores_alike(supply))
 }
 
 fn Search.score_change(self, need: Need, spot: Spot, gain: Gain) -> Score {
