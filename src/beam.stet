@@ -33,6 +33,9 @@ const later_markup = 1.1
 // A step compares this many of the best that there's room for, and more only if none of them helps.
 const stored_choices = 32
 
+// A choice isn't tried in any more beds once this many could each meet the need with it.
+const ample_beds = 24
+
 // What the search knows about one crop in one week.
 data Outlook { is_reached: Bool = false, ground_per_unit: F64 = 0.0 }
 
@@ -474,8 +477,9 @@ fn Search.offer_moves(self, edit moves: Moves, parents: [Draft], need: Need, cho
   var gains = Map<(Int, Int), Gain>()
 
   // Most parents have the same version of a bed, so its spots are found once for all of them.
-  var known = Map<(Int, Lengths), List<Spot>>()
+  var known = Map<(Int, Lengths), List<Spot>>(), ample = List<Size>()
   for done, bed in choice.beds {
+    invariant if is_sane and moves.is_empty() { ample.is_empty() }
     invariant if is_sane {
       @are_good(moves.whole, parents, need) and @are_good(moves.partial, parents, need)
     }
@@ -484,8 +488,10 @@ fn Search.offer_moves(self, edit moves: Moves, parents: [Draft], need: Need, cho
       (old moves).is_empty() and @rules_out(choice.beds[..done], parents, need, choice.timing)
     }
 
+    if ample.size >= ample_beds { break }
     known.clear()
     for parent, draft in parents {
+      invariant if is_sane and moves.is_empty() { ample.is_empty() }
       invariant if is_sane {
         @are_good(moves.whole, parents, need) and @are_good(moves.partial, parents, need)
       }
@@ -523,6 +529,7 @@ fn Search.offer_moves(self, edit moves: Moves, parents: [Draft], need: Need, cho
 
       spec was_empty = moves.is_empty()
       for tried, spot in spots {
+        invariant if is_sane and moves.is_empty() { ample.is_empty() }
         invariant if is_sane {
           @are_good(moves.whole, parents, need) and @are_good(moves.partial, parents, need)
         }
@@ -561,6 +568,7 @@ fn Search.offer_moves(self, edit moves: Moves, parents: [Draft], need: Need, cho
         }
 
         is_whole = feet >= prospect.lengths.one_week
+        if is_whole and parent == 0 { ample.push_unique(bed) }
         edit shortlist = if is_whole { moves.whole } else { moves.partial }
         shortlist.offer(score, Move { parent, planting, score })
       }

@@ -47,3 +47,12 @@ test "a stored crop goes on past the best choices, if it takes more than those t
   draft = swept(Request { weeks: 120, bed_feet: [10], demands, beam_width: 2 })
   expect draft.score.lost == 0 and draft.new_plantings().size > stored_choices
 }
+
+test "a choice is tried in only so many beds that could each meet the need" {
+  demands = [Demand { crop: lettuce, weekly: [0, 0, 10] }]
+  bed_feet = List.filled(ample_beds, 4) + List.filled(2 * ample_beds, 9)
+  draft = swept(Request { weeks: 3, bed_feet, demands, min_feet: 3 })
+
+  expect draft.score.lost == 0 and draft.new_plantings().size == 1
+  expect Crops.suits.calls.all(call => call.args.sowing.bed < 2 * ample_beds)
+}
