@@ -281,42 +281,62 @@ fn Search.extend(edit self, parents: [Draft], need: Need) -> List<Draft> fails B
       }
     }
 
-    proof unfold is_good_step(@request, parents[move.parent].layout(), need, move.planting)
-    var child = copy parents[move.parent]
-    @last_version += 1
-    child.add(move.planting, need.demand, @last_version)
-    child.score.lost -= @value_met(parents[move.parent], child, need.demand)
-    child.score.effort = move.score.effort
-    spec earlier = @progress
-    @progress = proof_only(
-      Progress {
-        ..@progress,
-        changed: @progress.changed + [child.layout().get(move.planting.bed) else []],
-      }
-    )
-    proof if is_sane {
-      step_keeps_entrant(
-        @request,
-        @outlooks,
-        was.start,
-        was.reached,
-        need,
-        parents[move.parent],
-        child,
-        move.planting,
-      )
-      prove @progress.has_versions_of(child)
-      prove every each in children { @progress.has_versions_of(each) }
-    }
-
-    if not is_closer(child, parents[move.parent], need) {
-      panic("a planting gave nothing, so `yield_per_foot` changed an answer")
+    child = @make_move(parents, need, move)
+    prove if is_sane {
+      every each in children { @progress.has_versions_of(each) }
     }
 
     children.push(child)
   }
 
   children
+}
+
+// Returns a copy of the move's parent that has its planting too.
+fn Search.make_move(edit self, parents: [Draft], need: Need, move: Move) -> Draft fails BadAnswer {
+  spec was = old @progress
+  spec is_sane = (old self).may_extend(parents, need) and (old self).is_good(move, parents, need)
+
+  claim @progress.start == was.start and identical(@progress.reached, was.reached)
+  claim @progress.continues(was)
+  claim if succeeds and is_sane {
+    @is_meeting(need)
+      and @progress.has(@request, result)
+      and result.score.lost < was.starting_loss(@request)
+  }
+
+  claim if is_sane and fails answer { is_wrong(@request, answer) }
+  claim if succeeds {
+    any parent in parents { unmet_in(result, need) < unmet_in(parent, need) }
+  }
+
+  claim if is_sane { is_closer never returned false }
+
+  parent = parents[move.parent]
+  proof unfold is_good_step(@request, parent.layout(), need, move.planting)
+  var child = copy parent
+  @last_version += 1
+  child.add(move.planting, need.demand, @last_version)
+  child.score.lost -= @value_met(parent, child, need.demand)
+  child.score.effort = move.score.effort
+  @progress = proof_only(
+    Progress {
+      ..@progress,
+      changed: @progress.changed + [child.layout().get(move.planting.bed) else []],
+    }
+  )
+  proof if is_sane {
+    step_keeps_entrant(
+      @request, @outlooks, was.start, was.reached, need, parent, child, move.planting,
+    )
+    prove @progress.has_versions_of(child)
+  }
+
+  if not is_closer(child, parent, need) {
+    panic("a planting gave nothing, so `yield_per_foot` changed an answer")
+  }
+
+  child
 }
 
 // How much more of a demand's value the child meets, in the weeks that have been reached.
