@@ -1,6 +1,6 @@
 // The beam search. It takes the needs one at a time, and keeps the best few drafts after each.
 
-part proofs/beam
+part runs, proofs/beam
 
 import ./crops { BadAnswer, Occupant, is_wrong, occupant_of, yields_of }
 import ./draft { Draft, growth_is_sound }
@@ -172,6 +172,7 @@ fn Search.meet(edit self, need: Need, take beam: List<Draft>) -> List<Draft> fai
 
   // Each round's drafts are closer to meeting the need than the last round's.
   spec var most = Int.max_value()
+  var is_begun = false
   while not drafts.is_empty() {
     decreases most - Int.min_value()
     invariant every draft in drafts { unmet_in(draft, need) <= most }
@@ -224,7 +225,8 @@ fn Search.meet(edit self, need: Need, take beam: List<Draft>) -> List<Draft> fai
     }
 
     if parents.is_empty() { break }
-    drafts = @extend(parents, need)
+    drafts = if is_begun { @extend(parents, need) } else { @begin(parents, need) }
+    is_begun = true
     spec most -= 1
   }
 

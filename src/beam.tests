@@ -56,3 +56,11 @@ test "a choice is tried in only so many beds that could each meet the need" {
   expect draft.score.lost == 0 and draft.new_plantings().size == 1
   expect Crops.suits.calls.all(call => call.args.sowing.bed < 2 * ample_beds)
 }
+
+test "a need that takes most of the beds doesn't look at them all again for each planting" {
+  demands = [Demand { crop: lettuce, weekly: [0, 0, 1806], keep_weeks: each(0, 1) }]
+  draft = swept(Request { weeks: 3, bed_feet: List.filled(100, 10), demands })
+
+  expect draft.score.lost == 0 and draft.new_plantings().size == 91
+  expect Crops.suits.calls.size < 1000
+}

@@ -32,6 +32,13 @@ pub data Spot {
   cost: F64,
 }
 
+pub fn Spot.new(request: Request, ground: Ground, newcomer: Occupant, feet: Span) -> Spot {
+  weeks = Span { from: newcomer.sow_week, to: newcomer.clear_week }
+  season = Span { from: request.this_week, to: request.weeks }
+  waste = added_waste(ground, feet, weeks, season, request.min_feet)
+  Spot { feet, cost: F64(feet.length() * weeks.length()) + waste }
+}
+
 // The newcomer fits each of these, and there are none only if it fits nowhere.
 pub spec fn are_spots(spots: [Spot], ground: Ground, newcomer: Occupant, min_feet: Int) -> Bool {
   (spots.size > 0 or ground.has_no_room(newcomer, min_feet))
@@ -61,12 +68,7 @@ pub fn find_spots(
     add_stretches(edit stretches, opening, lengths.all_weeks, request.min_feet)
   }
 
-  weeks = Span { from: newcomer.sow_week, to: newcomer.clear_week }
-  season = Span { from: request.this_week, to: request.weeks }
-  stretches.map(feet => {
-    waste = added_waste(ground, feet, weeks, season, request.min_feet)
-    Spot { feet, cost: F64(feet.length() * weeks.length()) + waste }
-  })
+  stretches.map(feet => Spot.new(request, ground, newcomer, feet))
 }
 
 // A planting goes at either end of an opening, or takes all of it if no more than a sliver is

@@ -330,6 +330,25 @@ test "every plan with crops in store passes the audit" (seed: u32, variation: u3
   }
 }
 
+// A week's demand takes most of the beds, which is enough for the search to leave it to its runs.
+fn with_many_beds(take request: Request, seed: u32) -> Request {
+  var rng = random.new(seed)
+  for _ in 0..50 { request.bed_feet.push(1 + rng.below(6)) }
+  for edit demand in request.demands {
+    for edit amount in demand.weekly { amount *= 20 }
+  }
+
+  request
+}
+
+test "plans of many beds pass the audit too" {
+  set_time_limit(120s)
+  seed = u32(each(0..12))
+  with Crops = FickleCaller { seed } {
+    audit(with_many_beds(with_stores(random_request(seed), seed), seed))
+  }
+}
+
 fn value_short(request: Request) -> Int {
   shortfalls = plan(request).shortfalls
   request.demands.sum(demand => {
