@@ -1,5 +1,6 @@
 // Farms whose beds differ in length and in yield, and whose demand takes many of them.
 
+import random
 import /beds { Plan, plan }
 import /src/crops { Crops, Growth, Occupant, Sowing }
 import /src/request { Demand, Request }
@@ -41,4 +42,29 @@ test "a large demand goes to the short, good beds, and leaves the long, poor one
   made = plan_for(beds, wanted)
   expect made.feet_by_bed() == beds.map(bed => if bed.gives == 2 { bed.feet } else { 0 })
   expect made.shortfalls.is_empty()
+}
+
+// Up to four kinds of bed, of any lengths and in any order.
+fn random_beds(edit rng: random.Rng) -> List<Bed> {
+  var beds = List<Bed>()
+  for gives in 1..=2 + rng.below(3) {
+    (count, shortest, spread) = (1 + rng.below(25), 15 + rng.below(86), 1 + 9 * rng.below(2))
+    for _ in 0..count { beds.push(Bed { feet: shortest + rng.below(spread), gives }) }
+  }
+
+  rng.shuffle(edit beds)
+  beds
+}
+
+test "a demand that the best beds would just meet takes no more feet than theirs" (seed: u32) {
+  var rng = random.new(seed)
+  beds = random_beds(edit rng)
+  best = copy beds.sorted_by(bed => -bed.gives)[..1 + rng.below(beds.size)]
+  wanted = best.sum(bed => bed.feet * bed.gives)
+
+  made = plan_for(beds, wanted, keep_weeks: rng.below(2), beam_width: [1, 4, 16][rng.below(3)])
+  expect made.shortfalls.is_empty()
+
+  // The last planting may be stretched to take in a sliver, or so as not to be one.
+  expect made.feet_by_bed().sum() < best.sum(bed => bed.feet) + 5
 }
