@@ -21,6 +21,7 @@
 
 ## Other rules
 - Value decides what goes short. The caller gives each crop a value per unit, and of the plans that the search tries, the one that loses the least value wins. So a cheap crop may get no ground at all.
+- Between plans that lose the same value, the least ground wins, however large the demand. Each planting also counts as twice `min_feet` in foot-weeks, for its work, so a long bed may still go ahead of several very short ones that are only a little better.
 - Each week uses as much as it can, first from whatever has the earliest last good week. Nothing is held back, a shortfall isn't carried forward, and a surplus isn't reported as a negative shortfall.
 - A unit from store is worth as much as a fresh one, and holds no ground. So the search doesn't prefer fresh produce, or mind what spoils.
 - Keeping times and opening stores never leave more value short, in all, than the same request has without them. One crop or week may still be shorter.

@@ -21,6 +21,18 @@ data Site {
 
   // What it would add to the draft's score.
   change: Score,
+
+  // The ground that it takes for its useful harvest, in steps of a thousandth, so that rounding
+  // errors don't tell equal beds apart.
+  grade: F64,
+}
+
+// Neither suits every need. Good soil may be in short beds, but the sowing that's most sparing of
+// ground may not give enough from the beds that there are.
+type Aim = least_ground | most_harvest
+
+fn Aim.prefers(self, a: Site, b: Site) -> Bool {
+  if self == :least_ground and a.grade != b.grade { a.grade < b.grade } else { gains_more(a, b) }
 }
 
 fn gains_more(a: Site, b: Site) -> Bool {
@@ -61,9 +73,21 @@ fn Search.begin(edit self, parents: [Draft], need: Need) -> List<Draft> fails Ba
   if parents.size == 1 and not @has_room(parents, need) { return [] }
 
   sites = @survey(parents[0], need)
-  quickest = @run(parents[0], need, sites)
+  quickest = @run(parents[0], need, sites, :most_harvest)
   is_long = (quickest?.plantings else 0) * sites.sum(site => Int(site.openings)) >= most_openings
-  if is_long and quickest is some(run) { [run.draft] } else { @extend(parents, need) }
+  var drafts: List<Draft> = if is_long and quickest is some(run) {
+    [run.draft]
+  } else {
+    @extend(parents, need)
+  }
+
+  // The beam's own steps go for the most harvest too, so only a different result adds anything.
+  if @run(parents[0], need, sites, :least_ground) is some(sparing)
+      and not (quickest is some(run) and run.draft.score.ties_with(sparing.draft.score)) {
+    drafts.push(sparing.draft)
+  }
+
+  drafts
 }
 
 // Whether any parent has an opening for a choice that might help.
@@ -97,7 +121,7 @@ fn Search.has_room(self, parents: [Draft], need: Need) -> Bool {
 
 // Fills the best sites in turn. It stops short of the planting that would meet the need, since the
 // beam finds a closer fit for that. Returns none if it adds nothing.
-fn Search.run(edit self, start: Draft, need: Need, take surveyed: List<Site>) -> Run?
+fn Search.run(edit self, start: Draft, need: Need, take surveyed: List<Site>, aim: Aim) -> Run?
     fails BadAnswer {
   spec was = old @progress
   spec is_sane = (old self).is_meeting(need) and was.has(old @request, start)
@@ -114,7 +138,7 @@ fn Search.run(edit self, start: Draft, need: Need, take surveyed: List<Site>) ->
   claim if is_sane { is_closer never returned false }
 
   var drafts: List<Draft> = [start], plantings = 0
-  var sites = Heap.of(surveyed, gains_more)
+  var sites = Heap.of(surveyed, (a, b) => aim.prefers(a, b))
   while drafts[0].unmet_value(@request, need) > 0 {
     decreases unmet_in(drafts[0], need) - Int.min_value()
     invariant drafts.size == 1 and plantings >= 0
@@ -128,9 +152,9 @@ fn Search.run(edit self, start: Draft, need: Need, take surveyed: List<Site>) ->
         and (plantings == 0 or drafts[0].score.lost < was.starting_loss(@request))
     }
 
-    var site = @best_site(edit sites, drafts[0], need) else break
+    var site = @best_site(edit sites, drafts[0], need, aim) else break
     if drafts[0].versions[site.bed] != start.versions[site.bed] {
-      site = @best_in_bed(site, sites.unordered(), drafts[0], need)
+      site = @best_in_bed(site, sites.unordered(), drafts[0], need, aim)
     }
 
     if site.is_ample { break }
@@ -156,25 +180,32 @@ fn Search.move_at(self, site: Site, parents: [Draft], need: Need) -> Move? {
 }
 
 // A planting seldom makes a site in another bed better, so only the first few are looked at again.
-fn Search.best_site(self, edit sites: Heap<Site>, draft: Draft, need: Need) -> Site? {
+fn Search.best_site(self, edit sites: Heap<Site>, draft: Draft, need: Need, aim: Aim) -> Site? {
   for _ in 0..sites.size + 1 {
-    listed = sites.pop(gains_more) else break
+    listed = sites.pop((a, b) => aim.prefers(a, b)) else break
     site = @refresh(listed, draft, need) else continue
-    sites.push(site, gains_more)
-    if site.is_ample or not gains_more(listed, site) { return site }
+    sites.push(site, (a, b) => aim.prefers(a, b))
+    if site.is_ample or not aim.prefers(listed, site) { return site }
   }
 
   // The last survey may have left some out.
-  sites = Heap.of(@survey(draft, need), gains_more)
+  sites = Heap.of(@survey(draft, need), (a, b) => aim.prefers(a, b))
   sites.peek()
 }
 
 // Once a bed has been sown, another of its sites may follow straight on, and so waste less.
-fn Search.best_in_bed(self, first: Site, sites: [Site], draft: Draft, need: Need) -> Site {
+fn Search.best_in_bed(
+  self,
+  first: Site,
+  sites: [Site],
+  draft: Draft,
+  need: Need,
+  aim: Aim,
+) -> Site {
   var best = first
   for listed in sites {
     if listed.bed != first.bed { continue }
-    if @refresh(listed, draft, need) is some(site) and gains_more(site, best) { best = site }
+    if @refresh(listed, draft, need) is some(site) and aim.prefers(site, best) { best = site }
   }
 
   best
@@ -233,6 +264,7 @@ fn Search.find_sites(self, draft: Draft, need: Need, choice: Size, places: Span)
       openings: openings.size,
       is_ample,
       change: @score_change(need, Spot.new(@request, ground, newcomer, stretch), gain),
+      grade: ((F64(feet * timing.duration()) / gain.ground_saved).ln() * 1000.0).round(),
     })
 
     if is_ample { ample += 1 }

@@ -18,7 +18,7 @@ pub fn Score.plus(self, change: Score) -> Score {
 }
 
 // The same plantings made in another order can differ by a rounding error.
-fn Score.ties_with(self, other: Score) -> Bool {
+pub fn Score.ties_with(self, other: Score) -> Bool {
   @lost == other.lost and (@effort - other.effort).abs() < 1e-6
 }
 

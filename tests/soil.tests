@@ -68,3 +68,25 @@ test "a demand that the best beds would just meet takes no more feet than theirs
   // The last planting may be stretched to take in a sliver, or so as not to be one.
   expect made.feet_by_bed().sum() < best.sum(bed => bed.feet) + 5
 }
+
+// The crop is picked in week 5. An early sowing gives 3 a foot, and a late one 2 in half the time.
+data EarlyOrLate {}
+
+EarlyOrLate is Crops {
+  fn growth(self, sowing: Sowing) -> Growth? {
+    if sowing.week != 0 and sowing.week != 3 { return none }
+    Growth { weeks_to_harvest: 5 - sowing.week, harvest_weeks: 1 }
+  }
+
+  fn yield_per_foot(self, sowing: Sowing, _week: Int) -> Int {
+    if sowing.week == 0 { 3 } else { 2 }
+  }
+
+  fn suits(self, _sowing: Sowing, _history: [Occupant]) -> Bool { true }
+}
+
+test "sparing ground never leaves a large demand short" with Crops = EarlyOrLate {} {
+  demands = [Demand { crop: 1, weekly: [0, 0, 0, 0, 0, each(2400, 3000, 3600)] }]
+  made = plan(Request { weeks: 6, bed_feet: List.filled(60, 20), demands, min_feet: 5 })
+  expect made.shortfalls.is_empty()
+}
