@@ -32,6 +32,10 @@ pub data Plan {
 
   // A record for each of the request's demands, whether or not its crop keeps.
   stores: List<StoreRecord>,
+
+  // A warning of the bookings that fail the rotation check on some foot, by bed, sowing week and
+  // foot. A booking is anything in `planted` that's sown in `this_week` or later.
+  failing_bookings: List<Planting>,
 }
 
 pub type Problem = request(BadRequest) | answer(BadAnswer)
@@ -220,5 +224,5 @@ export fn plan(request: Request) -> Plan fails Problem {
   stores = record_stores(request.demands, beds) catch problem { fail :answer(problem) }
   shortfalls = find_shortfalls(request.demands, stores, proof_only(beds))
   calendar = list_jobs(beds, request.weeks) catch problem { fail :answer(problem) }
-  Plan { calendar, beds, shortfalls, stores }
+  Plan { calendar, beds, shortfalls, stores, failing_bookings: [] }
 }
