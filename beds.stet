@@ -2,6 +2,7 @@
 
 import ./src/beam
 import ./src/bed_map { BedMap, map_beds }
+import ./src/bookings { are_the_failing_bookings, is_by_bed_week_and_foot }
 import ./src/calendar { Job, has_jobs_of, is_due, is_in_working_order, list_jobs }
 import ./src/crops { BadAnswer, is_wrong }
 import ./src/joining { maps_cut_no_row }
@@ -63,6 +64,12 @@ export fn plan(request: Request) -> Plan fails Problem {
     every map in result.beds {
       is_in_sowing_order(map.plantings) and rules.keeps_rotation(map.plantings)
     }
+  }
+
+  // **Failing bookings.** Just the bookings that fail the rotation check are listed, each once.
+  claim if succeeds {
+    are_the_failing_bookings(result.failing_bookings, result.beds, request.this_week)
+      and is_by_bed_week_and_foot(result.failing_bookings)
   }
 
   // **Nothing moves.** What's already planted is in the plan, just where and when it was.

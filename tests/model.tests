@@ -308,6 +308,25 @@ fn audit_rows(plantings: [Planting]) {
   }
 }
 
+fn suits_foot(plantings: [Planting], planting: Planting, foot: Int) -> Bool {
+  history = on_foot(plantings, planting.bed, foot)
+    .filter(each => each.sow_week < planting.sow_week)
+    .sorted_by(each => each.sow_week)
+    .map(each => Occupant { crop: each.crop, sow_week: each.sow_week, clear_week: each.clear_week })
+
+  Crops.suits(Sowing { crop: planting.crop, bed: planting.bed, week: planting.sow_week }, history)
+}
+
+fn audit_bookings(request: Request, made: Plan, plantings: [Planting]) {
+  failing = request.planted.filter(each => {
+    each.sow_week >= request.this_week
+      and any foot in each.from_foot..each.to_foot { not suits_foot(plantings, each, foot) }
+  })
+
+  expect made.failing_bookings
+    == failing.sorted_by(each => (each.bed, each.sow_week, each.from_foot))
+}
+
 fn audit(request: Request) {
   made = plan(request)
   plantings = made.beds.flat_map(map => map.plantings)
@@ -318,6 +337,7 @@ fn audit(request: Request) {
   audit_shortfalls(request, made, plantings)
   audit_need(request, plantings)
   audit_rows(plantings)
+  audit_bookings(request, made, plantings)
 }
 
 test "every plan passes the audit" (seed: u32, variation: u32) {
