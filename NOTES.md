@@ -18,6 +18,7 @@
 12. The store balances every week: what was on hand plus what's picked equals what's used, spoiled and left.
 13. The plan never cuts an unbroken row of one sowing into several plantings. New stretches of one crop that are sown in the same week, and touch in one bed, are one planting, whatever grew there before.
 14. Joining changes nothing about what grows on any foot in any week, or how much is picked.
+15. Every booking that fails the rotation check is listed, once, and nothing else is. A booking is anything in `planted` that's sown in `this_week` or later, even beyond the season. It fails if the check says no on any one of its feet, given all that the plan sows earlier there.
 
 ## Other rules
 - Value decides what goes short. The caller gives each crop a value per unit, and of the plans that the search tries, the one that loses the least value wins. So a cheap crop may get no ground at all.
@@ -30,7 +31,7 @@
 - The closing store's last good weeks are counted from this season's start, and may be beyond 2,147,483,647.
 - A crop that keeps 0 weeks may still have an opening store, whose lots last until their own last good weeks.
 - Every demand gets a store record. A figure in it that's too large for 64 bits is given as the largest that fits, and the shortfalls are still exact.
-- An existing planting that breaks the rotation stays. If it's booked for a later week, nothing new goes ahead of it on the same ground unless it then passes the check there.
+- An existing planting that breaks the rotation stays. If it's booked for a later week, nothing new goes ahead of it on the same ground unless it then passes the check there. Listing it as failing is only a warning.
 - A needed planting may be longer than demand calls for, even if a short week could use its surplus feet. One that only a later crop needs stays whole, even if that crop follows just one foot of it, and whether that crop is new or booked.
 - If either of two plantings could be struck, but not both, the one with more foot-weeks goes.
 - Rows are joined after the search ends. So what it strikes or lengthens, and compares by size, may be just one piece of a row.

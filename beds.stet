@@ -2,7 +2,7 @@
 
 import ./src/beam
 import ./src/bed_map { BedMap, map_beds }
-import ./src/bookings { are_the_failing_bookings, is_by_bed_week_and_foot }
+import ./src/bookings { are_the_failing_bookings, find_failing_bookings, is_by_bed_week_and_foot }
 import ./src/calendar { Job, has_jobs_of, is_due, is_in_working_order, list_jobs }
 import ./src/crops { BadAnswer, is_wrong }
 import ./src/joining { maps_cut_no_row }
@@ -231,5 +231,6 @@ export fn plan(request: Request) -> Plan fails Problem {
   stores = record_stores(request.demands, beds) catch problem { fail :answer(problem) }
   shortfalls = find_shortfalls(request.demands, stores, proof_only(beds))
   calendar = list_jobs(beds, request.weeks) catch problem { fail :answer(problem) }
-  Plan { calendar, beds, shortfalls, stores, failing_bookings: [] }
+  failing_bookings = find_failing_bookings(beds, request.this_week)
+  Plan { calendar, beds, shortfalls, stores, failing_bookings }
 }

@@ -1,8 +1,9 @@
 // The bookings that fail the rotation check, which a plan keeps but warns of.
 
 import ./bed_map { BedMap }
+import ./history { is_tidy }
 import ./planting { Planting }
-import ./rules { suits_foot }
+import ./rules { suits_foot, suits_its_ground }
 
 // It's yet to be sown, and the caller refuses it after all that's sown earlier on one of its feet.
 spec fn is_failing_booking(bed: [Planting], planting: Planting, this_week: Int) -> Bool {
@@ -35,4 +36,36 @@ pub spec fn is_by_bed_week_and_foot(listed: [Planting]) -> Bool {
   every later in 0..listed.size {
     every earlier in 0..later { place_of(listed[earlier]) < place_of(listed[later]) }
   }
+}
+
+pub fn find_failing_bookings(beds: [BedMap], this_week: Int) -> List<Planting> {
+  spec is_sane = every bed, map in beds { is_tidy(map.plantings, bed) }
+
+  claim are_the_failing_bookings(result, beds, this_week)
+  claim if is_sane { is_by_bed_week_and_foot(result) }
+
+  var failing = List<Planting>()
+  for bed, map in beds {
+    invariant are_the_failing_bookings(failing, beds[..bed], this_week)
+    invariant if is_sane { is_by_bed_week_and_foot(failing) }
+
+    failing.append(failing_in_bed(map.plantings, this_week))
+  }
+
+  failing
+}
+
+fn failing_in_bed(bed: [Planting], this_week: Int) -> List<Planting> {
+  claim every each in bed {
+    if is_failing_booking(bed, each, this_week) { result.has(each) }
+  }
+
+  claim every each in result { bed.has(each) and is_failing_booking(bed, each, this_week) }
+  claim if is_tidy(bed, bed.first()?.bed else 0) { is_by_bed_week_and_foot(result) }
+
+  bed
+    .filter(
+      each => not each.is_new and each.sow_week >= this_week and not suits_its_ground(bed, each)
+    )
+    .sorted_by(each => (each.sow_week, each.from_foot))
 }

@@ -138,11 +138,36 @@ fn foot_passes(bed: [Planting], foot: Int, week: Int) -> Bool {
 
   for planting in bed {
     if not planting.covers(foot) or planting.sow_week < week { continue }
-    earlier = bed.filter(each => each.covers(foot) and each.sow_week < planting.sow_week)
-    if not Crops.suits(sowing_of(planting), earlier.map(occupant_of)) { return false }
+    if not passes_on(bed, planting, foot) { return false }
   }
 
   true
+}
+
+// Unlike `stretch_passes`, this doesn't ask about what follows the planting.
+pub fn suits_its_ground(bed: [Planting], planting: Planting) -> Bool {
+  claim result
+    == every foot in planting.from_foot..planting.to_foot { suits_foot(bed, planting, foot) }
+
+  var foot = planting.from_foot
+  while foot < planting.to_foot {
+    if not passes_on(bed, planting, foot) { return false }
+    edge = next_edge(bed, foot)
+    prove every other in foot..edge { suits_foot(bed, planting, other) } by {
+      alike_feet_suit_alike(bed, planting, foot, other)
+    }
+
+    foot = edge
+  }
+
+  true
+}
+
+fn passes_on(bed: [Planting], planting: Planting, foot: Int) -> Bool {
+  claim result == suits_foot(bed, planting, foot)
+
+  earlier = bed.filter(each => each.covers(foot) and each.sow_week < planting.sow_week)
+  Crops.suits(sowing_of(planting), earlier.map(occupant_of))
 }
 
 // The first foot after this one at which a planting starts or ends.
@@ -169,10 +194,17 @@ proof fn alike_feet_rotate_alike(bed: [Planting], foot: Int, other: Int, week: I
   prove every planting in bed {
     suits_foot(bed, planting, foot) == suits_foot(bed, planting, other)
   } by {
-    filter_same(
-      bed,
-      each => is_on(each, foot) and each.sow_week < planting.sow_week,
-      each => is_on(each, other) and each.sow_week < planting.sow_week,
-    )
+    alike_feet_suit_alike(bed, planting, foot, other)
   }
+}
+
+proof fn alike_feet_suit_alike(bed: [Planting], planting: Planting, foot: Int, other: Int) {
+  require every each in bed { is_on(each, other) == is_on(each, foot) }
+  claim suits_foot(bed, planting, foot) == suits_foot(bed, planting, other)
+
+  filter_same(
+    bed,
+    each => is_on(each, foot) and each.sow_week < planting.sow_week,
+    each => is_on(each, other) and each.sow_week < planting.sow_week,
+  )
 }

@@ -80,3 +80,15 @@ test "a booking is judged after the new plantings ahead of it" {
   expect made.beds[0].plantings == [planned(peas, (0, 30), (0, 2, 3)), booked]
   expect made.failing_bookings.is_empty()
 }
+
+test "they're listed by bed, sowing week and foot, and one that's only followed by a failure isn't" {
+  listed: List<Planting> = [
+    planted(kale, (20, 30), (1, 2, 3)),
+    planted(kale, (0, 10), (4, 5, 6)),
+    planted(kale, (10, 30), (4, 5, 6)),
+    planted(kale, (0, 30), (0, 2, 3), bed: 1),
+  ]
+
+  given = listed.reversed() + [planted(lettuce, (0, 20), (0, 2, 3))]
+  expect plan(Request { weeks: 8, bed_feet: [30, 30], planted: given }).failing_bookings == listed
+}
