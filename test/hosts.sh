@@ -22,3 +22,11 @@ test "$(sed '1,/^Shortfalls/d' $out/plan.txt)" = '  week 44: 96 oz of lettuce'
 
 # Its carrots have a record, in which each of their 15 weeks is met.
 test "$(sed '1,/^Store of carrot/d' $out/plan.txt | grep -c ' 70 used')" = 15
+
+# It has no warning until the booking is changed to kale, in the bed that had last year's cabbage.
+test "$(grep -c '^Warning' $out/plan.txt)" = 0
+sed 's/ONION, .bed = 2/KALE, .bed = 1/' hosts/c/planner.c > $out/misbooked.c
+cc -iquote $out -iquote hosts/c $out/misbooked.c hosts/c/catalog.c $out/beds_rt.c $out/libbeds.a \
+  -pthread -o $out/misbooked
+$out/misbooked > $out/misbooked.txt
+test "$(sed '1,/^Warning/d; /^$/,$d' $out/misbooked.txt)" = '  week 14: kale     in bed 1, feet  0 to 10'

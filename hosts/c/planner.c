@@ -34,6 +34,16 @@ static void print_sowings(beds_JobList calendar) {
   }
 }
 
+static void print_warnings(beds_PlantingList failing_bookings) {
+  if (failing_bookings.size > 0) puts("\nWarning: these bookings break the rotation");
+  for (size_t i = 0; i < failing_bookings.size; i++) {
+    const beds_Planting *booked = &failing_bookings.data[i];
+    printf("  week %" PRId64 ": %-8s in bed %" PRId64 ", feet %2" PRId64 " to %2" PRId64 "\n",
+           booked->sow_week, crops[booked->crop].name, booked->bed, booked->from_foot,
+           booked->to_foot);
+  }
+}
+
 // Draws each foot as its crop's initial.
 static void print_bed(const beds_BedMap *map, int week) {
   beds_StretchList stretches = map->weeks.data[week];
@@ -124,6 +134,7 @@ int main(void) {
   }
 
   print_sowings(result.ok.calendar);
+  print_warnings(result.ok.failing_bookings);
   print_maps(result.ok.beds, 10, 44);
   for (size_t i = 0; i < COUNT(demands); i++) {
     if (demands[i].keep_weeks > 0) print_store(&result.ok.stores.data[i]);
