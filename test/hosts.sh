@@ -11,6 +11,9 @@ $out/interface_test
 compile wavering_test
 $out/wavering_test
 
+compile weather_test
+$out/weather_test
+
 compile catalog_test hosts/c/catalog.c
 $out/catalog_test
 
