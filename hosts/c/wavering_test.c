@@ -1,5 +1,5 @@
-// Plans for a caller whose answers keep changing, which the proofs say nothing about. The call may
-// return a plan or be stopped, but it has to end.
+// Plans for a caller whose answers keep changing, which most of the proofs say nothing about. The
+// call has to end, either by being stopped or with a plan that agrees with itself.
 #include <string.h>
 
 #include "beds.h"
@@ -45,6 +45,37 @@ bool beds_Crops_suits(const beds_Sowing *sowing, beds_OccupantSlice history) {
   return history.size == 0 || history.data[history.size - 1].crop != sowing->crop;
 }
 
+static int64_t picked_in_calendar(beds_JobList calendar, int crop, int week) {
+  int64_t total = 0;
+  for (size_t i = 0; i < calendar.size; i++) {
+    const beds_Job *job = &calendar.data[i];
+    if (job->planting.crop == crop && job->week == week) total += job->amount;
+  }
+  return total;
+}
+
+// Each record starts from the calendar's pickings, and is short by just what's listed.
+static void audit_agreement(const beds_Plan *plan, int wanted) {
+  size_t listed = 0;
+  for (int crop = 0; crop < CROPS; crop++) {
+    int64_t stored = 0;
+    for (int week = 0; week < WEEKS; week++) {
+      beds_StoreWeek row = plan->stores.data[crop].weeks.data[week];
+      int64_t on_hand = stored + row.picked;
+      CHECK(row.picked == picked_in_calendar(plan->calendar, crop, week));
+      CHECK(row.used == (on_hand < wanted ? on_hand : wanted));
+      CHECK(row.used + row.spoiled + row.left == on_hand);
+      stored = row.left;
+      if (row.used == wanted) continue;
+
+      CHECK(listed < plan->shortfalls.size);
+      beds_Shortfall each = plan->shortfalls.data[listed++];
+      CHECK(each.crop == crop && each.week == week && each.amount == wanted - row.used);
+    }
+  }
+  CHECK(listed == plan->shortfalls.size);
+}
+
 // Plans a garden that wants this amount of each crop in every week.
 static void the_call_ends(int beds, int feet, int amount, int keep_weeks) {
   int64_t bed_feet[MOST_BEDS], weekly[WEEKS];
@@ -63,9 +94,13 @@ static void the_call_ends(int beds, int feet, int amount, int keep_weeks) {
       .min_feet = 2,
       .beam_width = 4,
   };
+  static beds_PlanOrProblem result;
   beds_Heap heap = {0};
   questions = 0;
-  if (beds_TRY(&heap, beds_plan(&request)) != beds_RETURNED) {
+  if (beds_TRY(&heap, result = beds_plan(&request)) == beds_RETURNED) {
+    CHECK(result.kind == beds_PlanOrProblem_ok);
+    audit_agreement(&result.ok, amount);
+  } else {
     CHECK(strstr(beds_stopped(), "changed an answer"));
   }
   beds_free_heap(&heap);
