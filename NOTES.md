@@ -19,6 +19,7 @@
 13. The plan never cuts an unbroken row of one sowing into several plantings. New stretches of one crop that are sown in the same week, and touch in one bed, are one planting, whatever grew there before.
 14. Joining changes nothing about what grows on any foot in any week, or how much is picked.
 15. Every booking that fails the rotation check is listed, once, and nothing else is. A booking is anything in `planted` that's sown in `this_week` or later, even beyond the season. It fails if the check says no on any one of its feet, given all that the plan sows earlier there.
+16. A plan's calendar, store records and shortfalls never disagree, even if the caller's answers change. A crop's pickings in a week of the calendar add up to what its record says was picked, up to the 64-bit limit, and its shortfalls follow from that record.
 
 ## Other rules
 - Value decides what goes short. The caller gives each crop a value per unit, and of the plans that the search tries, the one that loses the least value wins. So a cheap crop may get no ground at all.

@@ -16,8 +16,8 @@ import ./src/room { misses_no_chance }
 import ./src/rules
 import ./src/search { choose_plantings }
 import ./src/shortfalls {
-  Shortfall, adds_up, find_shortfalls, is_by_demand_and_week, is_met_or_reported, is_real,
-  planned_pickings, reported,
+  Shortfall, adds_up, find_shortfalls, follow_from, is_by_demand_and_week, is_met_or_reported,
+  is_real, planned_pickings, reported,
 }
 import ./src/store_record { StoreRecord, record_stores }
 
@@ -170,6 +170,12 @@ export fn plan(request: Request) -> Plan fails Problem {
     }
   }
 
+  // **Agreement.** The records pick what the calendar does, and the shortfalls follow from them.
+  claim if succeeds {
+    result.stores.all(record => record.agrees_with(result.calendar))
+      and follow_from(result.shortfalls, request.demands, result.stores)
+  }
+
   // **Maps.** Each week shows the whole bed, with just what stands there, on the right feet.
   claim if succeeds {
     every bed, feet in request.bed_feet { result.beds[bed].is_drawn_right(feet, request.weeks) }
@@ -228,9 +234,9 @@ export fn plan(request: Request) -> Plan fails Problem {
     panic("the rotation is broken, so `suits` changed an answer")
   }
 
-  stores = record_stores(request.demands, beds) catch problem { fail :answer(problem) }
-  shortfalls = find_shortfalls(request.demands, stores, proof_only(beds))
   calendar = list_jobs(beds, request.weeks) catch problem { fail :answer(problem) }
+  stores = record_stores(request.demands, calendar, proof_only(beds))
+  shortfalls = find_shortfalls(request.demands, stores, proof_only(beds))
   failing_bookings = find_failing_bookings(beds, request.this_week)
   Plan { calendar, beds, shortfalls, stores, failing_bookings }
 }

@@ -3,8 +3,8 @@
 import ./bed_map { BedMap }
 import ./crops { BadAnswer, blames, harvest_of }
 import ./history { is_tidy }
-import ./planting { Planting, overlap }
-import ./shortfalls { blames_a_bed, picked }
+import ./planting { Planting, have_length, overlap }
+import ./shortfalls { blames_a_bed, picked, planned_harvest }
 
 // A week's jobs come in this order, so ground is cleared before it's sown again.
 pub type Action = clear | sow | harvest
@@ -39,6 +39,24 @@ pub spec fn has_jobs_of(jobs: [Job], planting: Planting, weeks: Int) -> Bool {
     (week != planting.clear_week or has_job(jobs, week, :clear, planting))
       and (week != planting.sow_week or has_job(jobs, week, :sow, planting))
       and (picked(planting, planting.crop, week) <= 0 or has_job(jobs, week, :harvest, planting))
+  }
+}
+
+// All that the calendar says to pick of a crop in a week.
+pub spec fn listed_harvest(jobs: [Job], crop: Int, week: Int) -> Int {
+  jobs.sum(job => amount_of(job, crop, week))
+}
+
+spec fn amount_of(job: Job, crop: Int, week: Int) -> Int {
+  if job.planting.crop == crop and job.week == week { job.amount } else { 0 }
+}
+
+// Each week's pickings add up to what the plantings give, and none is negative.
+pub spec fn lists_harvest_of(jobs: [Job], beds: [BedMap], weeks: Int) -> Bool {
+  jobs.all(job => job.amount >= 0) and every crop: Int {
+    every week in 0..weeks {
+      listed_harvest(jobs, crop, week) == planned_harvest(beds, crop, week)
+    }
   }
 }
 
@@ -78,6 +96,7 @@ pub fn list_jobs(beds: [BedMap], weeks: Int) -> List<Job> fails BadAnswer {
   }
 
   claim if succeeds and is_sane { is_in_working_order(result) }
+  claim if succeeds and is_sane { lists_harvest_of(result, beds, weeks) }
 
   claim if fails answer {
     any week in 0..weeks { blames_a_bed(answer, beds, week) }
@@ -94,6 +113,7 @@ pub fn list_jobs(beds: [BedMap], weeks: Int) -> List<Job> fails BadAnswer {
     }
 
     invariant if is_sane { jobs.all_distinct(place_of) }
+    invariant if is_sane { lists_harvest_of(jobs, beds[..bed], weeks) }
 
     for at, planting in map.plantings {
       invariant every job in jobs {
@@ -108,6 +128,15 @@ pub fn list_jobs(beds: [BedMap], weeks: Int) -> List<Job> fails BadAnswer {
 
       invariant every each in map.plantings[..at] { has_jobs_of(jobs, each, weeks) }
       invariant if is_sane { jobs.all_distinct(place_of) }
+      invariant if is_sane {
+        every crop: Int {
+          every week in 0..weeks {
+            listed_harvest(jobs, crop, week)
+              == planned_harvest(beds[..bed], crop, week)
+                + map.plantings[..at].sum(each => picked(each, crop, week))
+          }
+        }
+      }
 
       prove if is_sane {
         every job in jobs {
@@ -125,6 +154,21 @@ pub fn list_jobs(beds: [BedMap], weeks: Int) -> List<Job> fails BadAnswer {
   jobs.sorted_by(job => (job.week, Int(job.action), job.planting.bed, job.planting.from_foot))
 }
 
+// How much of a crop a season's calendar picks in each week.
+pub fn add_up_pickings(jobs: [Job], crop: Int, weeks: Size) -> List<i128> {
+  claim result.size == weeks
+  claim every week, amount in result { amount == listed_harvest(jobs, crop, week) }
+
+  var amounts = List.filled(weeks, i128(0))
+  for at, job in jobs {
+    invariant every week, amount in amounts { amount == listed_harvest(jobs[..at], crop, week) }
+
+    if job.planting.crop == crop { amounts[job.week] += job.amount }
+  }
+
+  amounts
+}
+
 fn jobs_for(planting: Planting, weeks: Int) -> List<Job> fails BadAnswer {
   claim if succeeds {
     every job in result { is_due(job, weeks) and job.planting == planting }
@@ -132,6 +176,14 @@ fn jobs_for(planting: Planting, weeks: Int) -> List<Job> fails BadAnswer {
 
   claim if succeeds {
     has_jobs_of(result, planting, weeks) and result.all_distinct(place_of)
+  }
+
+  claim if succeeds and planting.from_foot < planting.to_foot {
+    every crop: Int {
+      every week in 0..weeks {
+        listed_harvest(result, crop, week) == picked(planting, crop, week)
+      }
+    }
   }
 
   claim if fails answer {
@@ -156,6 +208,15 @@ fn jobs_for(planting: Planting, weeks: Int) -> List<Job> fails BadAnswer {
         and (other >= week
           or picked(planting, planting.crop, other) <= 0
           or has_job(jobs, other, :harvest, planting))
+    }
+
+    invariant if planting.from_foot < planting.to_foot {
+      every crop: Int {
+        every other in 0..weeks {
+          listed_harvest(jobs, crop, other)
+            == if other < week { picked(planting, crop, other) } else { 0 }
+        }
+      }
     }
 
     amount = harvest_of(planting, week)

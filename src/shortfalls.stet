@@ -4,7 +4,7 @@ import ./bed_map { BedMap }
 import ./crops { BadAnswer, Crops, Sowing, blames, harvest_of }
 import ./planting { Planting, have_length }
 import ./request { Demand }
-import ./stock { are_amounts, lacking }
+import ./stock { amount_in, are_amounts, lacking }
 import ./store_record { StoreRecord }
 
 pub data Shortfall {
@@ -106,12 +106,26 @@ pub spec fn show_what_is_used(stores: [StoreRecord], demands: [Demand], beds: [B
   }
 }
 
+// Each week's shortfall is what its record leaves of the demand.
+pub spec fn follow_from(shortfalls: [Shortfall], demands: [Demand], stores: [StoreRecord]) -> Bool {
+  every at, demand in demands {
+    every week in 0..demand.weekly.size {
+      reported(shortfalls, demand.crop, week) == left_short(stores, at, demand, week)
+    }
+  }
+}
+
+spec fn left_short(stores: [StoreRecord], at: Int, demand: Demand, week: Int) -> Int {
+  record = stores.get(at) else return 0
+  max(0, amount_in(demand.weekly, week) - (record.weeks.get(week)?.used else 0))
+}
+
 // `stores` are the records of `beds`.
 pub fn find_shortfalls(
   demands: [Demand],
   stores: [StoreRecord],
   beds: ProofOnly<List<BedMap>>,
-) -> List<Shortfall> {
+) -> List<Shortfall> uses nothing {
   proved require demands.all_distinct(demand => demand.crop)
   spec is_sane = show_what_is_used(stores, demands, beds)
 
@@ -125,6 +139,7 @@ pub fn find_shortfalls(
     }
   }
 
+  claim follow_from(result, demands, stores)
   claim is_by_demand_and_week(result, demands)
   claim if is_sane {
     every demand in demands {
@@ -140,14 +155,9 @@ pub fn find_shortfalls(
           or any done in 0..at { demands[done].crop == each.crop }
       }
 
-      invariant every done in demands[..at] {
-        every other in 0..done.weekly.size {
-          if is_sane { adds_up(shortfalls, done, beds, other) }
-        }
-      }
-
+      invariant follow_from(shortfalls, demands[..at], stores)
       invariant every earlier in 0..week {
-        if is_sane { adds_up(shortfalls, demand, beds, earlier) }
+        reported(shortfalls, demand.crop, earlier) == left_short(stores, at, demand, earlier)
       }
 
       amount = wanted - stores[at].weeks[week].used

@@ -1,3 +1,4 @@
+import ./calendar { list_jobs }
 import ./request { max_number }
 import ./samples { planted }
 import ./store_record { record_stores }
@@ -7,7 +8,8 @@ fn one_per_bed(plantings: [Planting]) -> List<BedMap> {
 }
 
 fn shortfalls_of(demands: [Demand], beds: List<BedMap>) -> List<Shortfall> {
-  find_shortfalls(demands, record_stores(demands, beds), proof_only(beds))
+  stores = record_stores(demands, list_jobs(beds, demands[0].weekly.size), proof_only(beds))
+  find_shortfalls(demands, stores, proof_only(beds))
 }
 
 test "a shortfall is demand minus that crop's harvest in that week, and a surplus doesn't keep" {

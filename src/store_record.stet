@@ -3,10 +3,9 @@
 part proofs/store_record
 
 import ./bed_map { BedMap }
-import ./crops { BadAnswer }
-import ./planting { have_length }
+import ./calendar { Job, add_up_pickings, listed_harvest, lists_harvest_of }
 import ./request { Demand, Lot }
-import ./shortfalls { blames_a_week, planned_pickings, show_what_is_used, weekly_harvest }
+import ./shortfalls { planned_pickings, show_what_is_used }
 import ./stock {
   amount_in, are_amounts, can_be_stocked, lowest_stock, on_hand, only_good_stock_is_used,
   opening_stock, opening_stock_falls, picked_between, pickings_add_up, stock, stock_by_totals,
@@ -115,22 +114,38 @@ pub spec fn StoreRecord.is_sound(self, demand: Demand, picked: [Int]) -> Bool {
     and @uses_only_good_stock(demand, picked)
 }
 
-// Works the records out from the finished maps, so that they don't rely on the search's totals.
-pub fn record_stores(demands: [Demand], beds: [BedMap]) -> List<StoreRecord> fails BadAnswer {
-  proved require every demand in demands { can_be_stocked(demand) }
-  spec is_sane = beds.all(map => have_length(map.plantings))
+// The record's pickings are the calendar's, up to the 64-bit limit.
+pub spec fn StoreRecord.agrees_with(self, calendar: [Job]) -> Bool {
+  every week, row in @weeks {
+    is_shown_as(listed_harvest(calendar, @crop, week), row.picked)
+  }
+}
 
-  claim if succeeds { result.size == demands.size }
-  claim if succeeds and is_sane {
+// Works the records out from the calendar of `beds`. It can't ask the caller anything, so they
+// agree with the calendar even if the caller's answers change.
+pub fn record_stores(
+  demands: [Demand],
+  calendar: [Job],
+  beds: ProofOnly<List<BedMap>>,
+) -> List<StoreRecord> uses nothing {
+  proved require every demand in demands { can_be_stocked(demand) }
+  spec is_sane = every demand in demands { lists_harvest_of(calendar, beds, demand.weekly.size) }
+
+  claim result.size == demands.size
+  claim every record in result { record.agrees_with(calendar) }
+  claim if is_sane {
     every at, demand in demands { result[at].is_sound(demand, planned_pickings(beds, demand)) }
   }
 
-  claim if succeeds and is_sane { show_what_is_used(result, demands, beds) }
-  claim if fails answer { blames_a_week(answer, demands, beds) }
+  claim if is_sane { show_what_is_used(result, demands, beds) }
 
   var records = List<StoreRecord>()
   for demand in demands {
-    picked = weekly_harvest(beds, demand)
+    picked = add_up_pickings(calendar, demand.crop, demand.weekly.size)
+    prove if is_sane {
+      are_amounts(picked) and picked == planned_pickings(beds, demand)
+    }
+
     record = record_store(demand, picked)
     proof if is_sane {
       right_record_is_sound(record, demand, planned_pickings(beds, demand))
@@ -145,6 +160,8 @@ pub fn record_stores(demands: [Demand], beds: [BedMap]) -> List<StoreRecord> fai
 fn record_store(demand: Demand, picked: [i128]) -> StoreRecord {
   proved require can_be_stocked(demand), picked.size == demand.weekly.size
   claim if are_amounts(picked) { result.is_right(demand, picked) }
+  claim result.crop == demand.crop and result.weeks.size == picked.size
+  claim every week, row in result.weeks { is_shown_as(picked[week], row.picked) }
 
   levels = Store.new(demand, picked).levels(picked)
   weeks = List.filled_by(demand.weekly.size, week => {
