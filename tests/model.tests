@@ -382,3 +382,12 @@ test "a store never leaves more value short than there is without one" (seed: u3
     expect value_short(with_stores(request, variation)) <= value_short(request)
   }
 }
+
+test "planning again loses no value if the rest of the plan is booked" (seed: u32, variation: u32) {
+  with Crops = FickleCaller { seed: seed ^ variation } {
+    request = with_stores(random_request(seed), variation)
+    planted = plan(request).beds.flat_map(map => map.plantings)
+    this_week = Int(variation) % request.weeks
+    expect value_short(Request { ..request, planted, this_week }) <= value_short(request)
+  }
+}
