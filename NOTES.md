@@ -1,7 +1,7 @@
 # Notes
 
 ## Open questions
-1. Should what's already planted or booked join a row too? Today only new plantings join. Two pieces of a row in `planted` come back as two, and so does one with a new planting beside it, of the same crop and week. Joining them would take the grower's own planting out of the plan, against rule 3. The pieces may also differ in their picking and clearing weeks, and in `is_new`, and one planting can't say both. The alternative is to have rule 3 keep only their feet and weeks, and to join those whose dates all agree.
+None.
 
 ## Rules that must always hold
 1. No two plantings occupy the same foot of bed in the same week.
