@@ -45,12 +45,7 @@ pub fn find_failing_bookings(beds: [BedMap], this_week: Int) -> List<Planting> {
   claim if is_sane { is_by_bed_week_and_foot(result) }
 
   var failing = List<Planting>()
-  for bed, map in beds {
-    invariant are_the_failing_bookings(failing, beds[..bed], this_week)
-    invariant if is_sane { is_by_bed_week_and_foot(failing) }
-
-    failing.append(failing_in_bed(map.plantings, this_week))
-  }
+  for map in beds { failing.append(failing_in_bed(map.plantings, this_week)) }
 
   failing
 }

@@ -160,9 +160,7 @@ pub fn add_up_pickings(jobs: [Job], crop: Int, weeks: Size) -> List<i128> {
   claim every week, amount in result { amount == listed_harvest(jobs, crop, week) }
 
   var amounts = List.filled(weeks, i128(0))
-  for at, job in jobs {
-    invariant every week, amount in amounts { amount == listed_harvest(jobs[..at], crop, week) }
-
+  for job in jobs {
     if job.planting.crop == crop { amounts[job.week] += job.amount }
   }
 

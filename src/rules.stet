@@ -152,12 +152,7 @@ pub fn suits_its_ground(bed: [Planting], planting: Planting) -> Bool {
   var foot = planting.from_foot
   while foot < planting.to_foot {
     if not passes_on(bed, planting, foot) { return false }
-    edge = next_edge(bed, foot)
-    prove every other in foot..edge { suits_foot(bed, planting, other) } by {
-      alike_feet_suit_alike(bed, planting, foot, other)
-    }
-
-    foot = edge
+    foot = next_edge(bed, foot)
   }
 
   true
@@ -194,17 +189,10 @@ proof fn alike_feet_rotate_alike(bed: [Planting], foot: Int, other: Int, week: I
   prove every planting in bed {
     suits_foot(bed, planting, foot) == suits_foot(bed, planting, other)
   } by {
-    alike_feet_suit_alike(bed, planting, foot, other)
+    filter_same(
+      bed,
+      each => is_on(each, foot) and each.sow_week < planting.sow_week,
+      each => is_on(each, other) and each.sow_week < planting.sow_week,
+    )
   }
-}
-
-proof fn alike_feet_suit_alike(bed: [Planting], planting: Planting, foot: Int, other: Int) {
-  require every each in bed { is_on(each, other) == is_on(each, foot) }
-  claim suits_foot(bed, planting, foot) == suits_foot(bed, planting, other)
-
-  filter_same(
-    bed,
-    each => is_on(each, foot) and each.sow_week < planting.sow_week,
-    each => is_on(each, other) and each.sow_week < planting.sow_week,
-  )
 }

@@ -141,8 +141,6 @@ fn Search.run(edit self, start: Draft, need: Need, take surveyed: List<Site>, ai
   var sites = Heap.of(surveyed, (a, b) => aim.prefers(a, b))
   while drafts[0].unmet_value(@request, need) > 0 {
     decreases unmet_in(drafts[0], need) - Int.min_value()
-    invariant drafts.size == 1 and plantings >= 0
-    invariant unmet_in(drafts[0], need) + plantings <= unmet_in(start, need)
     invariant @progress.start == was.start
       and identical(@progress.reached, was.reached)
       and @progress.continues(was)

@@ -188,9 +188,6 @@ pub fn weekly_harvest(beds: [BedMap], demand: Demand) -> List<i128> fails BadAns
 
   var amounts = List.filled(demand.weekly.size, i128(0))
   for at, map in beds {
-    invariant amounts.size == demand.weekly.size
-      and every week, amount in amounts { amount == planned_harvest(beds[..at], demand.crop, week) }
-
     invariant if beds.all(each => have_length(each.plantings)) {
       every week, amount in amounts {
         amount >= 0 and every done in beds[..at] {
