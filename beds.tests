@@ -1,19 +1,14 @@
 import ./src/crops { Crops }
 import ./src/request { Demand, max_number }
-import ./src/samples { Almanac, beans, cabbage, corn, lettuce, planted }
+import ./src/samples { Almanac, beans, cabbage, corn, lettuce, planted, wanted }
+import ./tests/plans { all_plantings }
 
 with Crops = Almanac {}
-
-fn wanted_in(week: Int, amount: Int, weeks: Int) -> List<Int> {
-  List.filled_by(weeks, each => if each == week { amount } else { 0 })
-}
-
-fn Plan.plantings(self) -> List<Planting> { @beds.flat_map(map => map.plantings) }
 
 test "there's lettuce every week that it can be had, and room for the cabbage" {
   demands = [
     Demand { crop: lettuce, weekly: List.filled(12, 8) },
-    Demand { crop: cabbage, weekly: wanted_in(9, 16, 12) },
+    wanted(cabbage, 16, week: 9, weeks: 12),
   ]
 
   growing = planted(lettuce, (0, 3), (-1, 1, 2))
@@ -27,8 +22,8 @@ test "there's lettuce every week that it can be had, and room for the cabbage" {
 test "when only one crop fits, it's the one that's worth more" {
   (cabbage_value, short_crop) = each((4, cabbage), (6, lettuce))
   demands = [
-    Demand { crop: lettuce, value: 5, weekly: wanted_in(4, 20, 7) },
-    Demand { crop: cabbage, value: cabbage_value, weekly: wanted_in(6, 20, 7) },
+    Demand { ..wanted(lettuce, 20, week: 4, weeks: 7), value: 5 },
+    Demand { ..wanted(cabbage, 20, week: 6, weeks: 7), value: cabbage_value },
   ]
 
   made = plan(Request { weeks: 7, bed_feet: [10], demands, beam_width: each(1, 16) })
@@ -36,22 +31,21 @@ test "when only one crop fits, it's the one that's worth more" {
 }
 
 test "a crop can follow one that the search only adds later" {
-  demands = [
-    Demand { crop: corn, weekly: wanted_in(9, 20, 10) },
-    Demand { crop: beans, weekly: wanted_in(3, 20, 10) },
-  ]
+  demands = [wanted(corn, 20, week: 9, weeks: 10), wanted(beans, 20, week: 3, weeks: 10)]
 
   made = plan(Request { weeks: 10, bed_feet: [10], demands })
-  expect made.plantings().map(each => each.crop) == [beans, corn]
+  expect all_plantings(made).map(each => each.crop) == [beans, corn]
 }
 
 test "planning again around a plan changes nothing" {
   demands = [Demand { crop: lettuce, weekly: List.filled(9, 7) }]
   request = Request { weeks: 9, bed_feet: [10], demands, min_feet: 2 }
   first = plan(request)
-  second = plan(Request { ..request, planted: first.plantings().reversed(), this_week: each(0, 4) })
+  second =
+    plan(Request { ..request, planted: all_plantings(first).reversed(), this_week: each(0, 4) })
 
-  expect second.plantings() == first.plantings().map(each => Planting { ..each, is_new: false })
+  expect all_plantings(second)
+    == all_plantings(first).map(each => Planting { ..each, is_new: false })
   expect second.shortfalls == first.shortfalls
 }
 
@@ -88,8 +82,8 @@ test "a quick, cheap, late crop still gets the only ground that suits it" {
     bed_feet: [5, 9],
     planted: [planted(beans, (0, 5), (-9, -6, -4))],
     demands: [
-      Demand { crop: cabbage, value: 9, weekly: wanted_in(6, 10, 7) },
-      Demand { crop: corn, weekly: wanted_in(6, 10, 7) },
+      Demand { ..wanted(cabbage, 10, week: 6, weeks: 7), value: 9 },
+      wanted(corn, 10, week: 6, weeks: 7),
     ],
     beam_width: 1,
   })
@@ -101,13 +95,13 @@ test "a planting is never a sliver, and takes in one that it would leave" {
   (amount, feet) = each((1, 3), (14, 7), (15, 10))
   demands = [Demand { crop: lettuce, weekly: [0, 0, amount] }]
   made = plan(Request { weeks: 3, bed_feet: [10], demands, min_feet: 3 })
-  expect made.plantings().map(each => each.to_foot - each.from_foot) == [feet]
+  expect all_plantings(made).map(each => each.to_foot - each.from_foot) == [feet]
 }
 
 test "a week gets one planting, though two could fill a bed exactly" {
-  demands = [Demand { crop: lettuce, weekly: wanted_in(3, 31, 4) }]
+  demands = [wanted(lettuce, 31, week: 3, weeks: 4)]
   made = plan(Request { weeks: 4, bed_feet: [20, 26, 9], demands, min_feet: 6 })
-  expect made.plantings().size == 1 and made.shortfalls.is_empty()
+  expect all_plantings(made).size == 1 and made.shortfalls.is_empty()
 }
 
 test "a week is split between beds if that's the only way to fit every week" {

@@ -1,7 +1,7 @@
 import ./crops { Crops }
 import ./needs { list_needs }
 import ./request { Demand }
-import ./samples { Almanac, beans, cabbage, lettuce, planted }
+import ./samples { Almanac, beans, cabbage, lettuce, planted, wanted }
 
 with Crops = Almanac {}
 
@@ -42,8 +42,7 @@ test "a wider beam keeps the only ground that a later crop can use" {
 }
 
 test "a stored crop goes on past the best choices, if it takes more than those to meet a week" {
-  weekly = List.filled_by(120, week => if week == 119 { 800 } else { 0 })
-  demands = [Demand { crop: lettuce, weekly, keep_weeks: 120 }]
+  demands = [Demand { ..wanted(lettuce, 800, week: 119, weeks: 120), keep_weeks: 120 }]
   draft = swept(Request { weeks: 120, bed_feet: [10], demands, beam_width: 2 })
   expect draft.score.lost == 0 and draft.new_plantings().size > stored_choices
 }

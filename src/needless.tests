@@ -1,7 +1,7 @@
 import ./bed_map { map_beds }
 import ./crops { Crops }
 import ./request { Request }
-import ./samples { Almanac, beans, corn, lettuce, lot, planned, planted }
+import ./samples { Almanac, beans, corn, lettuce, lot, planned, planted, wanted }
 
 with Crops = Almanac {}
 
@@ -12,18 +12,16 @@ fn needless_among(added: [Planting], demands: [Demand], booked: [Planting] = [])
   )
 }
 
-fn wanted(crop: Int, week: Int, amount: Int) -> Demand {
-  Demand { crop, weekly: List.filled_by(10, each => if each == week { amount } else { 0 }) }
-}
-
 test "if either of two plantings could go, only the larger does" {
   (small_bed, large_bed) = each((0, 1), (1, 0))
   small = planned(lettuce, (0, 3), (0, 2, 3), small_bed)
   large = planned(lettuce, (0, 5), (0, 2, 3), large_bed)
 
-  expect needless_among([small, large], [wanted(lettuce, 2, 6)]) == [large]
-  expect needless_among([small, large], [wanted(lettuce, 2, each(7, 10))]) == [small]
-  expect needless_among([small, large], [wanted(lettuce, 2, each(11, 99))]).is_empty()
+  expect needless_among([small, large], [wanted(lettuce, 6, week: 2, weeks: 10)]) == [large]
+  expect needless_among([small, large], [wanted(lettuce, each(7, 10), week: 2, weeks: 10)])
+    == [small]
+  expect needless_among([small, large], [wanted(lettuce, each(11, 99), week: 2, weeks: 10)])
+    .is_empty()
 }
 
 test "a planting stays if one foot of a later crop has to follow it, whether new or booked" {
@@ -32,7 +30,8 @@ test "a planting stays if one foot of a later crop has to follow it, whether new
   third = planned(beans, (7, 10), (0, 3, 5))
   following = planned(corn, (3, 7), (5, 9, 10))
 
-  expect needless_among([first, second, third, following], [wanted(corn, 9, 8)]) == [third]
+  expect needless_among([first, second, third, following], [wanted(corn, 8, week: 9, weeks: 10)])
+    == [third]
   expect needless_among([first, second, third], [], booked: [following]) == [third]
 }
 
@@ -49,7 +48,7 @@ test "a planting that only prepares ground for a needless one goes after it" {
 
 test "a planting is needed for a later week that it keeps until, unless the store has enough" {
   early = planned(lettuce, (0, 3), (0, 2, 3))
-  demand = Demand { ..wanted(lettuce, 5, 6), keep_weeks: 3 }
+  demand = Demand { ..wanted(lettuce, 6, week: 5, weeks: 10), keep_weeks: 3 }
 
   expect needless_among([early], [demand]).is_empty()
   expect needless_among([early], [Demand { ..demand, keep_weeks: 2 }]) == [early]
@@ -59,7 +58,7 @@ test "a planting is needed for a later week that it keeps until, unless the stor
 
 test "a planting is needed if it only spares other stock" {
   early = planned(lettuce, (0, 3), (0, 2, 3))
-  var demand = Demand { ..wanted(lettuce, 2, 6), opening_store: [lot(6, 9)] }
+  var demand = Demand { ..wanted(lettuce, 6, week: 2, weeks: 10), opening_store: [lot(6, 9)] }
   expect needless_among([early], [demand]) == [early]
 
   demand.weekly[9] = 1

@@ -2,7 +2,7 @@
 
 import ./crops { Crops, Growth, Occupant, Sowing }
 import ./planting { Planting }
-import ./request { Lot }
+import ./request { Demand, Lot }
 
 // `feet` is where it starts and ends, and `weeks` is when it's sown, first picked and cleared.
 pub fn planted(crop: Int, feet: (Int, Int), weeks: (Int, Int, Int), bed: Int = 0) -> Planting {
@@ -16,6 +16,11 @@ pub fn planned(crop: Int, feet: (Int, Int), weeks: (Int, Int, Int), bed: Int = 0
 }
 
 pub fn lot(amount: Int, last_good_week: Int) -> Lot { Lot { amount, last_good_week } }
+
+// A demand for just one week of a season.
+pub fn wanted(crop: Int, amount: Int, week: Int, weeks: Int) -> Demand {
+  Demand { crop, weekly: List.filled_by(weeks, each => if each == week { amount } else { 0 }) }
+}
 
 pub const lettuce = 1
 pub const cabbage = 2

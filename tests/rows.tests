@@ -5,8 +5,9 @@ import /src/calendar { Action }
 import /src/crops { Crops, Growth, Occupant, Sowing }
 import /src/planting { Planting }
 import /src/request { Demand, Request, max_number }
-import /src/samples { planned, planted }
+import /src/samples { planned, planted, wanted }
 import /src/shortfalls { Shortfall }
+import ./plans { new_plantings }
 
 const beans = 1
 const peas = 2
@@ -42,13 +43,6 @@ fn bean_garden() -> Request {
   garden([Demand { crop: beans, weekly: [0, 0, 0, 40, 30, 40] }])
 }
 
-fn in_week_2(crop: Int, amount: Int) -> Demand { Demand { crop, weekly: [0, 0, amount, 0, 0, 0] } }
-
-fn Plan.sown(self) -> List<Planting> {
-  added = @beds.flat_map(map => map.plantings.filter(each => each.is_new))
-  added.sorted_by(each => (each.bed, each.from_foot))
-}
-
 fn Plan.jobs_of(self, planting: Planting) -> List<(Int, Action, Int)> {
   @calendar.filter(job => job.planting == planting).map(job => (job.week, job.action, job.amount))
 }
@@ -59,7 +53,7 @@ test "two pieces of beans are one row, whatever grew there before" {
   made = plan(request)
 
   (row, earlier) = (planned(beans, (0, 20), (1, 3, 6)), planned(beans, (20, 30), (0, 2, 5)))
-  expect made.sown() == [row, earlier] and made.shortfalls.is_empty()
+  expect new_plantings(made) == [row, earlier] and made.shortfalls.is_empty()
   expect made.jobs_of(row)
     == [(1, :sow, 0), (3, :harvest, 20), (4, :harvest, 60), (5, :harvest, 40)]
   expect made.beds[0].weeks[1].map(each => (each.from_foot, each.to_foot)) == [(0, 20), (20, 30)]
@@ -69,25 +63,26 @@ test "four pieces of peas that keep are one row" {
   made = plan(garden([Demand { crop: peas, weekly: [0, 40, 20, 10, 10, 20], keep_weeks: 2 }]))
 
   row = planned(peas, (0, 23), (0, 1, 3))
-  expect made.sown() == [row, planned(peas, (23, 30), (1, 2, 4))]
+  expect new_plantings(made) == [row, planned(peas, (23, 30), (1, 2, 4))]
   expect made.jobs_of(row) == [(0, :sow, 0), (1, :harvest, 23), (2, :harvest, 69), (3, :clear, 0)]
   expect made.shortfalls == [Shortfall { crop: peas, week: 1, amount: 17 }]
 }
 
 test "two crops with the same dates stay apart" {
-  sown = plan(garden([in_week_2(radish, 15), in_week_2(cress, 15)])).sown()
+  demands = [radish, cress].map(crop => wanted(crop, 15, week: 2, weeks: 6))
+  sown = new_plantings(plan(garden(demands)))
   expect sown.map(each => (each.crop, each.to_foot - each.from_foot)).sorted()
     == [(radish, 15), (cress, 15)]
 }
 
 test "a row doesn't cross a gap of one foot, or run into the next bed" {
   made = plan(Request {
-    ..garden([in_week_2(radish, 59)]),
+    ..garden([wanted(radish, 59, week: 2, weeks: 6)]),
     bed_feet: [30, 30],
     planted: [planted(kale, (10, 11), (-1, 5, 6))],
   })
 
-  expect made.sown().map(each => (each.bed, each.from_foot, each.to_foot))
+  expect new_plantings(made).map(each => (each.bed, each.from_foot, each.to_foot))
     == [(0, 0, 10), (0, 11, 30), (1, 0, 30)]
 }
 
@@ -95,7 +90,7 @@ test "what's already planted joins nothing, even if it's passed back as new" {
   given = [planted(radish, (0, 5), (0, 2, 3)), planted(radish, (5, 10), (0, 2, 3))]
   is_new = each(false, true)
   made = plan(Request {
-    ..garden([in_week_2(radish, 30)]),
+    ..garden([wanted(radish, 30, week: 2, weeks: 6)]),
     planted: given.map(each => Planting { ..each, is_new }),
   })
 
@@ -107,5 +102,5 @@ test "the longest bed's pieces join too" {
   var request = Request { ..bean_garden(), bed_feet: [30 * scale], min_feet: 5 * scale }
   for edit amount in request.demands[0].weekly { amount *= scale }
 
-  expect plan(request).sown().map(each => each.to_foot) == [20 * scale, 30 * scale]
+  expect new_plantings(plan(request)).map(each => each.to_foot) == [20 * scale, 30 * scale]
 }

@@ -4,6 +4,7 @@ import random
 import /beds { Plan, plan }
 import /src/crops { Crops, Growth, Occupant, Sowing }
 import /src/request { Demand, Request }
+import ./plans { total_feet }
 
 data Bed { feet: Int, gives: Int }
 
@@ -28,9 +29,7 @@ fn plan_for(beds: [Bed], wanted: Int, keep_weeks: Int = 0, beam_width: Int = 16)
   }
 }
 
-fn Plan.feet_by_bed(self) -> List<Int> {
-  @beds.map(map => map.plantings.sum(each => each.to_foot - each.from_foot))
-}
+fn Plan.feet_by_bed(self) -> List<Int> { @beds.map(map => total_feet(map.plantings)) }
 
 test "a large demand goes to the short, good beds, and leaves the long, poor ones bare" {
   (long_beds, long_feet, short_beds, short_feet, wanted) =

@@ -1,10 +1,10 @@
 // Small gardens whose onions keep. They're sown in week 0, and picked in week 2 at 4 a foot.
 
-import /beds { Plan, plan }
+import /beds { plan }
 import /src/crops { Crops, Growth, Occupant, Sowing }
-import /src/planting { Planting }
 import /src/request { Demand, Lot, Request, max_number }
 import /src/samples { lot, planted }
+import ./plans { new_plantings, short_weeks, total_feet }
 
 const onion = 1
 const lettuce = 2
@@ -32,39 +32,34 @@ fn garden(keep_weeks: Int, opening_store: [Lot] = []) -> Request {
   Request { weeks: 8, bed_feet: [30], demands, min_feet: 5 }
 }
 
-fn Plan.sown(self) -> List<Planting> {
-  @beds.flat_map(map => map.plantings.filter(each => each.is_new))
-}
-
-fn Plan.feet_sown(self) -> Int { @sown().sum(each => each.to_foot - each.from_foot) }
-
-fn Plan.short_weeks(self) -> List<(Int, Int)> { @shortfalls.map(each => (each.week, each.amount)) }
-
 test "onions are sown for all the weeks that they keep for" {
   made = plan(garden(5))
-  expect made.feet_sown() >= 15 and made.shortfalls.is_empty()
-  expect plan(garden(3)).short_weeks() == [(6, 10), (7, 10)]
-  expect plan(garden(0)).short_weeks() == [(3, 10), (4, 10), (5, 10), (6, 10), (7, 10)]
+  expect total_feet(new_plantings(made)) >= 15 and made.shortfalls.is_empty()
+  expect short_weeks(plan(garden(3))) == [(6, 10), (7, 10)]
+  expect short_weeks(plan(garden(0))) == [(3, 10), (4, 10), (5, 10), (6, 10), (7, 10)]
 }
 
 test "a short bed is all sown, and its one picking lasts as long as it can" {
   made = plan(Request { ..garden(5), bed_feet: [8] })
   pickings = made.calendar.filter(job => job.action == :harvest)
-  expect made.feet_sown() == 8 and pickings.map(job => (job.week, job.amount)) == [(2, 32)]
+  expect total_feet(new_plantings(made)) == 8
+    and pickings.map(job => (job.week, job.amount)) == [(2, 32)]
 
   record = made.stores[0]
   expect record.weeks[2..6].map(week => (week.used, week.left))
     == [(10, 22), (10, 12), (10, 2), (2, 0)]
   expect record.weeks.all(week => week.spoiled == 0) and record.closing_store.is_empty()
-  expect made.short_weeks() == [(5, 8), (6, 10), (7, 10)]
+  expect short_weeks(made) == [(5, 8), (6, 10), (7, 10)]
 }
 
 test "nothing is sown unless the opening store runs out" {
   enough = plan(garden(5, [lot(60, 7)]))
-  expect enough.sown().is_empty() and enough.shortfalls.is_empty()
+  expect new_plantings(enough).is_empty() and enough.shortfalls.is_empty()
 
   nearly = plan(garden(5, [lot(59, 7)]))
-  expect nearly.sown().size == 1 and nearly.feet_sown() >= 5 and nearly.shortfalls.is_empty()
+  expect new_plantings(nearly).size == 1
+    and total_feet(new_plantings(nearly)) >= 5
+    and nearly.shortfalls.is_empty()
 }
 
 test "a planting that doesn't last until a week helps it by sparing one that does" {
@@ -75,12 +70,12 @@ test "a planting that doesn't last until a week helps it by sparing one that doe
     demands: [Demand { crop: onion, weekly: [0, 0, 0, 0, 10, 0, 10, 0], keep_weeks: 2 }],
   })
 
-  expect made.sown().size == 1 and made.shortfalls.is_empty()
+  expect new_plantings(made).size == 1 and made.shortfalls.is_empty()
 }
 
 test "a crop that doesn't keep can still spare the opening store" {
   made = plan(garden(0, [lot(50, 7)]))
-  expect made.sown().size == 1 and made.shortfalls.is_empty()
+  expect new_plantings(made).size == 1 and made.shortfalls.is_empty()
 }
 
 test "a unit from store is worth as much as a fresh one" {
@@ -98,7 +93,7 @@ test "a unit from store is worth as much as a fresh one" {
     weekly: [0, 0, 10, 0, 0, 0, 0, 0],
   })
 
-  expect plan(request).sown().map(each => each.crop) == [winner]
+  expect new_plantings(plan(request)).map(each => each.crop) == [winner]
 }
 
 test "a week is short once the store has been used or has spoiled" {
@@ -112,7 +107,7 @@ test "a week is short once the store has been used or has spoiled" {
 
   expect made.stores[0].weeks.map(week => (week.picked, week.used, week.spoiled, week.left))
     == [(0, 4, 2, 15), (20, 8, 0, 27), (0, 8, 4, 15), (0, 8, 0, 7), (0, 7, 0, 0), (0, 0, 0, 0)]
-  expect made.short_weeks() == [(4, 1), (5, 8)]
+  expect short_weeks(made) == [(4, 1), (5, 8)]
 }
 
 test "the record starts in week 0, whatever the current week, and ends with the closing store" {

@@ -7,6 +7,7 @@ import /src/planting { Planting }
 import /src/request { Demand, Request }
 import /src/samples { planted }
 import /src/shortfalls { Shortfall }
+import ./plans { all_plantings, new_plantings, total_feet }
 
 const tomato = 1
 const lettuce = 2
@@ -40,14 +41,8 @@ fn tomato_garden(weeks: Int = 8) -> Request {
   Request { weeks, bed_feet: [30, 30, 30], demands, min_feet: 5, beam_width: 16 }
 }
 
-fn Plan.plantings(self) -> List<Planting> { @beds.flat_map(map => map.plantings) }
-
-fn Plan.sown(self, crop: Int, week: Int) -> List<Planting> {
-  @plantings().filter(each => each.is_new and each.crop == crop and each.sow_week == week)
-}
-
-fn Plan.feet_sown(self, crop: Int, week: Int) -> Int {
-  @sown(crop, week).sum(each => each.to_foot - each.from_foot)
+fn Plan.sowings_of(self, crop: Int, week: Int) -> List<Planting> {
+  new_plantings(self).filter(each => each.crop == crop and each.sow_week == week)
 }
 
 // How many of a planting's feet one of `others` also uses.
@@ -59,8 +54,8 @@ fn shared_feet(planting: Planting, others: [Planting]) -> Int {
 
 test "no early tomatoes are sown when the late ones meet every week" {
   made = plan(tomato_garden())
-  expect made.feet_sown(tomato, 0) == 0
-  expect made.feet_sown(tomato, 1) >= 40 and made.shortfalls.is_empty()
+  expect total_feet(made.sowings_of(tomato, 0)) == 0
+  expect total_feet(made.sowings_of(tomato, 1)) >= 40 and made.shortfalls.is_empty()
 }
 
 test "lettuce gets the ground that early tomatoes don't need" {
@@ -68,8 +63,9 @@ test "lettuce gets the ground that early tomatoes don't need" {
   request.demands.push(Demand { crop: lettuce, weekly: [0, 0, 0, 0, 0, 50, 0, 0] })
   made = plan(request)
 
-  expect made.feet_sown(tomato, 0) == 0
-  expect made.feet_sown(tomato, 1) == 40 and made.feet_sown(lettuce, 2) == 50
+  expect total_feet(made.sowings_of(tomato, 0)) == 0
+  expect total_feet(made.sowings_of(tomato, 1)) == 40
+    and total_feet(made.sowings_of(lettuce, 2)) == 50
   expect made.shortfalls.is_empty()
 }
 
@@ -79,7 +75,7 @@ test "the lettuce is one row in each bed" {
   made = plan(request)
 
   pickings = made.calendar.filter(job => job.action == :harvest and job.planting.crop == lettuce)
-  expect made.sown(lettuce, 2).map(each => (each.bed, each.from_foot, each.to_foot))
+  expect made.sowings_of(lettuce, 2).map(each => (each.bed, each.from_foot, each.to_foot))
     == [(0, 10, 30), (2, 0, 30)]
   expect pickings.map(job => job.amount) == [20, 30] and made.shortfalls.is_empty()
 }
@@ -88,9 +84,9 @@ test "early tomatoes that are already planted stay, though no week needs them" {
   growing = planted(tomato, (0, 10), (0, 2, 7), bed: 1)
   made = plan(Request { ..tomato_garden(), planted: [growing] })
 
-  expect made.plantings().filter(each => not each.is_new) == [growing]
-  expect made.feet_sown(tomato, 0) == 0
-  expect made.feet_sown(tomato, 1) >= 40 and made.shortfalls.is_empty()
+  expect all_plantings(made).filter(each => not each.is_new) == [growing]
+  expect total_feet(made.sowings_of(tomato, 0)) == 0
+  expect total_feet(made.sowings_of(tomato, 1)) >= 40 and made.shortfalls.is_empty()
 }
 
 test "one early planting stays for a week that only it can meet" {
@@ -98,7 +94,7 @@ test "one early planting stays for a week that only it can meet" {
   request.demands[0].weekly[2] = 1
   made = plan(request)
 
-  expect made.sown(tomato, 0).size == 1
+  expect made.sowings_of(tomato, 0).size == 1
   expect made.shortfalls.is_empty()
 }
 
@@ -107,10 +103,10 @@ test "early tomatoes stay only where corn has to follow them" {
   request.demands.push(Demand { crop: corn, weekly: [0, 0, 0, 0, 0, 0, 0, 0, 0, 10] })
   made = plan(request)
 
-  (early, following) = (made.sown(tomato, 0), made.sown(corn, 7))
+  (early, following) = (made.sowings_of(tomato, 0), made.sowings_of(corn, 7))
   expect following.all(each => shared_feet(each, early) == each.to_foot - each.from_foot)
   expect early.all(each => shared_feet(each, following) > 0)
 
-  missing = Shortfall { crop: corn, week: 9, amount: 10 - made.feet_sown(corn, 7) }
+  missing = Shortfall { crop: corn, week: 9, amount: 10 - total_feet(made.sowings_of(corn, 7)) }
   expect made.shortfalls == [missing].filter(each => each.amount > 0)
 }
