@@ -8,11 +8,11 @@ out=tmp/hosts
 compile interface_test
 $out/interface_test
 
-compile wavering_test
-$out/wavering_test
+compile wavering_gardens_test
+$out/wavering_gardens_test
 
-compile weather_test
-$out/weather_test
+compile wavering_one_sowing_test
+$out/wavering_one_sowing_test
 
 compile catalog_test hosts/c/catalog.c
 $out/catalog_test

@@ -31,6 +31,11 @@ const Crop crops[CROP_COUNT] = {
     [SQUASH]   = {"squash",   CUCURBIT,   21, 25, 14, 2, 24,  9},
 };
 
+bool keeps_well(int crop) {
+  return crop == CABBAGE || crop == CARROT || crop == BEET || crop == ONION || crop == POTATO ||
+         crop == SQUASH;
+}
+
 // An early or late sowing takes a week longer outdoors.
 static int weeks_to_harvest(const beds_Sowing *sowing) {
   bool is_cold = sowing->bed != TUNNEL_BED && (sowing->week < 16 || sowing->week > 33);

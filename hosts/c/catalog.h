@@ -2,6 +2,8 @@
 #ifndef CATALOG_H
 #define CATALOG_H
 
+#include <stdbool.h>
+
 // Week 0 is the first week of January, and bed 0 is under a tunnel.
 enum { WEEKS = 52, TUNNEL_BED = 0 };
 
@@ -24,5 +26,8 @@ typedef struct {
 } Crop;
 
 extern const Crop crops[CROP_COUNT];
+
+// Whether it's one of the six crops that can be stored for months.
+bool keeps_well(int crop);
 
 #endif

@@ -235,11 +235,8 @@ static void turn_the_year(beds_PlantingList *history, const beds_Plan *plan) {
 
 int main(int argc, char **argv) {
   CHECK(argc == 6 || argc == 7);
-  if (argc == 7) {
-    int stored[] = {CABBAGE, CARROT, BEET, ONION, POTATO, SQUASH};
-    for (size_t i = 0; i < sizeof stored / sizeof *stored; i++) {
-      keep_weeks[stored[i]] = atoi(argv[6]);
-    }
+  for (int crop = 0; crop < CROP_COUNT; crop++) {
+    if (argc == 7 && keeps_well(crop)) keep_weeks[crop] = atoi(argv[6]);
   }
 
   int beds = atoi(argv[1]), load = atoi(argv[2]);

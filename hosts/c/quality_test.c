@@ -14,6 +14,7 @@
 #include "beds.h"
 #include "catalog.h"
 #include "check.h"
+#include "random.h"
 
 enum { FARMS = 4, BEDS = 200, BED_FEET = 100, MIN_FEET = 5, MOST_OCCUPANTS = 40 };
 
@@ -33,13 +34,6 @@ typedef struct {
   int64_t picked[CROP_COUNT][WEEKS];
   double foot_weeks, plantings;
 } Tally;
-
-static uint64_t random_state;
-
-static int below(int limit) {
-  random_state = random_state * 6364136223846793005u + 1442695040888963407u;
-  return (random_state >> 33) % limit;
-}
 
 // Dates a planting of no length, or returns false if the crop can't be sown there and then.
 static bool date(beds_Planting *planting, int crop, int bed, int week) {

@@ -10,6 +10,7 @@
 #include "beds.h"
 #include "catalog.h"
 #include "check.h"
+#include "random.h"
 
 enum { MOST_BEDS = 200, BED_FEET = 100, YEARS = 2 };
 
@@ -101,23 +102,18 @@ static double seconds_after_whole_beds(Farm farm) {
 
 static void two_acres(int keep_weeks, double least_met) {
   Farm farm = {.beds = MOST_BEDS, .row_feet = 5, .feet_a_week = 260};
-  for (int crop = 0; crop < CROP_COUNT; crop++) farm.keep_weeks[crop] = keep_weeks;
-  int stored[] = {CABBAGE, CARROT, BEET, ONION, POTATO, SQUASH};
-  for (size_t i = 0; i < sizeof stored / sizeof *stored; i++) farm.keep_weeks[stored[i]] = WEEKS / 2;
+  for (int crop = 0; crop < CROP_COUNT; crop++) {
+    farm.keep_weeks[crop] = keeps_well(crop) ? WEEKS / 2 : keep_weeks;
+  }
 
   Outcome outcome = plan(farm);
   CHECK(outcome.percent_met >= least_met);
   CHECK(outcome.seconds <= MOST_TIMES_SLOWER * seconds_after_whole_beds(farm));
 }
 
-static int below(int limit) {
-  static uint64_t state = 1;
-  state = state * 6364136223846793005u + 1442695040888963407u;
-  return (state >> 33) % limit;
-}
-
 // They run from farms with room to spare to crowded ones, and from no crop keeping to all of them.
 static void drawn_farms(void) {
+  random_state = 1;
   double seconds = 0, whole_bed_seconds = 0;
   for (int percent_kept = 0; percent_kept <= 100; percent_kept += 25) {
     Farm farm = {.beds = 50 + below(30)};

@@ -1,9 +1,11 @@
-// Plans for a caller whose answers keep changing, which most of the proofs say nothing about. The
-// call has to end, either by being stopped or with a plan that agrees with itself.
+// Plans whole gardens for a caller whose three functions keep changing their answers, which most of
+// the proofs say nothing about. The call has to end, either by being stopped or with a plan that
+// agrees with itself.
 #include <string.h>
 
 #include "beds.h"
 #include "check.h"
+#include "random.h"
 
 // Steady answers take some 10,000 questions, so a call that gets here is going round in circles.
 enum { MOST_QUESTIONS = 5000000 };
@@ -17,12 +19,6 @@ typedef struct {
 
 static Wavering wavering;
 static int64_t questions;
-static uint64_t random_state;
-
-static int below(int limit) {
-  random_state = random_state * 6364136223846793005u + 1442695040888963407u;
-  return (random_state >> 33) % limit;
-}
 
 static bool wavers(int percent) {
   CHECK(++questions < MOST_QUESTIONS);

@@ -1,5 +1,6 @@
-// Plans one sowing for a caller whose yield changes during the call, which is against the rules.
-// The call may be stopped, but a plan that comes back mustn't hide a shortfall.
+// Plans one sowing for a caller whose yield changes. The call is small enough to try the change at
+// every one of its questions, which wavering_gardens_test.c can't. It may be stopped, but a plan
+// that comes back mustn't hide a shortfall.
 #include <string.h>
 
 #include "beds.h"
