@@ -3,7 +3,7 @@
 import ./bed_map { BedMap }
 import ./history { is_tidy }
 import ./planting { Planting }
-import ./rules { suits_foot, suits_its_ground }
+import ./rules { passes_alone, suits_foot }
 
 // It's yet to be sown, and the caller refuses it after all that's sown earlier on one of its feet.
 spec fn is_failing_booking(bed: [Planting], planting: Planting, this_week: Int) -> Bool {
@@ -59,8 +59,6 @@ fn failing_in_bed(bed: [Planting], this_week: Int) -> List<Planting> {
   claim if is_tidy(bed, bed.first()?.bed else 0) { is_by_bed_week_and_foot(result) }
 
   bed
-    .filter(
-      each => not each.is_new and each.sow_week >= this_week and not suits_its_ground(bed, each)
-    )
+    .filter(each => not each.is_new and each.sow_week >= this_week and not passes_alone(bed, each))
     .sorted_by(each => (each.sow_week, each.from_foot))
 }

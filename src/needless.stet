@@ -8,7 +8,7 @@ import ./history { is_tidy }
 import ./layout { pickings, short }
 import ./planting { Planting, have_length }
 import ./request { Demand }
-import ./rules { is_on, keeps_rotation, rotates_from, stretch_passes, suits_foot }
+import ./rules { is_on, keeps_rotation, passes_with_later_crops, rotates_from, suits_foot }
 import ./shortfalls {
   blames_a_bed, blames_a_week, picked, planned_harvest, planned_pickings, planned_shortfall,
   total_harvest, weekly_harvest,
@@ -188,7 +188,10 @@ fn is_needed(demands: [Demand], beds: [BedMap], planting: Planting) -> Bool fail
     if feeds(demand, beds, planting) { return true }
   }
 
-  not stretch_passes(beds[planting.bed].plantings.filter(each => each != planting), planting)
+  not passes_with_later_crops(
+    beds[planting.bed].plantings.filter(each => each != planting),
+    planting,
+  )
 }
 
 // Whether some week would be short, or shorter, without this planting of the demand's crop.

@@ -1,5 +1,6 @@
-// The rules that a bed's plantings have to obey, stated a foot and a week at a time, and a proved
-// check of them. The search is proved to pass it, so it's there for a caller whose answers change.
+// The rules that a bed's plantings have to obey, stated a foot and a week at a time, and proved
+// checks of them. `plan` runs the checks on its result, in case the caller's answers have changed.
+// Those of the rotation also find the failing bookings, and the plantings that a later crop needs.
 
 import ./crops { Crops, Sowing, occupant_of, sowing_of }
 import ./planting { Planting, are_apart }
@@ -107,70 +108,80 @@ pub fn passes_rotation(bed: [Planting]) -> Bool {
   claim result == keeps_rotation(bed)
 
   for planting in bed {
-    if planting.is_new and not stretch_passes(bed, planting) { return false }
+    if planting.is_new and not passes_with_later_crops(bed, planting) { return false }
   }
 
   true
 }
 
-// The feet between two edges have the same history, so the first of them answers for the rest.
-pub fn stretch_passes(bed: [Planting], planting: Planting) -> Bool {
+// Whether the planting passes the rotation check on all of its feet, whatever follows it there.
+pub fn passes_alone(bed: [Planting], planting: Planting) -> Bool {
+  claim result
+    == every foot in planting.from_foot..planting.to_foot { suits_foot(bed, planting, foot) }
+
+  proof alike_feet_suit_alike(bed, planting)
+  sample_feet(bed, planting).all(foot => passes_alone_on(bed, planting, foot))
+}
+
+// Whether all that the bed sows on the planting's feet passes the check, from its week on. If the
+// bed doesn't have the planting, that's just the later crops.
+pub fn passes_with_later_crops(bed: [Planting], planting: Planting) -> Bool {
   claim result == every foot in planting.from_foot..planting.to_foot {
     rotates_from(bed, foot, planting.sow_week)
   }
 
-  var foot = planting.from_foot
-  while foot < planting.to_foot {
-    if not foot_passes(bed, foot, planting.sow_week) { return false }
-    edge = next_edge(bed, foot)
-    prove every other in foot..edge { rotates_from(bed, other, planting.sow_week) } by {
-      alike_feet_rotate_alike(bed, foot, other, planting.sow_week)
-    }
-
-    foot = edge
-  }
-
-  true
+  proof alike_feet_rotate_alike(bed, planting.sow_week)
+  sample_feet(bed, planting).all(foot => passes_with_later_crops_on(bed, planting, foot))
 }
 
-fn foot_passes(bed: [Planting], foot: Int, week: Int) -> Bool {
-  claim result == rotates_from(bed, foot, week)
-
-  for planting in bed {
-    if not planting.covers(foot) or planting.sow_week < week { continue }
-    if not passes_on(bed, planting, foot) { return false }
-  }
-
-  true
-}
-
-// Unlike `stretch_passes`, this doesn't ask about what follows the planting.
-pub fn suits_its_ground(bed: [Planting], planting: Planting) -> Bool {
-  claim result
-    == every foot in planting.from_foot..planting.to_foot { suits_foot(bed, planting, foot) }
-
-  var foot = planting.from_foot
-  while foot < planting.to_foot {
-    if not passes_on(bed, planting, foot) { return false }
-    foot = next_edge(bed, foot)
-  }
-
-  true
-}
-
-fn passes_on(bed: [Planting], planting: Planting, foot: Int) -> Bool {
+fn passes_alone_on(bed: [Planting], planting: Planting, foot: Int) -> Bool {
   claim result == suits_foot(bed, planting, foot)
 
   earlier = bed.filter(each => each.covers(foot) and each.sow_week < planting.sow_week)
   Crops.suits(sowing_of(planting), earlier.map(occupant_of))
 }
 
+fn passes_with_later_crops_on(bed: [Planting], planting: Planting, foot: Int) -> Bool {
+  claim result == rotates_from(bed, foot, planting.sow_week)
+
+  for each in bed {
+    if not each.covers(foot) or each.sow_week < planting.sow_week { continue }
+    if not passes_alone_on(bed, each, foot) { return false }
+  }
+
+  true
+}
+
+// The same plantings cover both feet.
+spec fn are_alike(bed: [Planting], foot: Int, other: Int) -> Bool {
+  every each in bed { is_on(each, other) == is_on(each, foot) }
+}
+
+// Walks along a planting from edge to edge. The feet between two edges have the same history, so
+// the first of them answers for the rest.
+fn sample_feet(bed: [Planting], planting: Planting) -> List<Int> {
+  claim every sample in result { is_on(planting, sample) }
+  claim every foot in planting.from_foot..planting.to_foot {
+    any sample in result { are_alike(bed, sample, foot) }
+  }
+
+  var samples = List<Int>(), foot = planting.from_foot
+  while foot < planting.to_foot {
+    invariant every done in planting.from_foot..foot {
+      any sample in samples { are_alike(bed, sample, done) }
+    }
+
+    samples.push(foot)
+    foot = next_edge(bed, foot)
+  }
+
+  samples
+}
+
 // The first foot after this one at which a planting starts or ends.
 fn next_edge(bed: [Planting], foot: Int) -> Int {
   claim result >= foot
-  claim every other in foot..result {
-    every each in bed { is_on(each, other) == is_on(each, foot) }
-  }
+  claim every other in foot..result { are_alike(bed, foot, other) }
 
   var edge = Int.max_value()
   for planting in bed {
@@ -181,18 +192,30 @@ fn next_edge(bed: [Planting], foot: Int) -> Int {
   edge
 }
 
-proof fn alike_feet_rotate_alike(bed: [Planting], foot: Int, other: Int, week: Int) {
-  require every each in bed { is_on(each, other) == is_on(each, foot) }
-  require rotates_from(bed, foot, week)
-  claim rotates_from(bed, other, week)
-
-  prove every planting in bed {
-    suits_foot(bed, planting, foot) == suits_foot(bed, planting, other)
+proof fn alike_feet_suit_alike(bed: [Planting], planting: Planting) {
+  claim every foot: Int, other: Int {
+    if are_alike(bed, foot, other) {
+      suits_foot(bed, planting, foot) == suits_foot(bed, planting, other)
+    }
   } by {
     filter_same(
       bed,
       each => is_on(each, foot) and each.sow_week < planting.sow_week,
       each => is_on(each, other) and each.sow_week < planting.sow_week,
     )
+  }
+}
+
+proof fn alike_feet_rotate_alike(bed: [Planting], week: Int) {
+  claim every foot: Int, other: Int {
+    if are_alike(bed, foot, other) and rotates_from(bed, foot, week) {
+      rotates_from(bed, other, week)
+    }
+  } by {
+    prove every planting in bed {
+      suits_foot(bed, planting, foot) == suits_foot(bed, planting, other)
+    } by {
+      alike_feet_suit_alike(bed, planting)
+    }
   }
 }
