@@ -18,9 +18,9 @@ import ./prospect {
 import ./request { Request, is_valid }
 import ./shortlist { Score, Shortlist }
 import ./spots { Lengths, Spot, are_spots, find_spots }
-import ./stock { are_amounts, fresh_lacks_the_rest, helps, longer_lacks_no_more, plus }
+import ./stock { are_amounts, fresh_lacks_the_rest, helps, longer_lacks_no_more }
 import ./supply { Supply }
-import ./timings { Choice, Timing, is_timed_as, timing_has_yields }
+import ./timings { Choice, Timing, is_timed_as }
 
 // What the work of one more planting is worth, in foot-weeks for each foot of `min_feet`.
 const planting_cost = 2.0

@@ -1,6 +1,6 @@
 // What grows where in one bed, week by week.
 
-import ./planting { Planting, are_apart, in_bed, lists_bed, overlap }
+import ./planting { Planting, are_apart, in_bed, lists_bed }
 import ./request { Request }
 import ./rules { occupies }
 

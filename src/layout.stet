@@ -26,7 +26,8 @@ pub spec fn with_planting(layout: [[Planting]], planting: Planting) -> [[Plantin
   layout.with_item_at(planting.bed, layout[planting.bed] + [planting])
 }
 
-// It's already planted, or it's a wanted crop that obeys rules 5 and 6.
+// It's already planted, or it's a wanted crop that fits its bed, the season and the caller's
+// times, and isn't a sliver.
 pub spec fn belongs(request: Request, planting: Planting) -> Bool {
   is_inside_a_bed(planting, request.bed_feet)
     and is_well_dated(planting)
@@ -58,7 +59,7 @@ pub spec fn is_sound_bed(request: Request, plantings: [Planting], bed: Int) -> B
     and every planting in plantings { belongs(request, planting) }
 }
 
-// It obeys rules 1, 2, 5 and 6.
+// No plantings share ground, the new ones keep the rotation, and each one `belongs`.
 pub spec fn is_sound(request: Request, layout: [[Planting]]) -> Bool {
   layout.size == request.bed_feet.size
     and every bed, plantings in layout { is_sound_bed(request, plantings, bed) }

@@ -18,7 +18,7 @@ import ./needless { striking_takes_one_harvest }
 import ./needs { Need, are_the_needs }
 import ./planting { Planting, overlap }
 import ./request { Demand, Request, is_valid }
-import ./room { every_foot_accepts, help_is_offered, may_join, would_help }
+import ./room { every_foot_accepts, help_is_offered, may_be_sown_among, would_help }
 import ./rules { is_on }
 import ./shortfalls { picked }
 import ./stock { are_amounts, are_lacking, helps, longer_lacks_no_more, one_foot_helps, plus }
@@ -36,11 +36,11 @@ spec fn extra_feet(planting: Planting, longer: Planting) -> Int {
   (longer.to_foot - longer.from_foot) - (planting.to_foot - planting.from_foot)
 }
 
-// Any longer, and it would break rule 1, 2 or 5.
+// Any longer, and it would leave its bed, share ground with another planting or break the rotation.
 spec fn is_at_full_length(request: Request, bed: [Planting], planting: Planting) -> Bool {
   others = bed.filter(each => each != planting)
   every longer: Planting, together: List<Planting> {
-    not (is_lengthened(planting, longer) and may_join(request, others, longer, together))
+    not (is_lengthened(planting, longer) and may_be_sown_among(request, others, longer, together))
   }
 }
 

@@ -6,18 +6,19 @@ import ./bed_map { BedMap }
 import ./crops { occupant_of, sowing_of, yields_of }
 import ./history { accepts, history_has_all_on_foot, history_of, is_tidy, order_is_ignored }
 import ./layout { fits, is_sound, pickings, picks_amounts }
-import ./loss { all_settled, helps_need, is_ruled_out, is_settled }
+import ./loss { all_settled }
 import ./mapped { are_maps_of, maps_have_the_pickings, rotations_agree }
 import ./needs { Need, are_the_needs }
 import ./planting { Planting, is_in_sowing_order, overlap }
-import ./request { Demand, Request, is_valid, wants_picking }
+import ./request { Demand, Request, is_valid }
 import ./rules { is_allowed, keeps_rotation, occupies, shares_no_ground }
 import ./shortfalls { planned_pickings }
-import ./stock { amount_in, are_amounts, help_needs_a_wanted_picking, helps, one_foot_helps }
-import ./timings { could_help, timing_has_yields, would_give }
+import ./stock { are_amounts, help_needs_a_wanted_picking, helps, one_foot_helps }
+import ./timings { could_help, timing_has_yields }
 
-// `together` is a bed's plantings and this new one, and it obeys rules 1, 2, 5 and 6.
-pub spec fn may_join(
+// `together` is a bed's plantings and this new one, which is allowed there, shares no ground with
+// them, and keeps the rotation.
+pub spec fn may_be_sown_among(
   request: Request,
   plantings: [Planting],
   extra: Planting,
@@ -33,7 +34,7 @@ pub spec fn may_join(
 }
 
 spec fn has_room(request: Request, beds: [BedMap], extra: Planting, together: [Planting]) -> Bool {
-  beds.get(extra.bed) is some(map) and may_join(request, map.plantings, extra, together)
+  beds.get(extra.bed) is some(map) and may_be_sown_among(request, map.plantings, extra, together)
 }
 
 // This many more feet of the planting's sowing would make a week of the plan less short.

@@ -8,8 +8,7 @@ import ./request { Demand, Lot }
 import ./shortfalls { planned_pickings, show_what_is_used }
 import ./stock {
   amount_in, are_amounts, can_be_stocked, lowest_stock, on_hand, only_good_stock_is_used,
-  opening_stock, opening_stock_falls, picked_between, pickings_add_up, stock, stock_by_totals,
-  stock_falls, used_in,
+  opening_stock, picked_between, stock, stock_by_totals, stock_falls, used_in,
 }
 import ./store { Store }
 

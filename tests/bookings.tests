@@ -1,6 +1,6 @@
 // Gardens of one bed, with a booking that passes or fails the rotation check.
 
-import /beds { Plan, plan }
+import /beds { plan }
 import /src/crops { Crops, Growth, Occupant, Sowing }
 import /src/planting { Planting }
 import /src/request { Demand, Request }

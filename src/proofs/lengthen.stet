@@ -239,10 +239,10 @@ proof fn hemmed_in_is_full_length(
 ) {
   require is_tidy(bed, planting.bed), bed.has(planting), is_hemmed_in(request, bed, planting)
   require is_lengthened(planting, longer)
-  claim not may_join(request, bed.filter(each => each != planting), longer, together)
+  claim not may_be_sown_among(request, bed.filter(each => each != planting), longer, together)
 
   others = bed.filter(each => each != planting)
-  if may_join(request, others, longer, together) {
+  if may_be_sown_among(request, others, longer, together) {
     every_foot_accepts(others, longer, together)
     history_ignores(bed, planting, planting.from_foot - 1)
     history_ignores(bed, planting, planting.to_foot)
@@ -264,7 +264,7 @@ proof fn mapped_is_full_length(
   order_is_ignored(mapped, bed, planting.bed, planting.to_foot)
   prove every longer: Planting, together: List<Planting> {
     if is_lengthened(planting, longer) {
-      not may_join(request, mapped.filter(each => each != planting), longer, together)
+      not may_be_sown_among(request, mapped.filter(each => each != planting), longer, together)
     }
   } by {
     hemmed_in_is_full_length(request, mapped, planting, longer, together)
