@@ -5,6 +5,7 @@ import ./src/bed_map { BedMap, map_beds }
 import ./src/bookings { are_the_failing_bookings, find_failing_bookings, is_by_bed_week_and_foot }
 import ./src/calendar { Job, has_jobs_of, is_due, is_in_working_order, list_jobs }
 import ./src/crops { BadAnswer, is_wrong }
+import ./src/harvests { planned_pickings }
 import ./src/joining { maps_cut_no_row }
 import ./src/layout { layout_of }
 import ./src/lengthen { misses_no_length }
@@ -17,7 +18,7 @@ import ./src/rules
 import ./src/search { choose_plantings }
 import ./src/shortfalls {
   Shortfall, adds_up, find_shortfalls, follow_from, is_by_demand_and_week, is_met_or_reported,
-  is_real, planned_pickings, reported,
+  is_real, reported,
 }
 import ./src/store_record { StoreRecord, record_stores }
 

@@ -2,9 +2,9 @@
 
 import ./bed_map { BedMap }
 import ./crops { BadAnswer, blames, harvest_of }
+import ./harvests { blames_a_bed, picked, planned_harvest }
 import ./history { is_tidy }
 import ./planting { Planting, overlap }
-import ./shortfalls { blames_a_bed, picked, planned_harvest }
 
 // A week's jobs come in this order, so ground is cleared before it's sown again.
 pub type Action = clear | sow | harvest

@@ -2,6 +2,7 @@
 
 import ./bed_map { BedMap }
 import ./crops { yields_of }
+import ./harvests { planned_pickings }
 import ./history { history_of, is_tidy, occupants_give_history, rules_agree }
 import ./layout {
   are_new, belongs, harvest, is_sound, is_sound_bed, layout_of, pickings, stored_yields_are_amounts,
@@ -15,7 +16,6 @@ import ./planting { Planting, are_apart, have_length, is_in_sowing_order, lists_
 import ./request { Demand, Request, is_valid }
 import ./rows { are_made_of, are_whole, give_the_same, has_piece_on, is_piece_of, total_picked }
 import ./rules { cuts_no_row, is_on, rotates_from }
-import ./shortfalls { planned_pickings }
 import ./stock {
   are_amounts, can_be_stocked, fresh_lacks_the_rest, lacking, more_lacks_no_more, plus,
 }

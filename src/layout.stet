@@ -1,6 +1,7 @@
 // What the search keeps true, for proofs. A layout has each bed's plantings, in any order.
 
 import ./crops { BadAnswer, blames, is_wrong, occupant_of, yields_of }
+import ./harvests { picked }
 import ./history {
   accepts, history_grows, history_has_all_on_foot, history_of, is_tidy, newcomer_keeps_rotation,
   rotates,
@@ -8,7 +9,6 @@ import ./history {
 import ./planting { Planting, overlap }
 import ./request { Demand, Request, is_inside_a_bed, is_valid, is_well_dated }
 import ./rules { is_allowed, is_on }
-import ./shortfalls { picked }
 import ./stock { are_amounts, lacking, plus }
 
 pub spec fn layout_of(request: Request, added: [Planting]) -> [[Planting]] {

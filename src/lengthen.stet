@@ -5,6 +5,7 @@ part proofs/lengthen
 import ./bed_map { BedMap }
 import ./crops { BadAnswer, is_wrong, occupant_of, yields_of }
 import ./draft { Draft }
+import ./harvests { picked }
 import ./history {
   accepts, history_has_all_on_foot, history_of, is_tidy, newcomer_keeps_rotation, order_is_ignored,
   rotates, with_occupant,
@@ -20,7 +21,6 @@ import ./planting { Planting, overlap }
 import ./request { Demand, Request, is_valid }
 import ./room { every_foot_accepts, help_is_offered, may_be_sown_among, would_help }
 import ./rules { is_on }
-import ./shortfalls { picked }
 import ./stock { are_amounts, are_lacking, helps, longer_lacks_no_more, one_foot_helps, plus }
 import ./supply { growth_is_counted }
 

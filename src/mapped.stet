@@ -1,12 +1,12 @@
 // What a sound layout means for the maps that are made from it, for proofs.
 
 import ./bed_map { BedMap }
+import ./harvests { picked, planned_harvest, planned_pickings }
 import ./history { history_of, is_tidy, order_is_ignored, rotates, rules_agree }
 import ./layout { harvest, is_sound, is_sound_bed, new_ones_rotate, pickings }
 import ./planting { Planting, is_in_sowing_order, lists_bed }
 import ./request { Demand, Request }
 import ./rules { keeps_rotation, rotates_from }
-import ./shortfalls { picked, planned_harvest, planned_pickings }
 
 // Each map has its bed's plantings, in the order that they're sown.
 pub spec fn are_maps_of(maps: [BedMap], layout: [[Planting]]) -> Bool {

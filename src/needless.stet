@@ -4,15 +4,15 @@ part proofs/needless
 
 import ./bed_map { BedMap }
 import ./crops { BadAnswer, blames, harvest_of, yields_of }
+import ./harvests {
+  blames_a_bed, blames_a_week, picked, planned_harvest, planned_pickings, planned_shortfall,
+}
 import ./history { is_tidy }
 import ./layout { pickings, short }
 import ./planting { Planting, have_length }
 import ./request { Demand }
 import ./rules { is_on, keeps_rotation, passes_with_later_crops, rotates_from, suits_foot }
-import ./shortfalls {
-  blames_a_bed, blames_a_week, picked, planned_harvest, planned_pickings, planned_shortfall,
-  total_harvest, weekly_harvest,
-}
+import ./shortfalls { total_harvest, weekly_harvest }
 import ./stock { are_amounts, can_be_stocked, fresh_lacks_the_rest, lacking, plus }
 import ./store { Store }
 

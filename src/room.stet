@@ -4,6 +4,7 @@ part proofs/room
 
 import ./bed_map { BedMap }
 import ./crops { occupant_of, sowing_of, yields_of }
+import ./harvests { planned_pickings }
 import ./history { accepts, history_has_all_on_foot, history_of, is_tidy, order_is_ignored }
 import ./layout { fits, is_sound, pickings, picks_amounts }
 import ./loss { all_settled }
@@ -12,7 +13,6 @@ import ./needs { Need, are_the_needs }
 import ./planting { Planting, is_in_sowing_order, overlap }
 import ./request { Demand, Request, is_valid }
 import ./rules { is_allowed, keeps_rotation, occupies, shares_no_ground }
-import ./shortfalls { planned_pickings }
 import ./stock { are_amounts, help_needs_a_wanted_picking, helps, one_foot_helps }
 import ./timings { could_help, timing_has_yields }
 

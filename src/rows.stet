@@ -1,8 +1,8 @@
 // Joins the pieces of a row, since the search sows only as much of one as each week calls for.
 
+import ./harvests { picked }
 import ./planting { Planting, are_apart, have_length }
 import ./rules { is_on, occupies }
-import ./shortfalls { picked }
 
 // The two differ at most in their feet.
 pub spec fn are_alike(a: Planting, b: Planting) -> Bool {

@@ -1,11 +1,12 @@
 // A plan's harvest, and the weeks when all that's on hand falls short of demand.
 
 import ./bed_map { BedMap }
-import ./crops { BadAnswer, Crops, Sowing, blames, harvest_of }
+import ./crops { BadAnswer, blames, harvest_of }
+import ./harvests { blames_a_bed, picked, planned_harvest, planned_pickings, planned_shortfall }
 import ./planting { Planting, have_length }
 import ./request { Demand }
-import ./stock { amount_in, are_amounts, lacking }
-import ./store_record { StoreRecord }
+import ./stock { amount_in, are_amounts }
+import ./store_record { StoreRecord, show_what_is_used }
 
 pub data Shortfall {
   crop: Int,
@@ -13,32 +14,6 @@ pub data Shortfall {
 
   // Demand minus what's used, which is at least 1.
   amount: Int,
-}
-
-// What the caller says that a planting gives of a crop in a week.
-pub spec fn picked(planting: Planting, crop: Int, week: Int) -> Int {
-  if planting.crop != crop or not planting.harvest_week <= week < planting.clear_week { return 0 }
-  sowing = Sowing { crop: planting.crop, bed: planting.bed, week: planting.sow_week }
-  (planting.to_foot - planting.from_foot) * Crops.yield_per_foot(sowing, week)
-}
-
-pub spec fn planned_harvest(beds: [BedMap], crop: Int, week: Int) -> Int {
-  beds.sum(bed => bed.plantings.sum(planting => picked(planting, crop, week)))
-}
-
-// What the plan picks of a demand's crop in each week.
-pub spec fn planned_pickings(beds: [BedMap], demand: Demand) -> [Int] {
-  opaque
-
-  claim result.size == demand.weekly.size
-  claim every week in 0..result.size { result[week] == planned_harvest(beds, demand.crop, week) }
-
-  range_list(0, demand.weekly.size).map(week => planned_harvest(beds, demand.crop, week))
-}
-
-// A week's demand minus all that the plan has on hand for it, or 0 if that's enough.
-pub spec fn planned_shortfall(beds: [BedMap], demand: Demand, week: Int) -> Int {
-  lacking(demand, planned_pickings(beds, demand), week)
 }
 
 // Says that a shortfall is some demand minus all that's on hand for it.
@@ -84,26 +59,6 @@ pub spec fn reported(shortfalls: [Shortfall], crop: Int, week: Int) -> Int {
 // A grower who buys in what's reported has just what she wants, unless she grew more.
 pub spec fn adds_up(shortfalls: [Shortfall], demand: Demand, beds: [BedMap], week: Int) -> Bool {
   reported(shortfalls, demand.crop, week) == planned_shortfall(beds, demand, week)
-}
-
-pub spec fn blames_a_bed(answer: BadAnswer, beds: [BedMap], week: Int) -> Bool {
-  any map in beds {
-    any planting in map.plantings { blames(answer, planting, week) }
-  }
-}
-
-pub spec fn blames_a_week(answer: BadAnswer, demands: [Demand], beds: [BedMap]) -> Bool {
-  any demand in demands {
-    any week in 0..demand.weekly.size { blames_a_bed(answer, beds, week) }
-  }
-}
-
-pub spec fn show_what_is_used(stores: [StoreRecord], demands: [Demand], beds: [BedMap]) -> Bool {
-  stores.size == demands.size and every at, demand in demands {
-    stores[at].weeks.size == demand.weekly.size and every week, wanted in demand.weekly {
-      wanted - stores[at].weeks[week].used == planned_shortfall(beds, demand, week)
-    }
-  }
 }
 
 // Each week's shortfall is what its record leaves of the demand.

@@ -1,4 +1,5 @@
 import ./calendar { list_jobs }
+import ./crops { Crops, Sowing }
 import ./request { max_number }
 import ./samples { planted }
 import ./store_record { record_stores }

@@ -4,8 +4,8 @@ part proofs/store_record
 
 import ./bed_map { BedMap }
 import ./calendar { Job, add_up_pickings, listed_harvest, lists_harvest_of }
+import ./harvests { planned_pickings, planned_shortfall }
 import ./request { Demand, Lot }
-import ./shortfalls { planned_pickings, show_what_is_used }
 import ./stock {
   amount_in, are_amounts, can_be_stocked, lowest_stock, on_hand, only_good_stock_is_used,
   opening_stock, picked_between, stock, stock_by_totals, stock_falls, used_in,
@@ -117,6 +117,15 @@ pub spec fn StoreRecord.is_sound(self, demand: Demand, picked: [Int]) -> Bool {
 pub spec fn StoreRecord.agrees_with(self, calendar: [Job]) -> Bool {
   every week, row in @weeks {
     is_shown_as(listed_harvest(calendar, @crop, week), row.picked)
+  }
+}
+
+// What each record leaves of a week's demand is what the beds leave short.
+pub spec fn show_what_is_used(stores: [StoreRecord], demands: [Demand], beds: [BedMap]) -> Bool {
+  stores.size == demands.size and every at, demand in demands {
+    stores[at].weeks.size == demand.weekly.size and every week, wanted in demand.weekly {
+      wanted - stores[at].weeks[week].used == planned_shortfall(beds, demand, week)
+    }
   }
 }
 
