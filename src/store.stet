@@ -36,13 +36,20 @@ pub fn Store.new(demand: Demand, take picked: List<i128>) -> Store {
   Store { demand: Frozen.of(demand), picked, opening: opening_by_week(demand) }
 }
 
-pub fn Store.add(edit self, planting: Planting) fails BadAnswer {
+// Counts the harvest of one more planting.
+pub fn Store.add(edit self, planting: Planting) fails BadAnswer { @count(planting, 1) }
+
+// Takes out the harvest of a planting that has been counted.
+pub fn Store.remove(edit self, planting: Planting) fails BadAnswer { @count(planting, -1) }
+
+fn Store.count(edit self, planting: Planting, sign: Int) fails BadAnswer {
+  proved require sign == 1 or sign == -1
   spec yields = yields_of(planting, (old @picked).size)
   spec feet = planting.to_foot - planting.from_foot
 
   claim @demand == old @demand
   claim if succeeds {
-    are_amounts(yields) and @picked == plus(old @picked, yields, feet)
+    are_amounts(yields) and @picked == plus(old @picked, yields, sign * feet)
   }
 
   claim if fails answer {
@@ -50,23 +57,7 @@ pub fn Store.add(edit self, planting: Planting) fails BadAnswer {
   }
 
   for week in max(planting.harvest_week, 0)..min(planting.clear_week, @picked.size) {
-    @picked[week] += harvest_of(planting, week)
-  }
-}
-
-// Takes out the harvest of a planting that has been counted.
-pub fn Store.remove(edit self, planting: Planting) fails BadAnswer {
-  spec yields = yields_of(planting, (old @picked).size)
-  spec feet = planting.to_foot - planting.from_foot
-
-  claim @demand == old @demand
-  claim if succeeds { @picked == plus(old @picked, yields, -feet) }
-  claim if fails answer {
-    any week in 0..@picked.size { blames(answer, planting, week) }
-  }
-
-  for week in max(planting.harvest_week, 0)..min(planting.clear_week, @picked.size) {
-    @picked[week] -= harvest_of(planting, week)
+    @picked[week] += sign * harvest_of(planting, week)
   }
 }
 
