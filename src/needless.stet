@@ -3,7 +3,7 @@
 part proofs/needless
 
 import ./bed_map { BedMap }
-import ./crops { BadAnswer, blames, harvest_of, yields_of }
+import ./crops { BadAnswer, blames, yields_of }
 import ./harvests {
   blames_a_bed, blames_a_week, picked, planned_harvest, planned_pickings, planned_shortfall,
 }
@@ -12,8 +12,7 @@ import ./layout { pickings, short }
 import ./planting { Planting, have_length }
 import ./request { Demand }
 import ./rules { is_on, keeps_rotation, passes_with_later_crops, rotates_from, suits_foot }
-import ./shortfalls { total_harvest, weekly_harvest }
-import ./stock { are_amounts, can_be_stocked, fresh_lacks_the_rest, lacking, plus }
+import ./stock { are_amounts, can_be_stocked, lacking, plus }
 import ./store { Store }
 
 // Striking this planting alone from the plan would make a shortfall appear or grow.
@@ -87,8 +86,16 @@ pub fn find_needless(demands: [Demand], take beds: List<BedMap>) -> List<Plantin
   claim if fails answer { blames_a_week(answer, demands, old beds) }
 
   added = largest_first(beds)
+  var stores = List<Store>()
+  for at, demand in demands {
+    invariant are_stores_of(stores, demands[..at], beds)
+
+    stores.push(fill_store(demand, beds))
+  }
+
   var needless = List<Planting>(), left = beds
   for at, planting in added {
+    invariant are_stores_of(stores, demands, left)
     invariant if is_sane and needless.is_empty() {
       left == old beds and every each in added[..at] { would_be_missed(demands, old beds, each) }
     }
@@ -114,7 +121,7 @@ pub fn find_needless(demands: [Demand], take beds: List<BedMap>) -> List<Plantin
       }
     }
 
-    if is_needed(demands, left, planting) { continue }
+    if is_needed(demands, stores, left, planting) { continue }
     spec before = left
     left[planting.bed].plantings.retain(each => each != planting)
     proof if is_sane {
@@ -133,6 +140,8 @@ pub fn find_needless(demands: [Demand], take beds: List<BedMap>) -> List<Plantin
       }
     }
 
+    proof other_stores_stay(stores, demands, before, left, planting)
+    refill_stores(edit stores, demands, left, planting.crop)
     needless.push(planting)
   }
 
@@ -165,65 +174,110 @@ fn largest_first(beds: [BedMap]) -> List<Planting> {
   added.sorted_by(each => -(each.to_foot - each.from_foot) * (each.clear_week - each.sow_week))
 }
 
+// A crop that doesn't keep gets a store too, from which each week's surplus spoils at once.
+fn fill_store(demand: Demand, beds: [BedMap]) -> Store fails BadAnswer {
+  proved require can_be_stocked(demand)
+  claim if succeeds { is_store_of(result, demand, beds) }
+  claim if fails answer {
+    any week in 0..demand.weekly.size { blames_a_bed(answer, beds, week) }
+  }
+
+  var store = Store.new(demand, List.filled(demand.weekly.size, i128(0)))
+  for bed, map in beds {
+    invariant store.is_of(demand) and store.picked == planned_pickings(beds[..bed], demand)
+    invariant every done in beds[..bed] { yield_amounts(done.plantings, demand) }
+
+    for at, planting in map.plantings {
+      invariant store.is_of(demand) and yield_amounts(map.plantings[..at], demand)
+      invariant every week, amount in store.picked {
+        amount
+          == planned_harvest(beds[..bed], demand.crop, week)
+            + map.plantings[..at].sum(each => picked(each, demand.crop, week))
+      }
+
+      if planting.crop == demand.crop { store.add(planting) }
+    }
+  }
+
+  proof unfold has_harvest_of(store.picked, demand, beds)
+  store
+}
+
+// Brings the stores up to date, once a planting of this crop has been struck from the beds.
+fn refill_stores(edit stores: [Store], demands: [Demand], beds: [BedMap], crop: Int)
+    fails BadAnswer {
+  proved require every demand in demands { can_be_stocked(demand) }
+  spec is_sane = (old stores).size == demands.size and every at, demand in demands {
+    demand.crop == crop or is_store_of((old stores)[at], demand, beds)
+  }
+
+  claim if succeeds and is_sane { are_stores_of(stores, demands, beds) }
+  claim if fails answer { blames_a_week(answer, demands, beds) }
+
+  for at, demand in demands {
+    invariant if is_sane {
+      every other, each in demands {
+        if other < at or each.crop != crop { is_store_of(stores[other], each, beds) }
+      }
+    }
+
+    if demand.crop == crop { stores[at] = fill_store(demand, beds) }
+  }
+}
+
 spec fn is_among(beds: [BedMap], planting: Planting) -> Bool {
   beds.all(map => have_length(map.plantings)) and any map in beds { map.plantings.has(planting) }
 }
 
-fn is_needed(demands: [Demand], beds: [BedMap], planting: Planting) -> Bool fails BadAnswer {
-  proved require every demand in demands { can_be_stocked(demand) }
-  claim if succeeds and is_among(beds, planting) {
+fn is_needed(demands: [Demand], stores: [Store], beds: [BedMap], planting: Planting) -> Bool
+    fails BadAnswer {
+  spec is_sane = are_stores_of(stores, demands, beds)
+
+  claim if succeeds and is_sane and is_among(beds, planting) {
     result == would_be_missed(demands, beds, planting)
   }
 
-  claim if fails answer {
+  claim if is_sane and fails answer {
     any demand in demands {
-      any week in 0..demand.weekly.size {
-        blames(answer, planting, week) or blames_a_bed(answer, beds, week)
-      }
+      any week in 0..demand.weekly.size { blames(answer, planting, week) }
     }
   }
 
-  for demand in demands {
+  for at, demand in demands {
+    invariant if is_sane and is_among(beds, planting) {
+      not feeds_a_week(demands[..at], beds, planting)
+    }
+
     if demand.crop != planting.crop { continue }
-    if feeds(demand, beds, planting) { return true }
+    proof if is_sane and is_among(beds, planting) {
+      store_has_the_planting(stores[at], demand, beds, planting)
+    }
+
+    if feeds(stores[at], planting) { return true }
   }
 
-  not passes_with_later_crops(
-    beds[planting.bed].plantings.filter(each => each != planting),
-    planting,
-  )
+  others = beds[planting.bed].plantings.filter(each => each != planting)
+  not passes_with_later_crops(others, planting)
 }
 
-// Whether some week would be short, or shorter, without this planting of the demand's crop.
-fn feeds(demand: Demand, beds: [BedMap], planting: Planting) -> Bool fails BadAnswer {
-  proved require can_be_stocked(demand), demand.crop == planting.crop
-  claim if succeeds and is_among(beds, planting) { result == feeds_demand(demand, beds, planting) }
+// Whether some week would be short, or shorter, without this planting of the store's crop.
+fn feeds(store: Store, planting: Planting) -> Bool fails BadAnswer {
+  spec weeks = store.picked.size
+  spec feet = planting.to_foot - planting.from_foot
+  spec rest = plus(store.picked, yields_of(planting, weeks), -feet)
+
+  claim if succeeds and are_amounts(store.picked) and are_amounts(rest) {
+    result == any week in 0..weeks {
+      lacking(store.demand, rest, week) > lacking(store.demand, store.picked, week)
+    }
+  }
+
   claim if fails answer {
-    any week in 0..demand.weekly.size {
-      blames(answer, planting, week) or blames_a_bed(answer, beds, week)
-    }
+    any week in 0..weeks { blames(answer, planting, week) }
   }
 
-  spec rest = pickings_without(beds, demand, planting)
-  if demand.is_stored() {
-    var store = Store.new(demand, weekly_harvest(beds, demand))
-    unmet = store.unmet()
-    store.remove(planting)
-    prove if is_among(beds, planting) { are_amounts(rest) }
-    unmet_after = store.unmet()
-    return any week in 0..unmet.size { unmet_after[week] > unmet[week] }
-  }
-
-  for week, wanted in demand.weekly {
-    invariant every done in 0..week {
-      lacking(demand, rest, done) <= planned_shortfall(beds, demand, done)
-    }
-
-    proof fresh_lacks_the_rest(demand, planned_pickings(beds, demand), week)
-    proof fresh_lacks_the_rest(demand, rest, week)
-    own = harvest_of(planting, week)
-    if own > 0 and total_harvest(beds, demand.crop, week) - own < wanted { return true }
-  }
-
-  false
+  var smaller = copy store
+  smaller.remove(planting)
+  (unmet, unmet_after) = (store.unmet(), smaller.unmet())
+  any week in 0..unmet.size { unmet_after[week] > unmet[week] }
 }

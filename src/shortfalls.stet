@@ -1,11 +1,9 @@
-// A plan's harvest, and the weeks when all that's on hand falls short of demand.
+// The weeks when all that's on hand falls short of demand.
 
 import ./bed_map { BedMap }
-import ./crops { BadAnswer, blames, harvest_of }
-import ./harvests { blames_a_bed, picked, planned_harvest, planned_pickings, planned_shortfall }
-import ./planting { Planting, have_length }
+import ./harvests { planned_shortfall }
 import ./request { Demand }
-import ./stock { amount_in, are_amounts }
+import ./stock { amount_in }
 import ./store_record { StoreRecord, show_what_is_used }
 
 pub data Shortfall {
@@ -123,101 +121,4 @@ pub fn find_shortfalls(
   }
 
   shortfalls
-}
-
-pub fn weekly_harvest(beds: [BedMap], demand: Demand) -> List<i128> fails BadAnswer {
-  claim if succeeds { result == planned_pickings(beds, demand) }
-  claim if succeeds and beds.all(map => have_length(map.plantings)) {
-    are_amounts(result) and every week in 0..demand.weekly.size {
-      every map in beds {
-        every planting in map.plantings {
-          picked(planting, demand.crop, week) <= planned_harvest(beds, demand.crop, week)
-        }
-      }
-    }
-  }
-
-  claim if fails answer {
-    any week in 0..demand.weekly.size { blames_a_bed(answer, beds, week) }
-  }
-
-  var amounts = List.filled(demand.weekly.size, i128(0))
-  for at, map in beds {
-    invariant if beds.all(each => have_length(each.plantings)) {
-      every week, amount in amounts {
-        amount >= 0 and every done in beds[..at] {
-          every planting in done.plantings { picked(planting, demand.crop, week) <= amount }
-        }
-      }
-    }
-
-    add_harvest(edit amounts, map.plantings, demand.crop)
-  }
-
-  amounts
-}
-
-// Adds what these plantings give of a crop to each week's amount.
-fn add_harvest(edit amounts: [i128], plantings: [Planting], crop: Int) fails BadAnswer {
-  claim if succeeds { has_added(amounts, old amounts, plantings, crop) }
-  claim if fails answer {
-    any week in 0..amounts.size {
-      any planting in plantings { blames(answer, planting, week) }
-    }
-  }
-
-  for at, planting in plantings {
-    invariant has_added(amounts, old amounts, plantings[..at], crop)
-
-    if planting.crop != crop { continue }
-    for week in max(planting.harvest_week, 0)..min(planting.clear_week, amounts.size) {
-      amounts[week] += harvest_of(planting, week)
-    }
-  }
-}
-
-spec fn has_added(after: [Int], before: [Int], plantings: [Planting], crop: Int) -> Bool {
-  after.size == before.size and every week in 0..after.size {
-    added = after[week] - before[week]
-    added == plantings.sum(planting => picked(planting, crop, week))
-      and (not have_length(plantings)
-        or (added >= 0 and every planting in plantings { picked(planting, crop, week) <= added }))
-  }
-}
-
-pub fn total_harvest(beds: [BedMap], crop: Int, week: Int) -> i128 fails BadAnswer {
-  claim if succeeds { result == planned_harvest(beds, crop, week) }
-  claim if succeeds and beds.all(map => have_length(map.plantings)) {
-    result >= 0 and every map in beds {
-      every planting in map.plantings { picked(planting, crop, week) <= result }
-    }
-  }
-
-  claim if fails answer { blames_a_bed(answer, beds, week) }
-
-  var total: i128 = 0
-  for bed in beds { total += bed_harvest(bed.plantings, crop, week) }
-
-  total
-}
-
-fn bed_harvest(plantings: [Planting], crop: Int, week: Int) -> i128 fails BadAnswer {
-  claim if succeeds {
-    result == plantings.sum(planting => picked(planting, crop, week))
-  }
-
-  claim if succeeds and have_length(plantings) {
-    result >= 0 and every planting in plantings { picked(planting, crop, week) <= result }
-  }
-
-  claim if fails answer {
-    any planting in plantings { blames(answer, planting, week) }
-  }
-
-  var total: i128 = 0
-  for planting in plantings {
-    if planting.crop == crop { total += harvest_of(planting, week) }
-  }
-
-  total
 }

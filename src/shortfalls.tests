@@ -1,5 +1,6 @@
 import ./calendar { list_jobs }
 import ./crops { Crops, Sowing }
+import ./planting { Planting }
 import ./request { max_number }
 import ./samples { planted }
 import ./store_record { record_stores }

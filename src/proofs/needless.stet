@@ -1,4 +1,5 @@
-// Why striking a needless planting keeps the rotation, and leaves no week shorter.
+// Why striking a needless planting keeps the rotation, and leaves no week shorter, and why the
+// stores that decide it stay true to the beds.
 
 part of needless
 
@@ -105,5 +106,79 @@ proof fn striking_takes_its_pickings(
       == if bed.has(struck) { picked(struck, demand.crop, week) } else { 0 }
   } by {
     striking_takes_one_harvest(bed, struck.bed, struck, demand.crop, week)
+  }
+}
+
+// The store has what the beds give of the demand's crop, and none of those yields is negative.
+spec fn is_store_of(store: Store, demand: Demand, beds: [BedMap]) -> Bool {
+  store.is_of(demand) and has_harvest_of(store.picked, demand, beds)
+}
+
+spec fn has_harvest_of(amounts: [Int], demand: Demand, beds: [BedMap]) -> Bool {
+  opaque
+  amounts == planned_pickings(beds, demand)
+    and every map in beds { yield_amounts(map.plantings, demand) }
+}
+
+spec fn yield_amounts(plantings: [Planting], demand: Demand) -> Bool {
+  every each in plantings {
+    if each.crop == demand.crop { are_amounts(yields_of(each, demand.weekly.size)) }
+  }
+}
+
+spec fn are_stores_of(stores: [Store], demands: [Demand], beds: [BedMap]) -> Bool {
+  stores.size == demands.size
+    and every at, demand in demands { is_store_of(stores[at], demand, beds) }
+}
+
+proof fn store_has_the_planting(store: Store, demand: Demand, beds: [BedMap], planting: Planting) {
+  require is_store_of(store, demand, beds), is_among(beds, planting), planting.crop == demand.crop
+  claim store.picked == planned_pickings(beds, demand)
+  claim are_amounts(store.picked) and are_amounts(pickings_without(beds, demand, planting))
+
+  prove every map in beds {
+    every each in map.plantings {
+      every week in 0..demand.weekly.size { picked(each, demand.crop, week) >= 0 }
+    }
+  }
+
+  prove every week in 0..demand.weekly.size {
+    0 <= picked(planting, demand.crop, week) <= planned_harvest(beds, demand.crop, week)
+  }
+}
+
+proof fn other_harvests_stay(plantings: [Planting], struck: Planting, crop: Int, week: Int) {
+  require struck.crop != crop
+  claim plantings.filter(each => each != struck).sum(each => picked(each, crop, week))
+    == plantings.sum(each => picked(each, crop, week))
+
+  if plantings.size > 0 {
+    other_harvests_stay(plantings[..plantings.size - 1], struck, crop, week)
+  }
+}
+
+proof fn other_stores_stay(
+  stores: [Store],
+  demands: [Demand],
+  before: [BedMap],
+  after: [BedMap],
+  struck: Planting,
+) {
+  require are_stores_of(stores, demands, before),
+    0 <= struck.bed < before.size,
+    after.size == before.size
+  require after[struck.bed].plantings == before[struck.bed].plantings.filter(each => each != struck)
+  require every bed in 0..before.size {
+    bed == struck.bed or after[bed].plantings == before[bed].plantings
+  }
+
+  claim every at, demand in demands {
+    if demand.crop != struck.crop { is_store_of(stores[at], demand, after) }
+  } by {
+    prove every week in 0..demand.weekly.size {
+      planned_harvest(after, demand.crop, week) == planned_harvest(before, demand.crop, week)
+    } by {
+      other_harvests_stay(before[struck.bed].plantings, struck, demand.crop, week)
+    }
   }
 }
