@@ -17,8 +17,7 @@ import ./src/room { misses_no_chance }
 import ./src/rules
 import ./src/search { choose_plantings }
 import ./src/shortfalls {
-  Shortfall, adds_up, find_shortfalls, follow_from, is_by_demand_and_week, is_met_or_reported,
-  is_real, reported,
+  Shortfall, adds_up, find_shortfalls, is_by_demand_and_week, is_of_a_demand,
 }
 import ./src/store_record { StoreRecord, record_stores }
 
@@ -73,17 +72,10 @@ export fn plan(request: Request) -> Plan fails Problem {
       and is_by_bed_week_and_foot(result.failing_bookings)
   }
 
-  // **Nothing moves.** What's already planted is in the plan, just where and when it was.
+  // **Nothing moves.** Each bed has a map, whose old plantings are just those that the request
+  // gives it, each once and where and when it was.
   claim if succeeds {
-    result.beds.size == request.bed_feet.size and every planting in request.planted {
-      0 <= planting.bed < result.beds.size
-        and result.beds[planting.bed].plantings.has(Planting { ..planting, is_new: false })
-    }
-  }
-
-  // None of it is repeated, and nothing else passes for it.
-  claim if succeeds {
-    every bed, map in result.beds {
+    result.beds.size == request.bed_feet.size and every bed, map in result.beds {
       is_permutation(
         map.plantings.filter(each => not each.is_new),
         request.given().filter(each => each.bed == bed),
@@ -91,38 +83,27 @@ export fn plan(request: Request) -> Plan fails Problem {
     }
   }
 
-  // **As asked.** Every other planting is marked as new, and fits its bed and the caller's times.
+  // **As asked.** Every new planting fits its bed, the season and the caller's times.
   claim if succeeds {
     every map in result.beds {
       every planting in map.plantings {
-        if planting.is_new {
-          rules.is_allowed(request, planting)
-        } else {
-          any given in request.planted { planting == Planting { ..given, is_new: false } }
-        }
+        if planting.is_new { rules.is_allowed(request, planting) }
       }
     }
   }
 
-  // **Shortfalls.** Each is demand minus all that's on hand, fresh or stored, and none is left out.
-  claim if succeeds {
-    every shortfall in result.shortfalls { is_real(shortfall, request.demands, result.beds) }
-  }
-
-  claim if succeeds {
-    every demand in request.demands {
-      every week in 0..demand.weekly.size {
-        is_met_or_reported(demand, week, result.beds, result.shortfalls)
-      }
-    }
-  }
-
-  // They're in order, and no week's is counted twice.
-  claim if succeeds { is_by_demand_and_week(result.shortfalls, request.demands) }
+  // **Shortfalls.** What's reported for a week is its demand minus all that's on hand, fresh or
+  // stored.
   claim if succeeds {
     every demand in request.demands {
       every week in 0..request.weeks { adds_up(result.shortfalls, demand, result.beds, week) }
     }
+  }
+
+  // Only short weeks are listed, each once and in order.
+  claim if succeeds {
+    is_by_demand_and_week(result.shortfalls, request.demands)
+      and every shortfall in result.shortfalls { is_of_a_demand(shortfall, request.demands) }
   }
 
   // **Stores.** Each demand's record is what the weekly steps give for the plan's pickings.
@@ -144,18 +125,9 @@ export fn plan(request: Request) -> Plan fails Problem {
     every at, demand in request.demands { result.stores[at].balances(demand) }
   }
 
-  // No week is short while any of the crop is on hand, and a shortfall is demand minus what's used.
+  // No week is short while any of the crop is on hand.
   claim if succeeds {
     every at, demand in request.demands { result.stores[at].holds_nothing_back(demand) }
-  }
-
-  claim if succeeds {
-    every at, demand in request.demands {
-      every week, wanted in demand.weekly {
-        reported(result.shortfalls, demand.crop, week)
-          == wanted - result.stores[at].weeks[week].used
-      }
-    }
   }
 
   // **Calendar.** It has each job that the plantings call for in the season, once, and no other.
@@ -171,10 +143,9 @@ export fn plan(request: Request) -> Plan fails Problem {
     }
   }
 
-  // **Agreement.** The records pick what the calendar does, and the shortfalls follow from them.
+  // **Agreement.** The records pick what the calendar does.
   claim if succeeds {
     result.stores.all(record => record.agrees_with(result.calendar))
-      and follow_from(result.shortfalls, request.demands, result.stores)
   }
 
   // **Maps.** Each week shows the whole bed, with just what stands there, on the right feet.

@@ -14,23 +14,11 @@ pub data Shortfall {
   amount: Int,
 }
 
-// Says that a shortfall is some demand minus all that's on hand for it.
-pub spec fn is_real(shortfall: Shortfall, demands: [Demand], beds: [BedMap]) -> Bool {
+// It's a positive amount, of a crop that's in demand, in a week of the season.
+pub spec fn is_of_a_demand(shortfall: Shortfall, demands: [Demand]) -> Bool {
   shortfall.amount > 0 and any demand in demands {
-    demand.crop == shortfall.crop
-      and 0 <= shortfall.week < demand.weekly.size
-      and shortfall.amount == planned_shortfall(beds, demand, shortfall.week)
+    demand.crop == shortfall.crop and 0 <= shortfall.week < demand.weekly.size
   }
-}
-
-pub spec fn is_met_or_reported(
-  demand: Demand,
-  week: Int,
-  beds: [BedMap],
-  shortfalls: [Shortfall],
-) -> Bool {
-  planned_shortfall(beds, demand, week) == 0
-    or any shortfall in shortfalls { shortfall.crop == demand.crop and shortfall.week == week }
 }
 
 // The shortfalls are in the order of the demands, and then by week.
@@ -50,7 +38,7 @@ spec fn precedes(a: Shortfall, b: Shortfall, demands: [Demand]) -> Bool {
 }
 
 // All that's reported as short of a crop in a week.
-pub spec fn reported(shortfalls: [Shortfall], crop: Int, week: Int) -> Int {
+spec fn reported(shortfalls: [Shortfall], crop: Int, week: Int) -> Int {
   shortfalls.sum(each => if each.crop == crop and each.week == week { each.amount } else { 0 })
 }
 
@@ -60,7 +48,7 @@ pub spec fn adds_up(shortfalls: [Shortfall], demand: Demand, beds: [BedMap], wee
 }
 
 // Each week's shortfall is what its record leaves of the demand.
-pub spec fn follow_from(shortfalls: [Shortfall], demands: [Demand], stores: [StoreRecord]) -> Bool {
+spec fn follow_from(shortfalls: [Shortfall], demands: [Demand], stores: [StoreRecord]) -> Bool {
   every at, demand in demands {
     every week in 0..demand.weekly.size {
       reported(shortfalls, demand.crop, week) == left_short(stores, at, demand, week)
@@ -82,16 +70,7 @@ pub fn find_shortfalls(
   proved require demands.all_distinct(demand => demand.crop)
   spec is_sane = show_what_is_used(stores, demands, beds)
 
-  claim if is_sane {
-    every shortfall in result { is_real(shortfall, demands, beds) }
-  }
-
-  claim if is_sane {
-    every demand in demands {
-      every week in 0..demand.weekly.size { is_met_or_reported(demand, week, beds, result) }
-    }
-  }
-
+  claim every shortfall in result { is_of_a_demand(shortfall, demands) }
   claim follow_from(result, demands, stores)
   claim is_by_demand_and_week(result, demands)
   claim if is_sane {
