@@ -1,6 +1,6 @@
 // The beam search. It takes the needs one at a time, and keeps the best few drafts after each.
 
-part runs, proofs/beam
+part moves, runs, proofs/beam
 
 import ./crops { BadAnswer, Occupant, is_wrong, occupant_of, yields_of }
 import ./draft { Draft, growth_is_sound }
@@ -22,26 +22,8 @@ import ./stock { are_amounts, fresh_lacks_the_rest, helps, longer_lacks_no_more 
 import ./supply { Supply }
 import ./timings { Choice, Timing, is_timed_as }
 
-// What the work of one more planting is worth, in foot-weeks for each foot of `min_feet`.
-const planting_cost = 2.0
-
-// Demand that's left for later is unlikely to be met at its best rate. A higher markup gives fewer
-// and longer plantings, with more surplus.
-const later_markup = 1.1
-
-// If every bed grows a stored crop differently, thousands of choices can help each of its weeks.
-// A step compares this many of the best that there's room for, and more only if none of them helps.
-const stored_choices = 32
-
-// A choice isn't tried in any more beds once this many could each meet the need with it.
-const ample_beds = 24
-
 // What the search knows about one crop in one week.
 data Outlook { is_reached: Bool = false, ground_per_unit: F64 = 0.0 }
-
-// What a planting does for its crop: the units that it meets, and the ground that they'd take
-// later.
-data Gain { units: i128 = 0, ground_saved: F64 = 0.0 }
 
 type Search {
   request: read Request,
@@ -54,15 +36,6 @@ type Search {
   // What the proofs know of the sweep so far. It isn't stored.
   progress: ProofOnly<Progress>,
 }
-
-// A planting to add to one of the drafts, and the score that would give.
-data Move { parent: Size, planting: Planting, score: Score }
-
-// The moves that meet a need are kept apart from those that only meet some of it. Those always look
-// worse, but may be better once the rest has been planted somewhere else.
-type Moves { whole: Shortlist<Move>, partial: Shortlist<Move> }
-
-fn Moves.is_empty(self) -> Bool { @whole.entries.is_empty() and @partial.entries.is_empty() }
 
 // Adds to a draft for each of the needs, in the order given, and returns the best result.
 pub fn sweep(request: Request, needs: [Need], start: Draft) -> Draft fails BadAnswer {
@@ -365,317 +338,4 @@ fn Search.value_met(self, parent: Draft, child: Draft, demand: Size) -> i128 {
 // The search would never end if a planting could leave its need as it was.
 fn is_closer(child: Draft, parent: Draft, need: Need) -> Bool {
   child.supplies[need.demand].unmet[need.week] < parent.supplies[need.demand].unmet[need.week]
-}
-
-fn Search.find_moves(self, parents: [Draft], need: Need) -> Moves {
-  spec is_sane = @may_extend(parents, need)
-
-  claim if is_sane {
-    @are_good(result.whole, parents, need) and @are_good(result.partial, parents, need)
-  }
-
-  claim if is_sane and result.is_empty() {
-    every choice in need.choices { @rules_out(choice.beds, parents, need, choice.timing) }
-  }
-
-  proof if is_sane {
-    prove every draft in parents { draft.is_sound(@request) }
-  }
-
-  width = @request.beam_width
-  is_stored = parents[0].supplies[need.demand].store is not none
-  since = @first_helpful_to_any(parents, need)
-  var moves = Moves { whole: Shortlist.new(width), partial: Shortlist.new(width) }, compared = 0
-  for choice in need.choices {
-    invariant if is_sane {
-      @are_good(moves.whole, parents, need) and @are_good(moves.partial, parents, need)
-    }
-
-    if compared >= stored_choices and not moves.is_empty() { break }
-
-    // It's slow to size a planting against a store, so these cheaper tests come first.
-    if is_stored {
-      if not choice.timing.gives_between(since, need.week) {
-        proof if is_sane {
-          early_choice_is_no_help(@request, parents, need, choice, since)
-        }
-
-        continue
-      }
-
-      parent = @find_parent_with_room(parents, need, choice) else continue
-      if parent == 0 { compared += 1 }
-    }
-
-    @offer_moves(edit moves, parents, need, choice)
-  }
-
-  moves
-}
-
-fn Search.first_helpful_to_any(self, parents: [Draft], need: Need) -> Int {
-  spec is_sane = is_valid(@request)
-    and need.is_for(@request)
-    and every draft in parents { draft.describes(@request) }
-
-  claim if is_sane {
-    every draft in parents { only_gains_from(draft, need, result) }
-  }
-
-  var first = need.week
-  for at, draft in parents {
-    invariant if is_sane {
-      every done in parents[..at] { only_gains_from(done, need, first) }
-    }
-
-    first = min(first, first_helpful_week(draft.supplies[need.demand], need.week))
-  }
-
-  first
-}
-
-fn Search.find_parent_with_room(self, parents: [Draft], need: Need, choice: Choice) -> Size? {
-  spec crop = @request.demands.get(need.demand)?.crop else 0
-  spec is_sane = @may_extend(parents, need)
-    and choice.is_for(@request, crop)
-    and every draft in parents { draft.is_sound(@request) }
-
-  claim if is_sane and result is none { @rules_out(choice.beds, parents, need, choice.timing) }
-
-  Timing { sow_week, clear_week, .. } = choice.timing
-  newcomer = Occupant { crop: @request.demands[need.demand].crop, sow_week, clear_week }
-  for parent, draft in parents {
-    invariant if is_sane {
-      every tried in parents[..parent] {
-        every bed in choice.beds { has_no_room(@request, tried.layout(), crop, bed, sow_week) }
-      }
-    }
-
-    for done, bed in choice.beds {
-      invariant if is_sane {
-        every full in choice.beds[..done] {
-          has_no_room(@request, draft.layout(), crop, full, sow_week)
-        }
-      }
-
-      if parent > 0 and draft.versions[bed] == parents[parent - 1].versions[bed] { continue }
-      if not draft.grounds[bed].openings(newcomer, @request.min_feet).is_empty() { return parent }
-      proof if is_sane { no_opening_is_no_room(@request, draft, choice, crop, bed) }
-    }
-  }
-
-  none
-}
-
-fn Search.offer_moves(self, edit moves: Moves, parents: [Draft], need: Need, choice: Choice) {
-  spec is_sane = @may_extend(parents, need)
-    and choice.is_for(@request, @request.demands[need.demand].crop)
-    and (@request.demands[need.demand].is_stored() or choice.timing.gives_in(need.week))
-    and @are_good(old moves.whole, parents, need)
-    and @are_good(old moves.partial, parents, need)
-
-  claim if is_sane {
-    @are_good(moves.whole, parents, need) and @are_good(moves.partial, parents, need)
-  }
-
-  claim if is_sane and moves.is_empty() {
-    (old moves).is_empty() and @rules_out(choice.beds, parents, need, choice.timing)
-  }
-
-  proof if is_sane {
-    prove every draft in parents { draft.is_sound(@request) } by {
-      unfold is_entrant(@request, @progress.start, @progress.reached, draft)
-    }
-  }
-
-  crop = @request.demands[need.demand].crop
-  Timing { sow_week, harvest_week, clear_week, .. } = choice.timing
-  newcomer = Occupant { crop, sow_week, clear_week }
-  prospects = @find_prospects(parents, need, choice)
-  if prospects.all(prospect => prospect is none) { return }
-
-  // It's slow to reckon a store, so that's done once for each store and length.
-  twins = List.filled_by(parents.size, at => find_twin(parents, at, need) else at)
-  var gains = Map<(Int, Int), Gain>()
-
-  // Most parents have the same version of a bed, so its spots are found once for all of them.
-  var known = Map<(Int, Lengths), List<Spot>>(), ample = List<Size>()
-  for done, bed in choice.beds {
-    invariant if is_sane and moves.is_empty() { ample.is_empty() }
-    invariant if is_sane {
-      @are_good(moves.whole, parents, need) and @are_good(moves.partial, parents, need)
-    }
-
-    invariant if is_sane and moves.is_empty() {
-      (old moves).is_empty() and @rules_out(choice.beds[..done], parents, need, choice.timing)
-    }
-
-    if ample.size >= ample_beds { break }
-    known.clear()
-    for parent, draft in parents {
-      invariant if is_sane and moves.is_empty() { ample.is_empty() }
-      invariant if is_sane {
-        @are_good(moves.whole, parents, need) and @are_good(moves.partial, parents, need)
-      }
-
-      invariant if is_sane and moves.is_empty() {
-        (old moves).is_empty()
-          and @rules_out(choice.beds[..done], parents, need, choice.timing)
-          and every tried in parents[..parent] {
-            is_ruled_out(@request, tried.layout(), need, choice.timing, bed)
-          }
-      }
-
-      invariant if is_sane {
-        every key, found in known {
-          every each in parents {
-            if each.versions[bed] == key.0 {
-              are_spots(found, each.grounds[bed].value, newcomer, @request.min_feet)
-            }
-          }
-        }
-      }
-
-      prospect = prospects[parent] else continue
-      spots = known.get_or_insert_by((draft.versions[bed], prospect.lengths), () => {
-        find_spots(@request, draft.grounds[bed], newcomer, prospect.lengths)
-      })
-
-      prove if is_sane {
-        are_spots(spots, draft.grounds[bed].value, newcomer, @request.min_feet)
-      }
-
-      proof if is_sane and spots.size == 0 {
-        no_opening_is_no_room(@request, draft, choice, crop, bed)
-      }
-
-      spec was_empty = moves.is_empty()
-      for tried, spot in spots {
-        invariant if is_sane and moves.is_empty() { ample.is_empty() }
-        invariant if is_sane {
-          @are_good(moves.whole, parents, need) and @are_good(moves.partial, parents, need)
-        }
-
-        invariant if is_sane and moves.is_empty() {
-          was_empty and (tried == 0 or prospect.shortest != @request.min_feet)
-        }
-
-        feet = spot.feet.length()
-        if feet < prospect.shortest { continue }
-        supply = draft.supplies[need.demand]
-        gain = if supply.store is none {
-          @gain(supply, need, choice.timing, feet)
-        } else {
-          gains.get_or_insert_by(
-            (twins[parent], feet),
-            () => @gain(supply, need, choice.timing, feet),
-          )
-        }
-
-        score = draft.score.plus(@score_change(need, spot, gain))
-        (from_foot, to_foot) = (spot.feet.from, spot.feet.to)
-        planting = Planting {
-          crop,
-          bed,
-          from_foot,
-          to_foot,
-          sow_week,
-          harvest_week,
-          clear_week,
-          is_new: true,
-        }
-
-        proof if is_sane {
-          spot_is_good_step(@request, need, draft, choice, planting, prospect.shortest)
-        }
-
-        is_whole = feet >= prospect.lengths.one_week
-        if is_whole and parent == 0 { ample.push_unique(bed) }
-        edit shortlist = if is_whole { moves.whole } else { moves.partial }
-        shortlist.offer(score, Move { parent, planting, score })
-      }
-    }
-  }
-}
-
-// Parents often differ only in other crops or in where they sowed, and then share a prospect.
-fn Search.find_prospects(self, parents: [Draft], need: Need, choice: Choice) -> List<Prospect?> {
-  spec is_sane = every draft in parents { may_try(@request, draft, need, choice) }
-
-  claim result.size == parents.size
-  claim if is_sane {
-    every at, draft in parents {
-      is_prospect(result[at], @request, draft.layout(), need, choice.timing)
-    }
-  }
-
-  var prospects = List<Prospect?>()
-  for at, draft in parents {
-    invariant if is_sane {
-      every done in 0..at {
-        is_prospect(prospects[done], @request, parents[done].layout(), need, choice.timing)
-      }
-    }
-
-    proof if is_sane { choice_gives_amounts(@request, draft, need, choice) }
-    supply = draft.supplies[need.demand]
-    twin = find_twin(parents, at, need)
-    proof if is_sane and twin is some(earlier) {
-      twins_share_prospects(
-        prospects[earlier],
-        @request,
-        parents[earlier],
-        draft,
-        need,
-        choice.timing,
-      )
-    }
-
-    prospects.push(
-      if twin is some(earlier) {
-        prospects[earlier]
-      } else {
-        find_prospect(supply, choice.timing, need.week, @request.min_feet, @longest_bed)
-      }
-    )
-  }
-
-  prospects
-}
-
-// The first of the earlier parents whose store has the same pickings as this one's.
-fn find_twin(parents: [Draft], at: Int, need: Need) -> Size? {
-  supply = parents[at].supplies[need.demand]
-  parents[..at].find_where(each => each.supplies[need.demand].stores_alike(supply))
-}
-
-fn Search.score_change(self, need: Need, spot: Spot, gain: Gain) -> Score {
-  Score {
-    lost: -gain.units * @request.demands[need.demand].value,
-    effort: spot.cost + planting_cost * F64(@request.min_feet) - later_markup * gain.ground_saved,
-  }
-}
-
-fn Search.gain(self, supply: Supply, need: Need, timing: Timing, feet: Int) -> Gain {
-  outlooks = @outlooks[need.demand]
-  var gain = Gain {}
-  if supply.store is some(store) {
-    for week, unmet in store.unmet_with(timing, feet) {
-      gain.count(supply.unmet[week] - unmet, outlooks[week])
-    }
-  } else {
-    for at, amount in timing.yields {
-      week = timing.harvest_week + at
-      gain.count(min(amount * feet, supply.unmet[week]), outlooks[week])
-    }
-  }
-
-  gain
-}
-
-// Harvest for a week that hasn't been reached only counts as ground that won't be needed later. As
-// value, it would favor huge plantings that meet a later week with the tail of their harvest.
-fn Gain.count(edit self, units: Int, outlook: Outlook) {
-  if outlook.is_reached { @units += units }
-  @ground_saved += F64(units) * outlook.ground_per_unit
 }
