@@ -9,10 +9,6 @@ const planting_cost = 2.0
 // and longer plantings, with more surplus.
 const later_markup = 1.1
 
-// If every bed grows a stored crop differently, thousands of choices can help each of its weeks.
-// A step compares this many of the best that there's room for, and more only if none of them helps.
-const stored_choices = 32
-
 // A choice isn't tried in any more beds once this many could each meet the need with it.
 const ample_beds = 24
 
@@ -45,26 +41,22 @@ fn Search.find_moves(self, parents: [Draft], need: Need) -> Moves {
   }
 
   width = @request.beam_width
-  is_stored = parents[0].supplies[need.demand].store is not none
-  since = @first_helpful_to_any(parents, need)
+  screen = Screen.for_any(parents, need)
   var moves = Moves { whole: Shortlist.new(width), partial: Shortlist.new(width) }, compared = 0
   for choice in need.choices {
     invariant if is_sane {
       @are_good(moves.whole, parents, need) and @are_good(moves.partial, parents, need)
     }
 
-    if compared >= stored_choices and not moves.is_empty() { break }
+    if screen.may_stop(compared, has_found: not moves.is_empty()) { break }
+    proof if is_sane {
+      screen_misses_no_help(@request, screen, parents, need, choice)
+    }
 
-    // It's slow to size a planting against a store, so these cheaper tests come first.
-    if is_stored {
-      if not choice.timing.gives_between(since, need.week) {
-        proof if is_sane {
-          early_choice_is_no_help(@request, parents, need, choice, since)
-        }
+    if not screen.admits(choice) { continue }
 
-        continue
-      }
-
+    // It's slow to size a planting against a store, so that waits until there's room for one.
+    if screen.is_stored {
       parent = @find_parent_with_room(parents, need, choice) else continue
       if parent == 0 { compared += 1 }
     }
@@ -73,60 +65,6 @@ fn Search.find_moves(self, parents: [Draft], need: Need) -> Moves {
   }
 
   moves
-}
-
-fn Search.first_helpful_to_any(self, parents: [Draft], need: Need) -> Int {
-  spec is_sane = is_valid(@request)
-    and need.is_for(@request)
-    and every draft in parents { draft.describes(@request) }
-
-  claim if is_sane {
-    every draft in parents { only_gains_from(draft, need, result) }
-  }
-
-  var first = need.week
-  for at, draft in parents {
-    invariant if is_sane {
-      every done in parents[..at] { only_gains_from(done, need, first) }
-    }
-
-    first = min(first, first_helpful_week(draft.supplies[need.demand], need.week))
-  }
-
-  first
-}
-
-fn Search.find_parent_with_room(self, parents: [Draft], need: Need, choice: Choice) -> Size? {
-  spec crop = @request.demands.get(need.demand)?.crop else 0
-  spec is_sane = @may_extend(parents, need)
-    and choice.is_for(@request, crop)
-    and every draft in parents { draft.is_sound(@request) }
-
-  claim if is_sane and result is none { @rules_out(choice.beds, parents, need, choice.timing) }
-
-  Timing { sow_week, clear_week, .. } = choice.timing
-  newcomer = Occupant { crop: @request.demands[need.demand].crop, sow_week, clear_week }
-  for parent, draft in parents {
-    invariant if is_sane {
-      every tried in parents[..parent] {
-        every bed in choice.beds { has_no_room(@request, tried.layout(), crop, bed, sow_week) }
-      }
-    }
-
-    for done, bed in choice.beds {
-      invariant if is_sane {
-        every full in choice.beds[..done] {
-          has_no_room(@request, draft.layout(), crop, full, sow_week)
-        }
-      }
-
-      if parent > 0 and draft.versions[bed] == parents[parent - 1].versions[bed] { continue }
-      if not draft.grounds[bed].openings(newcomer, @request.min_feet).is_empty() { return parent }
-      proof if is_sane { no_opening_is_no_room(@request, draft, choice, crop, bed) }
-    }
-  }
-
-  none
 }
 
 fn Search.offer_moves(self, edit moves: Moves, parents: [Draft], need: Need, choice: Choice) {
@@ -152,7 +90,7 @@ fn Search.offer_moves(self, edit moves: Moves, parents: [Draft], need: Need, cho
 
   crop = @request.demands[need.demand].crop
   Timing { sow_week, harvest_week, clear_week, .. } = choice.timing
-  newcomer = Occupant { crop, sow_week, clear_week }
+  newcomer = choice.timing.occupant(crop)
   prospects = @find_prospects(parents, need, choice)
   if prospects.all(prospect => prospect is none) { return }
 

@@ -90,35 +90,6 @@ fn Search.begin(edit self, parents: [Draft], need: Need) -> List<Draft> fails Ba
   drafts
 }
 
-// Whether any parent has an opening for a choice that might help.
-fn Search.has_room(self, parents: [Draft], need: Need) -> Bool {
-  spec is_sane = @may_extend(parents, need)
-
-  claim if is_sane and not result {
-    every choice in need.choices { @rules_out(choice.beds, parents, need, choice.timing) }
-  }
-
-  proof if is_sane {
-    prove every draft in parents { draft.is_sound(@request) }
-  }
-
-  is_stored = parents[0].supplies[need.demand].store is not none
-  since = @first_helpful_to_any(parents, need)
-  for choice in need.choices {
-    if is_stored and not choice.timing.gives_between(since, need.week) {
-      proof if is_sane {
-        early_choice_is_no_help(@request, parents, need, choice, since)
-      }
-
-      continue
-    }
-
-    if @find_parent_with_room(parents, need, choice) is not none { return true }
-  }
-
-  false
-}
-
 // Fills the best sites in turn. It stops short of the planting that would meet the need, since the
 // beam finds a closer fit for that. Returns none if it adds nothing.
 fn Search.run(edit self, start: Draft, need: Need, take surveyed: List<Site>, aim: Aim) -> Run?
@@ -214,14 +185,13 @@ fn Search.refresh(self, site: Site, draft: Draft, need: Need) -> Site? {
   @find_sites(draft, need, site.choice, Span { from: site.place, to: site.place + 1 }).first()
 }
 
-// Lists the sites of the choices that a step of the beam would compare.
+// Lists the sites of the choices that are worth trying.
 fn Search.survey(self, draft: Draft, need: Need) -> List<Site> {
-  supply = draft.supplies[need.demand]
-  since = first_helpful_week(supply, need.week)
+  screen = Screen.new(draft, need)
   var sites = List<Site>(), compared = 0
   for at, choice in need.choices {
-    if supply.store is not none and compared >= stored_choices { break }
-    if not choice.timing.gives_between(since, need.week) { continue }
+    if screen.may_stop(compared, has_found: not sites.is_empty()) { break }
+    if not screen.admits(choice) { continue }
     found = @find_sites(draft, need, at, Span { from: 0, to: choice.beds.size })
     if not found.is_empty() { compared += 1 }
     sites.append(found)
@@ -233,8 +203,7 @@ fn Search.survey(self, draft: Draft, need: Need) -> List<Site> {
 // The sites of one choice, in these of its beds.
 fn Search.find_sites(self, draft: Draft, need: Need, choice: Size, places: Span) -> List<Site> {
   Choice { timing, beds } = need.choices[choice].value
-  Timing { sow_week, clear_week, .. } = timing
-  newcomer = Occupant { crop: @request.demands[need.demand].crop, sow_week, clear_week }
+  newcomer = timing.occupant(@request.demands[need.demand].crop)
   min_feet = @request.min_feet
 
   // It's slow to size a planting against a store, so that waits until there's room for one.

@@ -1,7 +1,8 @@
 // The ways to time a crop, asked of the caller once before the search.
 
 import ./crops {
-  BadAnswer, Crops, Sowing, is_growth_in_range, is_open, is_picked_in, is_wrong, yields_of,
+  BadAnswer, Crops, Occupant, Sowing, is_growth_in_range, is_open, is_picked_in, is_wrong,
+  yields_of,
 }
 import ./planting { Planting }
 import ./request { Demand, Request, max_number, wants_picking }
@@ -17,6 +18,11 @@ pub data Timing {
 }
 
 pub fn Timing.duration(self) -> Int { @clear_week - @sow_week }
+
+// What a sowing of this crop would add to the history of its ground.
+pub fn Timing.occupant(self, crop: Int) -> Occupant {
+  Occupant { crop, sow_week: @sow_week, clear_week: @clear_week }
+}
 
 pub fn Timing.yield_in(self, week: Int) -> Int { @yields.get(week - @harvest_week) else 0 }
 

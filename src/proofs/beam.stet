@@ -444,22 +444,35 @@ spec fn only_gains_from(draft: Draft, need: Need, since: Int) -> Bool {
   }
 }
 
-proof fn early_choice_is_no_help(
+spec fn are_described(request: Request, drafts: [Draft], need: Need) -> Bool {
+  is_valid(request) and need.is_for(request) and every draft in drafts { draft.describes(request) }
+}
+
+spec fn Screen.is_for(self, request: Request, drafts: [Draft], need: Need) -> Bool {
+  demand = request.demands.get(need.demand) else return false
+  @is_stored == demand.is_stored()
+    and @last_week == need.week
+    and every draft in drafts { only_gains_from(draft, need, @first_week) }
+}
+
+proof fn screen_misses_no_help(
   request: Request,
+  screen: Screen,
   parents: [Draft],
   need: Need,
   choice: Choice,
-  since: Int,
 ) {
-  require is_valid(request), need.is_for(request), request.demands[need.demand].is_stored()
+  require are_described(request, parents, need), screen.is_for(request, parents, need)
   require choice.is_for(request, request.demands[need.demand].crop)
-  require every draft in parents {
-    draft.describes(request) and only_gains_from(draft, need, since)
-  }
 
-  require every week in since..need.week + 1 { not choice.timing.gives_in(week) }
+  spec since = screen.first_week
+  spec is_early = screen.is_stored
+    and every week in since..need.week + 1 { not choice.timing.gives_in(week) }
+
   claim every draft in parents {
-    not helps_need(request, draft.layout(), need, choice.timing, 1)
+    if is_early {
+      not helps_need(request, draft.layout(), need, choice.timing, 1)
+    }
   } by {
     demand = request.demands[need.demand]
     yields = choice.timing.by_week(demand.weekly.size)
