@@ -1,6 +1,6 @@
 // The beam search. It takes the needs one at a time, and keeps the best few drafts after each.
 
-part moves, runs, screen, proofs/beam
+part moves, runs, screen, trial, proofs/beam
 
 import ./crops { BadAnswer, Occupant, is_wrong, occupant_of, yields_of }
 import ./draft { Draft, growth_is_sound }

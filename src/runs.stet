@@ -142,9 +142,10 @@ fn Search.run(edit self, start: Draft, need: Need, take surveyed: List<Site>, ai
 fn Search.move_at(self, site: Site, parents: [Draft], need: Need) -> Move? {
   claim if @may_extend(parents, need) and result is some(move) { @is_good(move, parents, need) }
 
-  Choice { timing, beds } = need.choices[site.choice].value
-  var moves = Moves { whole: Shortlist.new(1), partial: Shortlist.new(1) }
-  @offer_moves(edit moves, parents, need, Choice { timing, beds: [beds[site.place]] })
+  choice = need.choices[site.choice]
+  var moves = Moves.new(1), memo = Memo {}
+  _ = @start_trial(parents, need, choice)
+    .offer_in_bed(edit moves, edit memo, choice.beds[site.place])
   moves.partial.entries.first()?.item
 }
 

@@ -24,6 +24,12 @@ pub fn Timing.occupant(self, crop: Int) -> Occupant {
   Occupant { crop, sow_week: @sow_week, clear_week: @clear_week }
 }
 
+// A new planting of this crop on these feet.
+pub fn Timing.planting(self, crop: Int, bed: Int, from_foot: Int, to_foot: Int) -> Planting {
+  Timing { sow_week, harvest_week, clear_week, .. } = self
+  Planting { crop, bed, from_foot, to_foot, sow_week, harvest_week, clear_week, is_new: true }
+}
+
 pub fn Timing.yield_in(self, week: Int) -> Int { @yields.get(week - @harvest_week) else 0 }
 
 pub spec fn Timing.gives_in(self, week: Int) -> Bool {

@@ -121,8 +121,11 @@ spec fn is_good_step(
     )
 }
 
-spec fn Search.are_good(self, moves: Shortlist<Move>, parents: [Draft], need: Need) -> Bool {
-  moves.width >= 1 and every entry in moves.entries { @is_good(entry.item, parents, need) }
+spec fn Search.are_good(self, moves: Moves, parents: [Draft], need: Need) -> Bool {
+  moves.whole.width >= 1
+    and moves.partial.width >= 1
+    and (every entry in moves.whole.entries { @is_good(entry.item, parents, need) })
+    and every entry in moves.partial.entries { @is_good(entry.item, parents, need) }
 }
 
 spec fn Search.is_good(self, move: Move, parents: [Draft], need: Need) -> Bool {
@@ -390,6 +393,40 @@ spec fn may_try(request: Request, draft: Draft, need: Need, choice: Choice) -> B
     and (demand.is_stored() or choice.timing.gives_in(need.week))
 }
 
+spec fn Search.may_offer(self, parents: [Draft], need: Need, choice: Choice) -> Bool {
+  @may_extend(parents, need)
+    and choice.is_for(@request, @request.demands[need.demand].crop)
+    and (@request.demands[need.demand].is_stored() or choice.timing.gives_in(need.week))
+}
+
+// The trial has its parents' real prospects, the bed is one of its choice's, and the moves so far
+// are good.
+spec fn Trial.may_offer_in(self, moves: Moves, bed: Size) -> Bool {
+  request = @search.request
+  @search.may_offer(@parents, @need, @choice)
+    and @search.are_good(moves, @parents, @need)
+    and @choice.beds.has(bed)
+    and @prospects.size == @parents.size
+    and every at, draft in @parents {
+      draft.is_sound(request)
+        and is_prospect(@prospects[at], request, draft.layout(), @need, @choice.timing)
+    }
+}
+
+// The choice fits each of these spots, in one parent's bed.
+spec fn Trial.fits(self, parent: Size, bed: Size, spots: [Spot]) -> Bool {
+  ground = @parents.get(parent)?.grounds.get(bed) else return false
+  demand = @search.request.demands.get(@need.demand) else return false
+  are_spots(spots, ground.value, @choice.timing.occupant(demand.crop), @search.request.min_feet)
+}
+
+// The choice is of no use in this bed to any of the first `count` parents.
+spec fn Trial.rules_out(self, bed: Size, count: Int) -> Bool {
+  every at, parent in @parents {
+    at >= count or is_ruled_out(@search.request, parent.layout(), @need, @choice.timing, bed)
+  }
+}
+
 // Its shortest planting helps, and no length is passed over if a single foot would help.
 spec fn is_prospect(
   prospect: Prospect?,
@@ -419,6 +456,14 @@ proof fn choice_gives_amounts(request: Request, draft: Draft, need: Need, choice
     picked = pickings(draft.layout(), demand)
     fresh_lacks_the_rest(demand, picked, need.week)
   }
+}
+
+spec fn is_twin(twin: Size?, parents: [Draft], at: Int, need: Need) -> Bool {
+  earlier = twin else return true
+  earlier < at
+    and parents.get(earlier)?.supplies.get(need.demand) is some(first)
+    and parents.get(at)?.supplies.get(need.demand) is some(second)
+    and first.stores_alike(second)
 }
 
 proof fn twins_share_prospects(
