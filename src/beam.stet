@@ -115,10 +115,71 @@ fn Search.meet(edit self, need: Need, take beam: List<Draft>) -> List<Draft> fai
   claim if is_sane and fails answer { is_wrong(@request, answer) }
   claim if is_sane { is_closer never returned false }
 
+  var best = Shortlist<Draft>.new(@request.beam_width)
+  entrants = @reach(need, beam)
+  spec charged = entrants
+  first_parents = @compete(edit best, entrants, need)
+
+  // A draft that has added anything loses less than `par`, which is what the start loses.
+  spec par = @progress.starting_loss(@request)
+  spec reached = @progress.reached
+
+  // Until something beats it, the start gets a chance to be extended.
+  proof if is_sane { unfold is_entrant(@request, was.start, reached, charged[0]) }
+  prove if is_sane {
+    best.reaches(par - 1)
+      or (best.reaches(par)
+        and all_settled(@request, was.start, was.reached)
+        and (is_settled(@request, was.start, need)
+          or any parent in first_parents { parent.layout() == was.start }))
+  }
+
+  var drafts = @extend_or_run(first_parents, need)
+
+  // Each round's drafts are closer to meeting the need than the last round's.
+  spec var most = Int.max_value()
+  while not drafts.is_empty() {
+    decreases most - Int.min_value()
+    invariant every draft in drafts { unmet_in(draft, need) <= most }
+    invariant @progress.start == was.start and identical(@progress.reached, reached)
+    invariant if is_sane {
+      @is_meeting(need) and @are_entered(best) and @are_gains(drafts)
+    }
+
+    // Something has beaten the start, or is about to, or nothing more fits.
+    invariant if is_sane {
+      best.reaches(par - 1)
+        or drafts.size > 0
+        or (best.reaches(par) and all_settled(@request, was.start, reached))
+    }
+
+    parents = @compete(edit best, drafts, need)
+    if parents.is_empty() { break }
+    drafts = @extend(parents, need)
+    spec most -= 1
+  }
+
+  best.best_first()
+}
+
+// Adds what each draft leaves short of the need to its score.
+fn Search.reach(edit self, need: Need, take beam: List<Draft>) -> List<Draft> {
+  spec was = old @progress
+  spec is_sane =
+    (old self).holds(old beam) and need.is_for(old @request) and are_distinct(was.reached + [need])
+
+  claim @progress.start == was.start and identical(@progress.reached, was.reached + [need])
+  claim if is_sane {
+    @is_meeting(need)
+      and result.size > 0
+      and @progress.is_led_by(@request, result[0], was.reached)
+      and every draft in result { @progress.has(@request, draft) }
+  }
+
   @outlooks[need.demand][need.week].is_reached = true
   @progress = proof_only(Progress { ..@progress, reached: @progress.reached + [need] })
   prove if is_sane { @is_meeting(need) }
-  var drafts = beam, best = Shortlist<Draft>.new(@request.beam_width)
+  var drafts = beam
   for at, edit draft in drafts {
     invariant drafts.size == (old beam).size
     invariant every i in 0..at {
@@ -139,71 +200,54 @@ fn Search.meet(edit self, need: Need, take beam: List<Draft>) -> List<Draft> fai
     charge_keeps_entrant(@request, was.start, was.reached, (old beam)[0], drafts[0], need)
   }
 
-  // A draft that has added anything loses less than `par`, which is what the start loses.
-  spec par = @progress.starting_loss(@request)
-  spec reached = @progress.reached
+  drafts
+}
 
-  // Each round's drafts are closer to meeting the need than the last round's.
-  spec var most = Int.max_value()
-  var is_begun = false
-  while not drafts.is_empty() {
-    decreases most - Int.min_value()
-    invariant every draft in drafts { unmet_in(draft, need) <= most }
-    invariant @progress.start == was.start and identical(@progress.reached, reached)
-    invariant if is_sane { @is_meeting(need) and best.width >= 1 }
-    invariant if is_sane {
-      every draft in drafts { @progress.has(@request, draft) }
-    }
+// Offers each draft a place among the best, and returns those that are worth another planting.
+fn Search.compete(
+  self,
+  edit best: Shortlist<Draft>,
+  take drafts: List<Draft>,
+  need: Need,
+) -> List<Draft> {
+  spec is_sane = @is_meeting(need)
+    and @are_entered(old best)
+    and every draft in old drafts { @progress.has(@request, draft) }
 
-    invariant if is_sane { @are_entered(best) }
-
-    // Something has beaten the start, or the leader is yet to be offered, or nothing more fits.
-    invariant if is_sane {
-      best.reaches(par - 1)
-        or (drafts.size > 0 and @progress.is_led_by(@request, drafts[0], was.reached))
-        or (best.reaches(par) and all_settled(@request, was.start, reached))
-    }
-
-    spec earlier = best
-    for at, draft in drafts {
-      invariant best.width == earlier.width
-      invariant if is_sane { @are_entered(best) }
-      invariant if is_sane and earlier.entries.size > 0 {
-        best.reaches(earlier.entries[0].score.lost)
-      }
-
-      invariant if is_sane and at > 0 { best.reaches(drafts[0].score.lost) }
-
-      // Offering a draft copies it.
-      if best.has_room_for(draft.score) { best.offer(draft.score, draft) }
-    }
-
-    spec leader = drafts[0]
-    var parents = drafts
-    parents.retain(draft => @is_worth_extending(draft, need, best))
-    prove if is_sane { @may_extend(parents, need) } by {
-      prove every parent in parents { shortage(@request, parent.layout(), need) > 0 } by {
-        unfold is_entrant(@request, was.start, reached, parent)
-      }
-    }
-
-    // Until something beats it, the start gets a chance to be extended.
-    proof unfold is_entrant(@request, was.start, reached, leader)
-    prove if is_sane {
-      best.reaches(par - 1)
-        or (best.reaches(par)
-          and all_settled(@request, was.start, was.reached)
-          and (is_settled(@request, was.start, need)
-            or any parent in parents { parent.layout() == was.start }))
-    }
-
-    if parents.is_empty() { break }
-    drafts = if is_begun { @extend(parents, need) } else { @begin(parents, need) }
-    is_begun = true
-    spec most -= 1
+  claim if is_sane { @are_entered(best) and @may_extend(result, need) }
+  claim every parent in result {
+    any draft in old drafts { identical(parent, draft) }
   }
 
-  best.best_first()
+  // The leader is only passed over if it meets the need, or something already beats it.
+  claim if is_sane and (old drafts).first() is some(leader) {
+    best.reaches(leader.score.lost)
+      and (best.reaches(leader.score.lost - 1)
+        or shortage(@request, leader.layout(), need) == 0
+        or any parent in result { identical(parent, leader) })
+  }
+
+  for at, draft in drafts {
+    invariant if is_sane { @are_entered(best) }
+    invariant if is_sane and at > 0 { best.reaches(drafts[0].score.lost) }
+
+    // Offering a draft copies it.
+    if best.has_room_for(draft.score) { best.offer(draft.score, draft) }
+  }
+
+  proof if is_sane and drafts.size > 0 {
+    unfold is_entrant(@request, @progress.start, @progress.reached, drafts[0])
+  }
+
+  var parents = drafts
+  parents.retain(draft => @is_worth_extending(draft, need, best))
+  prove if is_sane { @may_extend(parents, need) } by {
+    prove every parent in parents { shortage(@request, parent.layout(), need) > 0 } by {
+      unfold is_entrant(@request, @progress.start, @progress.reached, parent)
+    }
+  }
+
+  parents
 }
 
 // Whether the draft is still short, and would earn a place if the rest of the need cost no ground.
@@ -217,18 +261,8 @@ fn Search.extend(edit self, parents: [Draft], need: Need) -> List<Draft> fails B
   spec was = old @progress
   spec is_sane = (old self).may_extend(parents, need)
 
-  claim @progress.start == was.start and identical(@progress.reached, was.reached)
   claim @progress.continues(was)
-  claim if succeeds and is_sane {
-    @is_meeting(need) and every child in result {
-      @progress.has(@request, child) and child.score.lost < was.starting_loss(@request)
-    }
-  }
-
-  claim if succeeds and is_sane and result.is_empty() {
-    every parent in parents { is_settled(@request, parent.layout(), need) }
-  }
-
+  claim if succeeds and is_sane { @is_step(result, parents, need) }
   claim if is_sane and fails answer { is_wrong(@request, answer) }
   claim if succeeds {
     every child in result {
@@ -247,14 +281,8 @@ fn Search.extend(edit self, parents: [Draft], need: Need) -> List<Draft> fails B
 
   for at, move in chosen {
     invariant children.size == at
-    invariant @progress.start == was.start
-      and identical(@progress.reached, was.reached)
-      and @progress.continues(was)
-    invariant if is_sane {
-      @is_meeting(need) and every child in children {
-        @progress.has(@request, child) and child.score.lost < was.starting_loss(@request)
-      }
-    }
+    invariant @progress.continues(was)
+    invariant if is_sane { @is_meeting(need) and @are_gains(children) }
 
     child = @make_move(parents, need, move)
     prove if is_sane {
@@ -272,7 +300,6 @@ fn Search.make_move(edit self, parents: [Draft], need: Need, move: Move) -> Draf
   spec was = old @progress
   spec is_sane = (old self).may_extend(parents, need) and (old self).is_good(move, parents, need)
 
-  claim @progress.start == was.start and identical(@progress.reached, was.reached)
   claim @progress.continues(was)
   claim if succeeds and is_sane {
     @is_meeting(need)

@@ -43,48 +43,36 @@ fn gains_more(a: Site, b: Site) -> Bool {
 // A draft, and how many plantings the run has added to it.
 data Run { draft: Draft, plantings: Int }
 
-// Takes the first step toward a need, which is like `extend` but includes the leader's runs.
-fn Search.begin(edit self, parents: [Draft], need: Need) -> List<Draft> fails BadAnswer {
-  spec was = old @progress
+// The beam's steps would look at every opening again for each of the run's plantings.
+fn Run.replaces_steps(self, sites: [Site]) -> Bool {
+  @plantings * sites.sum(site => Int(site.openings)) >= most_openings
+}
+
+// The first step toward a need. It makes the leader's runs, and extends the parents as every later
+// step does, unless that would take too long.
+fn Search.extend_or_run(edit self, parents: [Draft], need: Need) -> List<Draft> fails BadAnswer {
   spec is_sane = (old self).may_extend(parents, need)
 
-  claim @progress.start == was.start and identical(@progress.reached, was.reached)
-  claim @progress.continues(was)
-  claim if succeeds and is_sane {
-    @is_meeting(need) and every child in result {
-      @progress.has(@request, child) and child.score.lost < was.starting_loss(@request)
-    }
-  }
-
-  claim if succeeds and is_sane and result.is_empty() {
-    every parent in parents { is_settled(@request, parent.layout(), need) }
-  }
-
+  claim @progress.continues(old @progress)
+  claim if succeeds and is_sane { @is_step(result, parents, need) }
   claim if is_sane and fails answer { is_wrong(@request, answer) }
-  claim if succeeds {
-    every child in result {
-      any parent in parents { unmet_in(child, need) < unmet_in(parent, need) }
-    }
-  }
-
   claim if is_sane { is_closer never returned false }
 
   // A sweep over a full farm has one draft, and would take twice as long if it also surveyed.
-  if parents.size == 1 and not @has_room(parents, need) { return [] }
+  if parents.is_empty() or (parents.size == 1 and not @has_room(parents, need)) { return [] }
 
   sites = @survey(parents[0], need)
-  quickest = @run(parents[0], need, sites, :most_harvest)
-  is_long = (quickest?.plantings else 0) * sites.sum(site => Int(site.openings)) >= most_openings
-  var drafts: List<Draft> = if is_long and quickest is some(run) {
+  for_harvest = @run(parents[0], need, sites, :most_harvest)
+  var drafts: List<Draft> = if for_harvest is some(run) and run.replaces_steps(sites) {
     [run.draft]
   } else {
     @extend(parents, need)
   }
 
   // The beam's own steps go for the most harvest too, so only a different result adds anything.
-  if @run(parents[0], need, sites, :least_ground) is some(sparing)
-      and not (quickest is some(run) and run.draft.score.ties_with(sparing.draft.score)) {
-    drafts.push(sparing.draft)
+  if @run(parents[0], need, sites, :least_ground) is some(for_ground)
+      and not (for_harvest is some(run) and run.draft.score.ties_with(for_ground.draft.score)) {
+    drafts.push(for_ground.draft)
   }
 
   drafts
@@ -97,7 +85,6 @@ fn Search.run(edit self, start: Draft, need: Need, take surveyed: List<Site>, ai
   spec was = old @progress
   spec is_sane = (old self).is_meeting(need) and was.has(old @request, start)
 
-  claim @progress.start == was.start and identical(@progress.reached, was.reached)
   claim @progress.continues(was)
   claim if succeeds and is_sane { @is_meeting(need) }
   claim if succeeds and is_sane and result is some(made) {
@@ -112,9 +99,7 @@ fn Search.run(edit self, start: Draft, need: Need, take surveyed: List<Site>, ai
   var sites = Heap.of(surveyed, (a, b) => aim.prefers(a, b))
   while drafts[0].unmet_value(@request, need) > 0 {
     decreases unmet_in(drafts[0], need) - Int.min_value()
-    invariant @progress.start == was.start
-      and identical(@progress.reached, was.reached)
-      and @progress.continues(was)
+    invariant @progress.continues(was)
     invariant if is_sane {
       @is_meeting(need)
         and @progress.has(@request, drafts[0])
@@ -208,14 +193,14 @@ fn Search.find_sites(self, draft: Draft, need: Need, choice: Size, places: Span)
   min_feet = @request.min_feet
 
   // It's slow to size a planting against a store, so that waits until there's room for one.
-  full = beds[places.from..places.to].find_where(
+  first_open = beds[places.from..places.to].find_where(
     bed => not draft.grounds[bed].openings(newcomer, min_feet).is_empty()
   ) else return []
   supply = draft.supplies[need.demand]
   prospect = find_prospect(supply, timing, need.week, min_feet, @longest_bed) else return []
 
   var sites = List<Site>(), gains = Map<Int, Gain>(), ample = 0
-  for place in places.from + full..places.to {
+  for place in places.from + first_open..places.to {
     ground = draft.grounds[beds[place]]
     openings = ground.openings(newcomer, min_feet)
     longest = openings.max_by(span => span.length()) else continue

@@ -26,8 +26,12 @@ spec fn Progress.has_versions_of(self, draft: Draft) -> Bool {
   }
 }
 
+// It's the same sweep at the same need, and has at most changed more beds.
 spec fn Progress.continues(self, earlier: Progress) -> Bool {
-  @first_version == earlier.first_version and earlier.changed.is_prefix_of(@changed)
+  @start == earlier.start
+    and identical(@reached, earlier.reached)
+    and @first_version == earlier.first_version
+    and earlier.changed.is_prefix_of(@changed)
 }
 
 // The draft is sound, was built from the start, and has the right score.
@@ -75,8 +79,15 @@ spec fn Search.holds(self, beam: [Draft]) -> Bool {
 }
 
 spec fn Search.are_entered(self, best: Shortlist<Draft>) -> Bool {
-  every entry in best.entries {
+  best.width >= 1 and every entry in best.entries {
     entry.score.lost == entry.item.score.lost and @progress.has(@request, entry.item)
+  }
+}
+
+// Each draft has added to the start, and so loses less than it.
+spec fn Search.are_gains(self, drafts: [Draft]) -> Bool {
+  every draft in drafts {
+    @progress.has(@request, draft) and draft.score.lost < @progress.starting_loss(@request)
   }
 }
 
@@ -97,6 +108,13 @@ spec fn Search.may_extend(self, parents: [Draft], need: Need) -> Bool {
   @is_meeting(need) and every parent in parents {
     @progress.has(@request, parent) and shortage(@request, parent.layout(), need) > 0
   }
+}
+
+// A step toward the need gave these drafts. It gives none only if no parent has room for help.
+spec fn Search.is_step(self, drafts: [Draft], parents: [Draft], need: Need) -> Bool {
+  @is_meeting(need)
+    and @are_gains(drafts)
+    and (drafts.size > 0 or every parent in parents { is_settled(@request, parent.layout(), need) })
 }
 
 // The planting fits this layout and helps the need.
