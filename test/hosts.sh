@@ -33,3 +33,9 @@ cc -iquote $out -iquote hosts/c $out/misbooked.c hosts/c/catalog.c $out/beds_rt.
   -pthread -o $out/misbooked
 $out/misbooked > $out/misbooked.txt
 test "$(sed '1,/^Warning/d; /^$/,$d' $out/misbooked.txt)" = '  week 14: kale     in bed 1, feet  0 to 10'
+
+# The example in README.md prints what it says.
+first_block() { sed -n "/^\`\`\`$1\$/,\$p" README.md | sed '1d; /^```$/,$d'; }
+first_block c > $out/example.c
+cc -O2 -iquote $out $out/example.c $out/beds_rt.c $out/libbeds.a -pthread -o $out/example
+test "$($out/example)" = "$(first_block text)"
