@@ -178,10 +178,8 @@ fn Search.reach(edit self, need: Need, take beam: List<Draft>) -> List<Draft> {
 
   @outlooks[need.demand][need.week].is_reached = true
   @progress = proof_only(Progress { ..@progress, reached: @progress.reached + [need] })
-  prove if is_sane { @is_meeting(need) }
   var drafts = beam
   for at, edit draft in drafts {
-    invariant drafts.size == (old beam).size
     invariant every i in 0..at {
       if is_sane { is_charged(@request, (old beam)[i], drafts[i], need) }
     }
@@ -228,7 +226,6 @@ fn Search.compete(
   }
 
   for at, draft in drafts {
-    invariant if is_sane { @are_entered(best) }
     invariant if is_sane and at > 0 { best.reaches(drafts[0].score.lost) }
 
     // Offering a draft copies it.

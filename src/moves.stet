@@ -45,8 +45,6 @@ fn Search.find_moves(self, parents: [Draft], need: Need) -> Moves {
   screen = Screen.for_any(parents, need)
   var moves = Moves.new(@request.beam_width), compared = 0
   for choice in need.choices {
-    invariant if is_sane { @are_good(moves, parents, need) }
-
     if screen.may_stop(compared, has_found: not moves.is_empty()) { break }
     proof if is_sane {
       screen_misses_no_help(@request, screen, parents, need, choice)

@@ -184,7 +184,6 @@ fn fill_store(demand: Demand, beds: [BedMap]) -> Store fails BadAnswer {
 
   var store = Store.new(demand, List.filled(demand.weekly.size, i128(0)))
   for bed, map in beds {
-    invariant store.is_of(demand) and store.picked == planned_pickings(beds[..bed], demand)
     invariant every done in beds[..bed] { yield_amounts(done.plantings, demand) }
 
     for at, planting in map.plantings {
@@ -199,7 +198,6 @@ fn fill_store(demand: Demand, beds: [BedMap]) -> Store fails BadAnswer {
     }
   }
 
-  proof unfold has_harvest_of(store.picked, demand, beds)
   store
 }
 

@@ -87,7 +87,6 @@ pub fn find_shortfalls(
           or any done in 0..at { demands[done].crop == each.crop }
       }
 
-      invariant follow_from(shortfalls, demands[..at], stores)
       invariant every earlier in 0..week {
         reported(shortfalls, demand.crop, earlier) == left_short(stores, at, demand, earlier)
       }

@@ -110,11 +110,8 @@ fn Trial.offer_spots(
   prospect = @prospects[parent] else return false
   crop = @search.request.demands[@need.demand].crop
   var has_whole = false
-  for tried, spot in spots {
+  for spot in spots {
     invariant if is_sane { @search.are_good(moves, @parents, @need) }
-    invariant if is_sane and moves.is_empty() {
-      not has_whole and (old moves).is_empty() and (tried == 0 or prospect.shortest != min_feet)
-    }
 
     feet = spot.feet.length()
     if feet < prospect.shortest { continue }

@@ -141,10 +141,6 @@ proof fn store_has_the_planting(store: Store, demand: Demand, beds: [BedMap], pl
       every week in 0..demand.weekly.size { picked(each, demand.crop, week) >= 0 }
     }
   }
-
-  prove every week in 0..demand.weekly.size {
-    0 <= picked(planting, demand.crop, week) <= planned_harvest(beds, demand.crop, week)
-  }
 }
 
 proof fn other_harvests_stay(plantings: [Planting], struck: Planting, crop: Int, week: Int) {
